@@ -1,0 +1,78 @@
+// One polygon of the stack.
+import ./plane { Edge, Point, share_a_point, turn }
+
+// The corners run counterclockwise from the leftmost one, however the designer listed them.
+pub type Outline { pub readonly corners: List<Point> }
+  claim @corners.size >= 3
+  claim not crosses_itself(@corners)
+
+pub type Flaw = too_few_corners | no_area | crossing(Edge, Edge)
+
+pub fn Flaw.message(self) -> Text {
+  match self {
+    :too_few_corners => "has fewer than three corners"
+    :no_area => "encloses no area"
+    :crossing(one, other) => "crosses itself: the edge from {one.from.label()} to {one.to.label()} meets the edge from {other.from.label()} to {other.to.label()}"
+  }
+}
+
+// The edge that leaves corner `at`.
+pub fn edge(corners: [Point], at: Size) -> Edge {
+  require at < corners.size
+  claim result.from == corners[at] and result.to == corners[(at + 1) % corners.size]
+
+  Edge { from: corners[at], to: corners[if at + 1 == corners.size { 0 } else { at + 1 }] }
+}
+
+// Neighboring edges always share a corner. If one doubles back along the other, then either a third
+// edge touches them or there's no area.
+pub spec fn crosses_itself(corners: [Point]) -> Bool {
+  any j in 0..corners.size, i in 0..j {
+    j != i + 1 and (j + 1) % corners.size != i and share_a_point(edge(corners, i), edge(corners, j))
+  }
+}
+
+fn find_crossing(corners: [Point]) -> (Edge, Edge)? {
+  claim (result is not none) == crosses_itself(corners)
+  claim if result is some((one, other)) { share_a_point(one, other) }
+
+  for j in 2..corners.size {
+    first = if j == corners.size - 1 { 1 } else { 0 }
+    for i in first..j - 1 {
+      if edge(corners, i).meets(edge(corners, j)) { return (edge(corners, i), edge(corners, j)) }
+    }
+  }
+
+  none
+}
+
+// It's negative if the corners run clockwise.
+pub fn twice_area(corners: [Point]) -> i128 {
+  var total: i128 = 0
+  for at in 2..corners.size { total += turn(corners[0], corners[at - 1], corners[at]) }
+  total
+}
+
+// Drops points that repeat the one before, such as a last one that closes the loop, and puts the
+// rest in an Outline's order.
+fn tidy(points: [Point]) -> List<Point> {
+  var corners = copy points
+  corners.dedup()
+  if corners.size > 1 and corners.first() == corners.last() { _ = corners.pop() }
+  if twice_area(corners) < 0 { corners.reverse() }
+
+  start = corners.find_min_by(corner => (corner.x, corner.y)) else return corners
+  corners[start..] + corners[..start]
+}
+
+pub fn Outline.new(points: [Point]) -> Outline {
+  claim (fails Flaw.crossing(_, _)) == crosses_itself(tidy(points))
+  claim if succeeds { result.corners == tidy(points) }
+
+  corners = tidy(points)
+  if corners.size < 3 { fail Flaw.too_few_corners }
+  if find_crossing(corners) is some((one, other)) { fail Flaw.crossing(one, other) }
+  if twice_area(corners) == 0 { fail Flaw.no_area }
+
+  Outline { corners }
+}

@@ -1,0 +1,71 @@
+// Exact geometry in the plane of an outline. Coordinates are whole micrometers, so whether two
+// edges touch never depends on rounding.
+part plane_lemmas
+
+// Ten meters. This keeps areas inside an Int, and volumes inside an i128.
+pub const max_micrometers = 10_000_000
+
+pub type Micrometers = Int where -max_micrometers <= it <= max_micrometers
+
+pub data Point { x: Micrometers, y: Micrometers }
+pub data Edge { from: Point, to: Point }
+
+pub fn millimeters(length: Int) -> F64 { F64(length) / 1000.0 }
+
+// Shows a point as a design gives it, in millimeters.
+pub fn Point.label(self) -> Text { "({millimeters(@x)}, {millimeters(@y)})" }
+
+// Twice the area of the triangle abc. It's positive if the path through them turns left.
+pub fn turn(a: Point, b: Point, c: Point) -> Int {
+  (b.x - a.x) * (c.y - a.y) - (b.y - a.y) * (c.x - a.x)
+}
+
+// Whether the place s/whole of the way along one edge is the place t/whole of the way along the
+// other.
+spec fn meet_at(one: Edge, other: Edge, s: Int, t: Int, whole: Int) -> Bool {
+  whole > 0
+    and 0 <= s <= whole
+    and 0 <= t <= whole
+    and one.from.x * whole + (one.to.x - one.from.x) * s
+      == other.from.x * whole + (other.to.x - other.from.x) * t
+    and one.from.y * whole + (one.to.y - one.from.y) * s
+      == other.from.y * whole + (other.to.y - other.from.y) * t
+}
+
+pub spec fn share_a_point(one: Edge, other: Edge) -> Bool {
+  any s: Int, t: Int, whole: Int { meet_at(one, other, s, t, whole) }
+}
+
+// Whether the point is on this edge, counting its ends.
+pub fn Edge.has(self, point: Point) -> Bool {
+  turn(@from, @to, point) == 0
+    and min(@from.x, @to.x) <= point.x <= max(@from.x, @to.x)
+    and min(@from.y, @to.y) <= point.y <= max(@from.y, @to.y)
+}
+
+// Whether two edges cross, touch or overlap.
+pub fn Edge.meets(self, other: Edge) -> Bool {
+  claim result == share_a_point(self, other)
+
+  prove every i: Int, j: Int, n: Int {
+    if meet_at(self, other, i, j, n) { seem_to_meet(self, other) }
+  } by {
+    meeting_is_seen(self, other, i, j, n)
+  }
+
+  // The two lines cross s/whole of the way along this edge, and t/whole along the other.
+  s = turn(other.from, other.to, @from)
+  t = turn(@from, other.from, @to)
+  whole = s - turn(other.from, other.to, @to)
+  if whole != 0 {
+    sign = whole.sign()
+    is_on_both = 0 <= s * sign <= whole * sign and 0 <= t * sign <= whole * sign
+    prove if is_on_both { meet_at(self, other, s * sign, t * sign, whole * sign) }
+    return is_on_both
+  }
+
+  // The edges are parallel, so if they meet, an end of one is on the other.
+  proof end_on_edge(self, other)
+  proof end_on_edge(other, self)
+  @has(other.from) or @has(other.to) or other.has(@from) or other.has(@to)
+}
