@@ -1,0 +1,181 @@
+// Reads a design file: the stack of outlines, the fill, the tubing and the ways the bottle is held.
+import unicode
+import ./outline { Outline }
+import ./plane { Micrometers, Point, max_micrometers, millimeters }
+
+pub type Thickness = Int where 1 <= it <= max_micrometers
+
+// One outline of the stack, at its height.
+pub data Section { height: Micrometers, outline: Outline }
+
+// The bottle's top is tipped `tilt` degrees from upright, in the direction `toward`.
+pub data Hold { tilt: F64, toward: F64 = 0.0, weight: F64 = 1.0 }
+
+pub data Tubing { diameter: Thickness, min_bend_radius: Thickness }
+
+pub data Design {
+  name: Text?,
+  fill_nanoliters: Int,
+  tubing: Tubing,
+  pump: Point?,
+  holds: List<Hold>,
+  stack: List<Section>,
+}
+
+// Why a design can't be used, with a sentence for each problem.
+pub data Refusal { problems: List<Text> }
+
+pub fn refusal(problem: Str) -> Refusal { Refusal { problems: [problem] } }
+
+data BadLine { problem: Text }
+
+// An outline as it was written, before it's checked.
+data Sketch { line: Int, height: Micrometers, points: List<Point> = [] }
+
+data Draft {
+  name: Text? = none,
+  fill_nanoliters: Int? = none,
+  diameter: Thickness? = none,
+  min_bend_radius: Thickness? = none,
+  pump: Point? = none,
+  holds: List<Hold> = [],
+  sketches: List<Sketch> = [],
+}
+
+// A decimal comma is as good as a point.
+fn read_number(word: Str, what: Str, low: F64, high: F64) -> F64 {
+  number = word.replace(",", ".").to_float()
+    else fail BadLine { problem: "expected a number for {what}, but found \"{word}\"" }
+  if not low <= number <= high {
+    fail BadLine { problem: "{what} must be from {low} to {high}, but is {word}" }
+  }
+
+  number
+}
+
+fn thousandths(number: F64) -> Int {
+  (number * 1000.0).round().to_int() else panic("the number's range was checked")
+}
+
+fn read_length(word: Str, what: Str, low: Int = -max_micrometers) -> Micrometers {
+  thousandths(read_number(word, what, millimeters(low), millimeters(max_micrometers)))
+}
+
+fn read_point(words: [Str]) -> Point {
+  [x, y] = words else fail BadLine { problem: "expected a point as two numbers, X Y" }
+  Point { x: read_length(x, "x"), y: read_length(y, "y") }
+}
+
+fn read_hold(words: [Str]) -> Hold {
+  (tilt, toward, weight) = match words {
+    [a] => (a, "0", "1")
+    [a, "toward", b] => (a, b, "1")
+    [a, "weight", c] => (a, "0", c)
+    [a, "toward", b, "weight", c] | [a, "weight", c, "toward", b] => (a, b, c)
+    else => fail BadLine { problem: "expected hold TILT [toward DIRECTION] [weight WEIGHT]" }
+  }
+
+  Hold {
+    tilt: read_number(tilt, "the tilt", 0.0, 180.0),
+    toward: read_number(toward, "the direction", -360.0, 360.0),
+    weight: read_number(weight, "the weight", 0.000001, 1e12),
+  }
+}
+
+fn only_value(words: [Str]) -> Str {
+  [_, value] = words else fail BadLine { problem: "expected one number after {words[0]}" }
+  value
+}
+
+fn set_once<T>(edit setting: T?, take value: T, keyword: Str) {
+  if setting is not none { fail BadLine { problem: "{keyword} is given twice" } }
+  setting = value
+}
+
+fn Draft.read_points(edit self, line: Str) {
+  edit sketch = @sketches.last() else fail BadLine { problem: "a point comes before any outline" }
+  for part in line.split(';') {
+    if not part.is_blank() { sketch.points.push(read_point(part.words().list())) }
+  }
+}
+
+fn Draft.read_line(edit self, line: Str, line_number: Int) {
+  words = line.words().list()
+  keyword = words.first() else return
+  match keyword {
+    "name" => set_once(edit @name, words[1..].join(" "), keyword)
+    "fill" => {
+      milliliters = read_number(only_value(words), "the fill", 0.001, 1e10)
+      set_once(edit @fill_nanoliters, thousandths(milliliters * 1000.0), keyword)
+    }
+    "tube" => set_once(edit @diameter, read_length(only_value(words), "the diameter", 1), keyword)
+    "bend" =>
+      set_once(edit @min_bend_radius, read_length(only_value(words), "the radius", 1), keyword)
+    "pump" => set_once(edit @pump, read_point(words[1..]), keyword)
+    "hold" => @holds.push(read_hold(words[1..]))
+    "outline" => @sketches.push(Sketch {
+      line: line_number,
+      height: read_length(only_value(words), "the height"),
+    })
+    _ if keyword[0] is '0'..='9' | '-' | '+' | '.' | ',' => @read_points(line)
+    else => fail BadLine {
+      problem: "expected name, fill, tube, bend, pump, hold, outline or a point, but found \"{keyword}\"",
+    }
+  }
+}
+
+// Outlines are numbered from 1, at the bottom.
+fn complaint(at: Size, sketch: Sketch, problem: Str) -> Text {
+  "outline {at + 1} (line {sketch.line}) {problem}"
+}
+
+// Names every outline that's at fault, so that the designer can mend them all at once.
+fn check_stack(sketches: [Sketch]) -> List<Section> {
+  var stack = List<Section>(), problems = List<Text>()
+  for at, sketch in sketches {
+    if at > 0 and sketch.height <= sketches[at - 1].height {
+      problems.push(complaint(at, sketch, "isn't higher than the one before it"))
+    }
+
+    checked = Outline(sketch.points) catch flaw {
+      problems.push(complaint(at, sketch, flaw.message()))
+      continue
+    }
+
+    stack.push(Section { height: sketch.height, outline: checked })
+  }
+
+  if not problems.is_empty() { fail Refusal { problems } }
+  if stack.size < 2 { fail refusal("a cavity needs at least two outlines") }
+
+  stack
+}
+
+fn missing(keyword: Str, meaning: Str) -> Refusal {
+  refusal("the design has no {keyword} line, which gives {meaning}")
+}
+
+pub fn read_design(text: Str) -> Design {
+  var draft = Draft {}
+  for at, line in text.trim_prefix("\u{feff}").lines() {
+    draft.read_line(unicode.trim(line.cut('#').0), at + 1) catch e {
+      fail refusal("line {at + 1}: {e.problem}")
+    }
+  }
+
+  stack = check_stack(draft.sketches)
+  fill_nanoliters = draft.fill_nanoliters else fail missing("fill", "the volume in ml")
+  diameter = draft.diameter else fail missing("tube", "the tube's outer diameter in mm")
+  min_bend_radius =
+    draft.min_bend_radius else fail missing("bend", "the tightest bend radius in mm")
+  if draft.holds.is_empty() { fail missing("hold", "a tilt in degrees") }
+
+  Design {
+    name: draft.name,
+    fill_nanoliters,
+    tubing: Tubing { diameter, min_bend_radius },
+    pump: draft.pump,
+    holds: draft.holds,
+    stack,
+  }
+}

@@ -1,0 +1,75 @@
+import ./shapes { points }
+
+const settings = "fill 30\ntube 1.6\nbend 25\nhold 0\n"
+const square = "0 0; 9 0; 9 9; 0 9"
+const bow_tie = "0 0; 9 9; 9 0; 0 9"
+
+fn problems(text: Str) -> List<Text> {
+  _ = read_design(text) catch e { return e.problems }
+  []
+}
+
+test "reads every kind of line, with decimal commas, comments and Windows line ends" {
+  design = read_design(
+    """
+      \u{feff}name Cœur d'été  # pour 2027
+      fill 7,5
+      tube 1,6
+      bend 25
+      pump 1 -0,0126
+
+      hold 0
+      hold 22,5 toward -90 weight 3
+      outline 0
+        0 0; 9 0;
+        0 9
+      outline 40,25
+        {square}
+      """.replace("\n", "\r\n")
+  )
+
+  expect design.name == "Cœur d'été" and design.fill_nanoliters == 7_500_000
+  expect design.tubing == Tubing { diameter: 1600, min_bend_radius: 25_000 }
+  expect design.pump == Point { x: 1000, y: -13 }
+  expect design.holds == [Hold { tilt: 0.0 }, Hold { tilt: 22.5, toward: -90.0, weight: 3.0 }]
+  expect design.stack.map(section => section.height) == [0, 40_250]
+  expect design.stack[0].outline.corners == points([(0, 0), (9, 0), (0, 9)])
+}
+
+test "every outline that crosses itself is refused by its number" (crossed: [Bool; 5]) {
+  var text: Text = settings, expected = List<Text>()
+  for at, is_crossed in crossed {
+    text += "outline {at}\n{if is_crossed { bow_tie } else { square }}\n"
+    if is_crossed {
+      edges = "the edge from (0, 0) to (9, 9) meets the edge from (9, 0) to (0, 9)"
+      expected.push("outline {at + 1} (line {5 + 2 * at}) crosses itself: {edges}")
+    }
+  }
+
+  expect problems(text) == expected
+}
+
+test "the stack has to rise" {
+  expect problems("{settings}outline 5\n{square}\noutline {each(5, 4)}\n{square}")
+    == ["outline 2 (line 7) isn't higher than the one before it"]
+  expect problems("{settings}outline 5\n{square}") == ["a cavity needs at least two outlines"]
+}
+
+test "a missing setting is named" {
+  line = settings.lines()[each(0..4)]
+  text = "{settings.replace(line, "")}outline 0\n{square}\noutline 9\n{square}"
+  expect problems(text)[0].starts_with("the design has no {line.cut(' ').0} line")
+}
+
+test "a bad line is refused by its number" {
+  expect problems("\nfill lots") == [`line 2: expected a number for the fill, but found "lots"`]
+  expect problems("fill 5 ml") == ["line 1: expected one number after fill"]
+  expect problems("fill 5\nfill 5") == ["line 2: fill is given twice"]
+  expect problems("hold 181") == ["line 1: the tilt must be from 0 to 180, but is 181"]
+  expect problems("tube 0") == ["line 1: the diameter must be from 0.001 to 10000, but is 0"]
+  expect problems("1 2") == ["line 1: a point comes before any outline"]
+  expect problems("outline 0\n1 2 3") == ["line 2: expected a point as two numbers, X Y"]
+
+  line = each("fill nan", "bend inf", "outline 1e300", "hold 5 toward", "hold 5 weight 0", "côté 3")
+  expect problems(line)[0].starts_with("line 1: ")
+}
