@@ -32,7 +32,7 @@ pub spec fn crosses_itself(corners: [Point]) -> Bool {
   }
 }
 
-fn find_crossing(corners: [Point]) -> (Edge, Edge)? {
+pub fn find_crossing(corners: [Point]) -> (Edge, Edge)? {
   claim (result is not none) == crosses_itself(corners)
   claim if result is some((one, other)) { share_a_point(one, other) }
 

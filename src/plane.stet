@@ -7,7 +7,10 @@ pub const max_micrometers = 10_000_000
 
 pub type Micrometers = Int where -max_micrometers <= it <= max_micrometers
 
-pub data Point { x: Micrometers, y: Micrometers }
+// There's room for the sum of two points, which stands for the point halfway between them.
+pub type Coordinate = Int where -2 * max_micrometers <= it <= 2 * max_micrometers
+
+pub data Point { x: Coordinate, y: Coordinate }
 pub data Edge { from: Point, to: Point }
 
 pub fn millimeters(length: Int) -> F64 { F64(length) / 1000.0 }

@@ -12,3 +12,20 @@ pub fn rectangle(width: Int, depth: Int) -> List<Point> {
     y: y * depth * 500,
   })
 }
+
+// A corner at each of these distances from the axis, evenly spaced around it.
+pub fn star(radii: [Int], turned_degrees: Int = 0) -> List<Point> {
+  List.filled_by(radii.size, at => {
+    angle = (F64(turned_degrees) + 360.0 * F64(at) / F64(radii.size)).to_radians()
+    radius = F64(radii[at] * 1000)
+    Point {
+      x: (radius * angle.cos()).round().to_int_clamped(),
+      y: (radius * angle.sin()).round().to_int_clamped(),
+    }
+  })
+}
+
+// A U that opens toward +y. It's 30 square, and its arms and its base are 10 thick.
+pub fn horseshoe() -> List<Point> {
+  points([(0, 0), (30, 0), (30, 30), (20, 30), (20, 10), (10, 10), (10, 30), (0, 30)])
+}
