@@ -1,4 +1,8 @@
 // Shapes that several tests use. Sizes are in millimeters.
+import random
+import ./cavity { Cavity }
+import ./design { Section }
+import ./outline { Outline }
 import ./plane { Point }
 
 pub fn points(pairs: [(Int, Int)]) -> List<Point> {
@@ -28,4 +32,21 @@ pub fn star(radii: [Int], turned_degrees: Int = 0) -> List<Point> {
 // A U that opens toward +y. It's 30 square, and its arms and its base are 10 thick.
 pub fn horseshoe() -> List<Point> {
   points([(0, 0), (30, 0), (30, 30), (20, 30), (20, 10), (10, 10), (10, 30), (0, 30)])
+}
+
+pub fn stack(levels: [(Int, List<Point>)]) -> List<Section> {
+  levels.map(((height, corners)) => Section { height: height * 1000, outline: Outline(corners) })
+}
+
+pub fn prism(corners: [Point], height: Int) -> Cavity {
+  Cavity(stack([(0, corners), (height, corners)]))
+}
+
+// A lumpy stack 20 to 60 high, with lobes, waists and twists. Its axis stays inside it.
+pub fn lumpy_stack(seed: u32) -> List<Section> {
+  var rng = random.new(seed)
+  stack(List.filled_by(rng.between(2, 4), at => {
+    widest = rng.between(8, 30)
+    (at * 20, star(List.filled_by(rng.between(5, 10), _ => rng.between(5, widest)), rng.below(360)))
+  }))
 }
