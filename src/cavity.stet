@@ -1,12 +1,11 @@
 // The cavity as a closed skin of triangles: a flat floor, a wall between each two outlines, and a
 // flat lid. From here on, lengths are millimeters in floats.
 import parallel
-import vectors { Vec3, vec3 }
+import vectors { vec3 }
 import ./design { Refusal, Section }
 import ./loft { Rung, loft }
 import ./plane { Edge, Point, millimeters, turn }
-
-pub type Vector = Vec3<F64>
+import ./space { Triangle, Vector }
 
 // Three vertices, which run counterclockwise when they're seen from inside the cavity.
 pub type Face = [Size; 3]
@@ -55,6 +54,10 @@ pub fn vector(point: Point, height: Int) -> Vector {
 
 pub fn Cavity.floor_height(self) -> F64 { @vertices[0].z }
 pub fn Cavity.lid_height(self) -> F64 { @vertices[@vertices.size - 1].z }
+
+pub fn Cavity.triangle(self, face: Face) -> Triangle {
+  Triangle { a: @vertices[face[0]], b: @vertices[face[1]], c: @vertices[face[2]] }
+}
 
 data Place { point: Point, height: Int }
 

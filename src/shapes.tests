@@ -1,9 +1,11 @@
 // Shapes that several tests use. Sizes are in millimeters.
 import random
+import vectors { vec3 }
 import ./cavity { Cavity }
 import ./design { Section }
 import ./outline { Outline }
 import ./plane { Point }
+import ./space { Vector }
 
 pub fn points(pairs: [(Int, Int)]) -> List<Point> {
   pairs.map(((x, y)) => Point { x: x * 1000, y: y * 1000 })
@@ -49,4 +51,9 @@ pub fn lumpy_stack(seed: u32) -> List<Section> {
     widest = rng.between(8, 30)
     (at * 20, star(List.filled_by(rng.between(5, 10), _ => rng.between(5, widest)), rng.below(360)))
   }))
+}
+
+// A point whose coordinates are all within `range` of zero.
+pub fn somewhere(edit rng: random.Rng, range: F64) -> Vector {
+  (vec3(rng.float(), rng.float(), rng.float()) - 0.5) * (2.0 * range)
 }

@@ -1,0 +1,63 @@
+// Segments and triangles in space, in millimeters. The check on a proposed tube rests on these
+// distances, so they're kept plain.
+import vectors { Vec3 }
+
+pub type Vector = Vec3<F64>
+
+pub data Segment { from: Vector, to: Vector }
+pub data Triangle { a: Vector, b: Vector, c: Vector }
+
+// Points to the side from which the corners run counterclockwise. Its length is twice the area.
+pub fn Triangle.normal(self) -> Vector { (@b - @a).cross(@c - @a) }
+
+pub fn Triangle.sides(self) -> [Segment; 3] {
+  [Segment { from: @a, to: @b }, Segment { from: @b, to: @c }, Segment { from: @c, to: @a }]
+}
+
+// Whether the point is straight in front of the triangle, or straight behind it.
+pub fn Triangle.is_facing(self, point: Vector) -> Bool {
+  normal = @normal()
+  @sides().all(side => (side.to - side.from).cross(point - side.from).dot(normal) >= 0.0)
+}
+
+fn Segment.at(self, fraction: F64) -> Vector { @from + (@to - @from) * fraction }
+
+fn point_to_segment(point: Vector, segment: Segment) -> F64 {
+  span = segment.to - segment.from
+  ahead = (point - segment.from).dot(span)
+  if ahead <= 0.0 { return (point - segment.from).length() }
+
+  (point - segment.at(min(ahead / span.length_squared(), 1.0))).length()
+}
+
+fn segment_to_segment(one: Segment, other: Segment) -> F64 {
+  var least = min(
+    min(point_to_segment(one.from, other), point_to_segment(one.to, other)),
+    min(point_to_segment(other.from, one), point_to_segment(other.to, one)),
+  )
+
+  // Unless they're parallel, they may come closest away from their ends.
+  span = other.to - other.from
+  across = (one.to - one.from).cross(span)
+  if across.length_squared() > 0.0 {
+    fraction = (other.from - one.from).cross(span).dot(across) / across.length_squared()
+    if 0.0 < fraction < 1.0 {
+      least = min(least, point_to_segment(one.at(fraction), other))
+    }
+  }
+
+  least
+}
+
+pub fn segment_to_triangle(segment: Segment, triangle: Triangle) -> F64 {
+  normal = triangle.normal() / triangle.normal().length()
+  start = (segment.from - triangle.a).dot(normal)
+  end = (segment.to - triangle.a).dot(normal)
+  if start * end < 0.0 and triangle.is_facing(segment.at(start / (start - end))) { return 0.0 }
+
+  var least = F64.infinity()
+  if triangle.is_facing(segment.from) { least = start.abs() }
+  if triangle.is_facing(segment.to) { least = min(least, end.abs()) }
+  for side in triangle.sides() { least = min(least, segment_to_segment(segment, side)) }
+  least
+}
