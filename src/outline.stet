@@ -76,3 +76,33 @@ pub fn Outline.new(points: [Point]) -> Outline {
 
   Outline { corners }
 }
+
+// Whether the point is inside the outline, and not on it.
+pub fn Outline.surrounds(self, point: Point) -> Bool {
+  var is_inside = false
+  for at in 0..@corners.size {
+    side = edge(@corners, at)
+    if side.has(point) { return false }
+
+    // Count the edges that a ray toward +x goes through.
+    rises = side.to.y > point.y
+    if (side.from.y > point.y) != rises and (turn(side.from, side.to, point) > 0) == rises {
+      is_inside = not is_inside
+    }
+  }
+
+  is_inside
+}
+
+// The center of the enclosed area, to within a micrometer.
+pub fn Outline.center(self) -> Point {
+  var x: i128 = 0, y: i128 = 0
+  for at in 2..@corners.size {
+    (a, b, c) = (@corners[0], @corners[at - 1], @corners[at])
+    x += i128(turn(a, b, c)) * (a.x + b.x + c.x)
+    y += i128(turn(a, b, c)) * (a.y + b.y + c.y)
+  }
+
+  whole = 3 * twice_area(@corners)
+  Point { x: Int(x / whole), y: Int(y / whole) }
+}

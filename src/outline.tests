@@ -1,4 +1,4 @@
-import ./shapes { points, rectangle }
+import ./shapes { horseshoe, points, rectangle }
 
 test "a bow tie crosses itself" {
   expect Outline(points([(0, 0), (2, 2), (2, 0), (0, 2)])) fails :crossing(_, _)
@@ -29,4 +29,12 @@ test "the starting corner, the direction and repeated points make no difference"
   var listed = corners[start..] + corners[..start] + [corners[start], corners[start]]
   if each(false, true) { listed.reverse() }
   expect Outline(listed).corners == corners
+}
+
+test "a horseshoe surrounds its arms, but not its gap, its edge or its own center" {
+  shoe = Outline(horseshoe())
+  expect points([(5, 10), (25, 29), (15, 5)]).all(point => shoe.surrounds(point))
+  expect not points([(15, 20), (15, 10), (0, 0), (-1, 10), (15, 30)])
+    .any(point => shoe.surrounds(point))
+  expect shoe.center() == Point { x: 15_000, y: 13_571 } and not shoe.surrounds(shoe.center())
 }
