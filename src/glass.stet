@@ -16,9 +16,9 @@ data Pane { face: Size, triangle: Triangle, normal: Vector, bounds: Bounds }
 // The nodes are listed depth first, so a miss jumps to `after`. A leaf has one pane.
 data Node { bounds: Bounds, after: Size, pane: Size? }
 
-pub type Glass { panes: List<Pane>, nodes: List<Node> }
+pub type Glass { pub readonly cavity: Cavity, panes: List<Pane>, nodes: List<Node> }
 
-pub fn Glass.new(cavity: Cavity) -> Glass {
+pub fn Glass.new(take cavity: Cavity) -> Glass {
   panes = List.filled_by(cavity.faces.size, face => {
     triangle = cavity.triangle(cavity.faces[face])
     (a, b, c) = (triangle.a, triangle.b, triangle.c)
@@ -26,7 +26,7 @@ pub fn Glass.new(cavity: Cavity) -> Glass {
     Pane { face, triangle, normal, bounds: Bounds { low: a.min(b).min(c), high: a.max(b).max(c) } }
   })
 
-  var glass = Glass { panes, nodes: [] }
+  var glass = Glass { cavity, panes, nodes: [] }
   glass.add_nodes(0, glass.panes.size)
   glass
 }

@@ -76,3 +76,6 @@ pub fn design_of(
 
 // A box that's 40 by 20, and 50 high.
 pub fn box() -> List<Section> { stack([(0, rectangle(40, 20)), (50, rectangle(40, 20))]) }
+
+// A horseshoe that's 10 high. Tipped 90° toward +y, its arms point down, and each holds 2 ml.
+pub fn two_wells() -> List<Section> { stack([(0, horseshoe()), (10, horseshoe())]) }
