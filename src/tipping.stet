@@ -1,0 +1,69 @@
+// Follows the perfume as a bottle is filled upright and slowly tipped. Which hollows it ends up in
+// depends on the way there, so it's carried from each small step to the next.
+import ./design { Hold }
+import ./glass { Glass }
+import ./liquid { Liquid, Nanoliters }
+import ./terrain { Terrain, up_at }
+
+// The perfume at rest at one tilt.
+pub type Settled { pub readonly terrain: Terrain, pub readonly liquid: Liquid }
+
+// Upright, every slice of the cavity is one polygon, so there's one pool wherever it's poured in.
+pub fn fill(glass: Glass, amount: Nanoliters) -> Settled {
+  claim result.liquid.total() == amount
+
+  terrain = Terrain(glass, up_at(0.0, 0.0))
+  var liquid = Liquid.empty(terrain.spills)
+  liquid.pour(0, amount)
+  Settled { terrain, liquid }
+}
+
+// Lets go of each hollow's perfume where it lay, and lets it settle at a nearby tilt.
+fn Settled.shifted(self, glass: Glass, tilt: F64, toward: F64) -> Settled {
+  claim result.liquid.total() == @liquid.total()
+
+  terrain = Terrain(glass, up_at(tilt, toward))
+  var liquid = Liquid.empty(terrain.spills)
+  for hollow, amount in @liquid.held {
+    if amount > 0 { liquid.pour(terrain.pit_for(@terrain, hollow), amount) }
+  }
+
+  Settled { terrain, liquid }
+}
+
+fn Settled.pool_count(self) -> Size {
+  var count = 0
+  for hollow, pool in @liquid.pools() {
+    if pool == hollow { count += 1 }
+  }
+
+  count
+}
+
+// Steps are measured in degrees.
+const long_step = 1.0
+const short_step = 1.0 / 64.0
+
+pub fn tip(glass: Glass, upright: Settled, hold: Hold) -> Settled {
+  claim result.liquid.total() == upright.liquid.total()
+
+  var settled = copy upright, tilt = 0.0, step = long_step
+  while tilt < hold.tilt {
+    next_tilt = min(tilt + step, hold.tilt)
+    next = settled.shifted(glass, next_tilt, hold.toward)
+
+    // How a pool divides is decided at the moment that a ridge breaks its surface, so close in on
+    // that.
+    has_divided = next.pool_count() > settled.pool_count()
+    if has_divided and step > short_step {
+      step /= 2.0
+      continue
+    }
+
+    settled = next
+    tilt = next_tilt
+    step = min(step * 2.0, long_step)
+  }
+
+  settled
+}

@@ -1,0 +1,75 @@
+import random
+import ./cavity { Cavity }
+import ./design { Section }
+import ./shapes { box, lumpy_stack, points, stack, two_wells }
+
+// Each pool's volume in ml, from the smallest up.
+fn pools(sections: [Section], milliliters: F64, hold: Hold) -> List<F64> {
+  glass = Glass(Cavity(sections))
+  liquid = tip(glass, fill(glass, (milliliters * 1e6).to_int_clamped()), hold).liquid
+  var volumes = Map<Size, Int>()
+  for hollow, pool in liquid.pools() {
+    volumes.get_or_insert(pool else continue, 0) += liquid.held[hollow]
+  }
+
+  volumes.values().sorted().map(volume => F64(volume) / 1e6)
+}
+
+fn are_near(found: [F64], expected: [F64], tolerance: F64) -> Bool {
+  found.size == expected.size
+    and every at, volume in found { volume.is_near(expected[at], tolerance) }
+}
+
+test "a box keeps one pool, all the way over" {
+  expect pools(box(), 7.0, Hold { tilt: each(0.0, 0.3, 90.0, 180.0), toward: each(0.0, 33.0) })
+    == [7.0]
+}
+
+test "a pool that's tipped over a ridge divides evenly between two like wells" {
+  expect are_near(pools(two_wells(), 2.0, Hold { tilt: 90.0, toward: 90.0 }), [1.0, 1.0], 0.002)
+}
+
+test "enough perfume covers the ridge" {
+  expect pools(two_wells(), 5.0, Hold { tilt: 90.0, toward: 90.0 }) == [5.0]
+}
+
+test "a hollow that the perfume never reaches stays dry" {
+  // The little that there is runs to the low side of the floor, and on into that side's arm.
+  expect pools(two_wells(), 0.01, Hold { tilt: 90.0, toward: 80.0 }) == [0.01]
+}
+
+// A box that's 20 by 10 and 20 high, with a chimney that's 10 by 10 on the half toward -x.
+fn boot() -> List<Section> {
+  var sections = stack([
+    (0, points([(0, 0), (20, 0), (20, 10), (0, 10)])),
+    (20, points([(0, 0), (20, 0), (20, 10), (0, 10)])),
+    (20, points([(0, 0), (10, 0), (10, 10), (0, 10)])),
+    (80, points([(0, 0), (10, 0), (10, 10), (0, 10)])),
+  ])
+  sections[2].height += 1
+  sections
+}
+
+test "a shoulder holds back what lies under its lip, and the rest runs on" {
+  // At 135° the shoulder keeps a wedge whose section is half of 10 by 10.
+  expect are_near(pools(boot(), 3.0, Hold { tilt: 135.0 }), [0.5, 2.5], 0.001)
+  expect are_near(pools(boot(), 0.4, Hold { tilt: 135.0 }), [0.4], 0.0)
+}
+
+// Seed 1172 was the worst of 3,000, at 0.005 ml: a spilling hollow is smallest between two steps.
+test "tipping divides the perfume as it does in steps that are twenty times shorter" {
+  seed = u32(each(1150..1200))
+  var rng = random.new(seed)
+  glass = Glass(Cavity(lumpy_stack(seed)))
+  upright = fill(glass, rng.between(1, glass.cavity.capacity_nanoliters / 4))
+  hold = Hold { tilt: F64(rng.between(1, 120)), toward: 360.0 * rng.float() }
+  var slow = copy upright
+  for at in 1..=hold.tilt.to_int_clamped() * 20 {
+    slow = slow.shifted(glass, F64(at) / 20.0, hold.toward)
+  }
+
+  quick = tip(glass, upright, hold)
+  expect every hollow, held in quick.liquid.held {
+    (held - slow.liquid.held[hollow]).abs() <= 10_000
+  }
+}
