@@ -3,6 +3,7 @@
 import ./design { Hold }
 import ./glass { Glass }
 import ./liquid { Liquid, Nanoliters }
+import ./space { Vector }
 import ./terrain { Terrain, up_at }
 
 // The perfume at rest at one tilt.
@@ -66,4 +67,11 @@ pub fn tip(glass: Glass, upright: Settled, hold: Hold) -> Settled {
   }
 
   settled
+}
+
+// What's left when the tube, with its mouth here, draws air.
+pub fn Settled.after_spraying(self, glass: Glass, mouth: Vector) -> Liquid {
+  var left = copy @liquid
+  _ = left.spray(@terrain.intake(glass, mouth))
+  left
 }

@@ -1,0 +1,46 @@
+// A design made solid: its glass, its pump, and its perfume at rest in each way that it's held.
+import parallel
+import ./cavity { Cavity }
+import ./design { Design, Hold, refusal }
+import ./glass { Glass }
+import ./tipping { Settled, fill, tip }
+import ./tube { Mount, Tube }
+
+pub data Pose { hold: Hold, settled: Settled }
+
+pub data Bottle { glass: Glass, mount: Mount, upright: Settled, poses: List<Pose> }
+
+// Shows nanoliters as milliliters, to the nearest microliter.
+pub fn milliliters(nanoliters: F64) -> Text { "{(nanoliters / 1e6).to_fixed(3)} ml" }
+
+pub fn Bottle.new(design: Design) -> Bottle {
+  claim if succeeds { result.mount.tubing == design.tubing }
+  claim if succeeds {
+    every pose in result.poses { pose.settled.liquid.total() == design.fill_nanoliters }
+  }
+
+  glass = Glass(Cavity(design.stack))
+  mount = Mount(design)
+
+  if design.fill_nanoliters > glass.cavity.capacity_nanoliters {
+    // It's rounded down, so that the amount named does fit.
+    capacity = milliliters(F64(glass.cavity.capacity_nanoliters / 1000 * 1000))
+    fail refusal("the fill doesn't fit: the cavity holds {capacity}")
+  }
+
+  upright = fill(glass, design.fill_nanoliters)
+  poses = parallel.map(design.holds, hold => Pose { hold, settled: tip(glass, upright, hold) })
+  Bottle { glass, mount, upright, poses }
+}
+
+// The nanoliters that a tube strands, averaged over the holds by their weights.
+pub fn Bottle.mean_stranded(self, tube: Tube) -> F64 {
+  mouth = @mount.mouth(tube)
+  var total = 0.0, weight = 0.0
+  for pose in @poses {
+    total += pose.hold.weight * F64(pose.settled.after_spraying(@glass, mouth).held.sum())
+    weight += pose.hold.weight
+  }
+
+  total / weight
+}

@@ -1,0 +1,50 @@
+import random
+import ./design { Refusal }
+import ./plane { Point }
+import ./shapes { box, design_of, points, stack, two_wells }
+
+test "a bottle may be filled to the brim, and no further" {
+  expect Bottle(design_of(box(), 40, [Hold { tilt: 33.0 }])).poses.size == 1
+  expect Bottle(design_of(box(), 41)) fails Refusal {
+    problems: ["the fill doesn't fit: the cavity holds 40.000 ml"],
+  }
+}
+
+test "the mean goes by the holds' weights" {
+  // A mouth 5 off the floor leaves 4 ml upright, and 36 ml upside down.
+  holds = [Hold { tilt: 0.0, weight: 3.0 }, Hold { tilt: 180.0 }]
+  expect Bottle(design_of(box(), 38, holds)).mean_stranded(Tube { length: 450 }) == 12e6
+}
+
+test "the well that the tube isn't in stays full" {
+  design = design_of(two_wells(), 5, [Hold { tilt: 90.0, toward: 90.0 }])
+  bottle = Bottle(Design { ..design, pump: Point { x: 5000, y: 27_000 } })
+  expect bottle.mean_stranded(Tube { length: 50 }) == 2_300_000.0
+}
+
+// Tipped 90° toward -y, a comb is a row of columns with floors at different heights. Once it has
+// been sprayed, a column stays wet up to the mouth, or to the highest floor between it and the
+// mouth.
+test "a full comb strands what a model of its columns does" (seed: u32) {
+  var rng = random.new(seed), corners = points([(80, 30), (0, 30)])
+  floors = List.filled_by(8, _ => 4 * rng.below(6))
+  for column, floor in floors {
+    for x in [column, column + 1] { corners.push(Point { x: x * 10_000, y: floor * 1000 }) }
+  }
+
+  mouth_column = rng.below(8)
+  mouth_level = rng.between(floors[mouth_column] + 1, 29)
+  var expected = 0
+  for column, floor in floors {
+    between = floors[min(column, mouth_column)..=max(column, mouth_column)]
+    expected += (max(mouth_level, between.max() else 0) - floor) * 100_000
+  }
+
+  bottle = Bottle(Design {
+    ..design_of(stack([(0, corners), (10, corners)]), holds: [Hold { tilt: 90.0, toward: 270.0 }]),
+    fill_nanoliters: floors.sum(floor => 30 - floor) * 100_000,
+    pump: Point { x: mouth_column * 10_000 + 5000, y: mouth_level * 1000 },
+  })
+
+  expect bottle.mean_stranded(Tube { length: 50 }) == F64(expected)
+}
