@@ -1,0 +1,153 @@
+// Searches for the tube that strands the least. Every straight tube is tried. Bent ones are sampled
+// all around the pump, and the best in each sector are then improved by differential evolution.
+import parallel
+import random
+import ./bottle { Bottle }
+import ./design { refusal }
+import ./fitting { ample_length, fit, round_down }
+import ./tube { Bend, Tube }
+
+// The tube to use, and the best straight one to compare it with. They may be the same.
+pub data Proposal { tube: Tube, straight: Tube }
+
+pub fn propose(bottle: Bottle, effort: Effort = Effort {}) -> Proposal {
+  claim if succeeds { bottle.mount.stays_inside(result.tube, bottle.glass.cavity) }
+  claim if succeeds and result.tube.bend is some(bend) {
+    bend.radius * 100 >= bottle.mount.tubing.min_bend_radius
+  }
+
+  claim if succeeds and result.tube != result.straight {
+    bottle.mean_stranded(result.tube) < bottle.mean_stranded(result.straight)
+  }
+
+  ample = ample_length(bottle.glass, bottle.mount)
+  longest = fit(bottle.glass, bottle.mount, Tube { length: ample })
+    else fail refusal("no tube fits: the glass is too close to the pump for this diameter")
+  straight = best_straight(bottle, longest.length)
+  bent = best_bent(Search { bottle, effort, ample, deepest_start: longest.length }) else straight
+
+  tube = if is_worth_bending(bottle, bent, straight, longest.length) { bent } else { straight }
+  if not bottle.mount.accepts(tube, bottle.glass.cavity) {
+    panic("the search made a tube that doesn't fit")
+  }
+
+  Proposal { tube, straight }
+}
+
+// A bent tube can often creep closer to the floor just because lengths are rounded. So it has to
+// save more than a tenth of a millimeter of the straight one is worth.
+fn is_worth_bending(bottle: Bottle, bent: Tube, straight: Tube, longest: Int) -> Bool {
+  with_bent = bottle.mean_stranded(bent)
+  with_straight = bottle.mean_stranded(straight)
+  next_length = if straight.length > 1 { straight.length - 1 } else { min(2, longest) }
+  with_next = bottle.mean_stranded(Tube { length: next_length })
+  with_bent < with_straight and with_straight - with_bent > with_next - with_straight
+}
+
+// Lower is better. Where the mouth is dry, all tubes strand the same, so the distance to the
+// nearest pool leads the search toward it.
+type Score = (F64, F64)
+
+fn score(bottle: Bottle, tube: Tube) -> Score {
+  mouth = bottle.mount.mouth(tube)
+  var nearest = F64.infinity()
+  for pose in bottle.poses {
+    for hollow, held in pose.settled.liquid.held {
+      if held == 0 { continue }
+      bottom = bottle.glass.cavity.vertices[pose.settled.terrain.deepest(hollow)]
+      nearest = min(nearest, (bottom - mouth).length_squared())
+    }
+  }
+
+  (bottle.mean_stranded(tube), nearest)
+}
+
+fn best_straight(bottle: Bottle, longest: Int) -> Tube {
+  scores = parallel.filled_by(longest, at => score(bottle, Tube { length: at + 1 }))
+  best = scores.find_min_by(it => it) else panic("a tube that fits has some length")
+  Tube { length: best + 1 }
+}
+
+// The search for a bent tube. Lengths are in tenths of a millimeter.
+data Search { bottle: read Bottle, effort: Effort, ample: Int, deepest_start: Int }
+
+// A bent tube as five numbers from 0 to 1: its direction, its lean, where its bend starts, the
+// bend's radius, and how much of the way to the glass it goes. The direction wraps around. The
+// others are clamped, so that many tries land right on a limit, where the best tube often is.
+type Genes = [F64; 5]
+
+data Trial { genes: Genes, tube: Tube, score: Score }
+
+fn Search.trial(self, genes: Genes) -> Trial? {
+  (glass, mount) = (@bottle.glass, @bottle.mount)
+  tightest = mount.tightest_radius()
+  bend = Bend {
+    toward: round_down(genes[0] * 3600.0).floor_mod(3600),
+    lean: 1 + round_down(899.0 * unit(genes[1]).powi(2)),
+    start: round_down(F64(@deepest_start) * unit(genes[2])),
+    radius: tightest + round_down(F64(2 * @ample) * unit(genes[3]).powi(3)),
+  }
+
+  var tube = try fit(glass, mount, Tube { length: @ample, bend })
+  length = round_down(F64(tube.length) * unit(genes[4]))
+  if length < tube.length { tube = try fit(glass, mount, Tube { ..tube, length }) }
+  Trial { genes, tube, score: score(@bottle, tube) }
+}
+
+fn unit(gene: F64) -> F64 { gene.clamp(0.0, 1.0) }
+
+// How hard to search. Tests ask for less.
+pub data Effort { sectors: Size = 12, samples: Size = 2000, generations: Size = 120 }
+
+const population = 24
+
+fn best_bent(search: Search) -> Tube? {
+  winners = parallel.filled_by(search.effort.sectors, sector => search.best_in(sector))
+  winners.filter_map(it => it).min_by(trial => trial.score)?.tube
+}
+
+// The random numbers are seeded, so a design always gets the same tube.
+fn Search.best_in(self, sector: Size) -> Trial? {
+  var rng = random.new(u64(sector)), trials = List<Trial>()
+  for _ in 0..@effort.samples {
+    direction = (F64(sector) + rng.float()) / F64(@effort.sectors)
+    genes = [
+      direction,
+      rng.float(),
+      1.1 * rng.float() - 0.1,
+      2.0 * rng.float() - 1.0,
+      3.0 * rng.float(),
+    ]
+    if @trial(genes) is some(trial) { trials.push(trial) }
+  }
+
+  trials.sort_by(trial => trial.score)
+  trials.truncate(population)
+  for _ in 0..@effort.generations {
+    for at in 0..trials.size {
+      child = @trial(offspring(trials, at, edit rng)) else continue
+      if child.score <= trials[at].score { trials[at] = child }
+    }
+  }
+
+  trials.min_by(trial => trial.score)
+}
+
+// Moves a trial toward a better one, and on by the difference between two others.
+fn offspring(trials: [Trial], at: Size, edit rng: random.Rng) -> Genes {
+  var leader = rng.below(trials.size)
+  for _ in 0..3 {
+    rival = rng.below(trials.size)
+    if trials[rival].score < trials[leader].score { leader = rival }
+  }
+
+  (one, other) = (rng.below(trials.size), rng.below(trials.size))
+  stride = 0.4 + 0.6 * rng.float()
+  var genes = trials[at].genes
+  for k, edit gene in genes {
+    pull = trials[leader].genes[k] - gene + trials[one].genes[k] - trials[other].genes[k]
+    if rng.chance(0.9) { gene += stride * pull }
+  }
+
+  genes
+}
