@@ -101,6 +101,8 @@ pub fn Liquid.spray(edit self, intake: Intake) -> Nanoliters {
   claim result + @total() == old @total()
   claim @held[intake.hollow] == min(old @held[intake.hollow], intake.below)
 
+  claim @held.size == old @held.size and every hollow, had in old @held { @held[hollow] <= had }
+
   // A pool that the tube doesn't touch loses nothing.
   claim every hollow, had in old @held {
     if (old self).pool_over(hollow) != (old self).pool_over(intake.hollow) { @held[hollow] == had }
@@ -124,4 +126,36 @@ pub fn Liquid.spray(edit self, intake: Intake) -> Nanoliters {
   }
 
   sprayed
+}
+
+// What one pool holds, and how much of that can't be sprayed. `surface` names it, as in
+// `pool_over`.
+pub data Pool { surface: Size, volume: Nanoliters, stranded: Nanoliters }
+
+// Lists the pools, with what's left of each after spraying.
+pub fn Liquid.account(self, intake: Intake) -> List<Pool> {
+  require intake.hollow < @spills.size
+
+  claim result.sum(pool => pool.volume) == @total()
+  claim every pool in result { pool.stranded <= pool.volume }
+  claim every pool in result {
+    if @pool_over(intake.hollow) != pool.surface { pool.stranded == pool.volume }
+  }
+
+  var left = copy self, pools = List<Pool>()
+  _ = left.spray(intake)
+  for hollow, cover in @pools() {
+    invariant pools.sum(pool => pool.volume) == @held[..hollow].sum()
+
+    surface = cover else continue
+    (volume, stranded) = (@held[hollow], left.held[hollow])
+    if pools.find_where(pool => pool.surface == surface) is some(at) {
+      pools[at].volume += volume
+      pools[at].stranded += stranded
+    } else {
+      pools.push(Pool { surface, volume, stranded })
+    }
+  }
+
+  pools
 }

@@ -49,3 +49,8 @@ test "a mouth that's above its pool, or in a dry hollow, draws nothing" {
   var liquid = poured(0, 15)
   expect liquid.spray(each(Intake { hollow: 1, below: 6 }, Intake { hollow: 2, below: 0 })) == 0
 }
+
+test "each pool is listed with what's stranded of it" {
+  expect poured(0, 36).account(Intake { hollow: 1, below: 2 })
+    == [Pool { surface: 3, volume: 35, stranded: 12 }, Pool { surface: 2, volume: 1, stranded: 1 }]
+}
