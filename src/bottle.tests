@@ -1,13 +1,19 @@
 import random
 import ./design { Refusal }
 import ./plane { Point }
-import ./shapes { box, design_of, points, stack, two_wells }
+import ./shapes { box, design_of, points, rectangle, stack, two_wells }
 
 test "a bottle may be filled to the brim, and no further" {
   expect Bottle(design_of(box(), 40, [Hold { tilt: 33.0 }])).poses.size == 1
   expect Bottle(design_of(box(), 41)) fails Refusal {
     problems: ["the fill doesn't fit: the cavity holds 40.000 ml"],
   }
+}
+
+test "the fill line of a funnel is where the textbook puts it" {
+  // From a side of 10 to a side of 40 is 30 high, and holds 21 ml.
+  funnel = stack([(-5, rectangle(10, 10)), (45, rectangle(60, 60))])
+  expect Bottle(design_of(funnel, 21)).fill_line().is_near(25.0, 1e-6)
 }
 
 test "the mean goes by the holds' weights" {

@@ -1,0 +1,119 @@
+// Writes the report: the fill line, the air space, the tube, and the pools in each hold.
+import printf
+import unicode
+import ./bottle { Bottle, Pose, milliliters }
+import ./design { Design, Hold }
+import ./liquid { Pool }
+import ./search { Proposal }
+import ./space { Vector }
+import ./tube { Mount, Tenths, Tube }
+
+pub fn report(design: Design, bottle: Bottle, proposal: Proposal) -> Text {
+  var parts = List<Text>()
+  if design.name is some(name) { parts.push("{printf.replace_control_chars(name)}\n") }
+  parts.push(summary(design, bottle, proposal))
+  parts.push(describe_tube(bottle.mount, proposal.tube))
+  for pose in bottle.poses { parts.push(describe_pose(bottle, pose, proposal.tube)) }
+  parts.join("\n")
+}
+
+fn summary(design: Design, bottle: Bottle, proposal: Proposal) -> Text {
+  cavity = bottle.glass.cavity
+  (capacity, fill) = (F64(cavity.capacity_nanoliters), F64(design.fill_nanoliters))
+  line = bottle.fill_line()
+  stranded = bottle.mean_stranded(proposal.tube)
+  var rows: List<List<Text>> = [
+    ["Capacity", milliliters(capacity)],
+    ["Fill", milliliters(fill)],
+    [
+      "Fill line",
+      "{millimeters(line)}, which is {millimeters(cavity.lid_height() - line)} below the top",
+    ],
+    [
+      "Air space",
+      "{milliliters(capacity - fill)}, {percent(capacity - fill, capacity)} of the capacity",
+    ],
+    [
+      "Stranded",
+      "{milliliters(stranded)}, {percent(stranded, fill)} of the fill, on average over the holds",
+    ],
+  ]
+  if proposal.tube != proposal.straight {
+    straight = milliliters(bottle.mean_stranded(proposal.straight))
+    rows.push([
+      "",
+      "The best straight tube, {tenths(proposal.straight.length)} mm long, would strand {straight}.",
+    ])
+  }
+
+  unicode.format_table(rows, [])
+}
+
+fn describe_tube(mount: Mount, tube: Tube) -> Text {
+  var rows: List<List<Text>> = [
+    ["Length", "{tenths(tube.length)} mm, from the pump at {place(mount.pump)}"],
+  ]
+  if tube.bend is some(bend) {
+    rows.push(["Lean", "{tenths(bend.lean)}° toward {tenths(bend.toward)}°"])
+    rows.push([
+      "Bend",
+      "radius {tenths(bend.radius)} mm, starting {tenths(bend.start)} mm below the pump",
+    ])
+  } else {
+    rows.push(["Lean", "none: the tube is straight"])
+  }
+
+  rows.push(["Mouth", place(mount.mouth(tube))])
+  "Dip tube\n{indented(unicode.format_table(rows, []))}"
+}
+
+// Lists the pools twice: when the bottle is full, and when the tube has begun to draw air.
+fn describe_pose(bottle: Bottle, pose: Pose, tube: Tube) -> Text {
+  (terrain, full) = (pose.settled.terrain, pose.settled.liquid)
+  mouth = bottle.mount.mouth(tube)
+  intake = terrain.intake(bottle.glass, mouth)
+  left = pose.settled.after_spraying(bottle.glass, mouth)
+  var rows: List<List<Text>> = [["", "Pool", "Level", "Deepest point"]]
+  for (stage, liquid) in [("Full", full), ("Stranded", left)] {
+    under_mouth = liquid.pools()[intake.hollow]
+    for pool in liquid.account(intake).sorted_by(pool => -pool.volume) {
+      rows.push([
+        stage,
+        milliliters(F64(pool.volume)),
+        millimeters(terrain.level(pool.surface, liquid.held[pool.surface])),
+        place(bottle.glass.cavity.vertices[terrain.deepest(pool.surface)]),
+        fate(pool, is_under_mouth: under_mouth == pool.surface),
+      ])
+    }
+  }
+
+  stranded = F64(left.held.sum())
+  share = percent(stranded, F64(full.held.sum()))
+  heading = "{describe_hold(pose.hold)}: {milliliters(stranded)} stranded, {share} of the fill"
+  "{heading}\n{indented(unicode.format_table(rows, [:left, :right, :right]))}"
+}
+
+fn fate(pool: Pool, is_under_mouth: Bool) -> Str {
+  if pool.stranded < pool.volume { return "feeds the tube" }
+  if is_under_mouth { "below the mouth" } else { "cut off from the tube" }
+}
+
+fn describe_hold(hold: Hold) -> Text {
+  way: Text = if hold.tilt == 0.0 { "upright" } else { "at {hold.tilt}° toward {hold.toward}°" }
+  if hold.weight == 1.0 { "Held {way}" } else { "Held {way}, weight {hold.weight}" }
+}
+
+fn indented(lines: Str) -> Text { lines.lines().map(line => "  {line}\n").join("") }
+
+fn tenths(count: Tenths) -> Text { "{count / 10}.{count % 10}" }
+
+fn percent(part: F64, whole: F64) -> Text { "{(100.0 * part / whole).to_fixed(1)}%" }
+
+// Adding zero turns -0 into 0.
+fn hundredths(number: F64) -> Text { (number.round_to(2) + 0.0).to_fixed(2) }
+
+fn millimeters(length: F64) -> Text { "{hundredths(length)} mm" }
+
+fn place(point: Vector) -> Text {
+  "({hundredths(point.x)}, {hundredths(point.y)}, {hundredths(point.z)})"
+}

@@ -1,0 +1,59 @@
+import ./plane { Point }
+import ./shapes { box, design_of, two_wells }
+import ./tube { Bend }
+
+fn report_on(design: Design, tube: Tube, straight: Tube) -> Text {
+  report(design, Bottle(design), Proposal { tube, straight })
+}
+
+test "an upright box, with a straight tube" {
+  tube = Tube { length: 489 }
+  expect report_on(Design { ..design_of(box(), 30), name: "Boîte" }, tube, tube) == """
+    Boîte
+
+    Capacity   40.000 ml
+    Fill       30.000 ml
+    Fill line  37.50 mm, which is 12.50 mm below the top
+    Air space  10.000 ml, 25.0% of the capacity
+    Stranded   0.880 ml, 2.9% of the fill, on average over the holds
+
+    Dip tube
+      Length  48.9 mm, from the pump at (0.00, 0.00, 50.00)
+      Lean    none: the tube is straight
+      Mouth   (0.00, 0.00, 1.10)
+
+    Held upright: 0.880 ml stranded, 2.9% of the fill
+                     Pool     Level  Deepest point
+      Full      30.000 ml  37.50 mm  (-20.00, -10.00, 0.00)  feeds the tube
+      Stranded   0.880 ml   1.10 mm  (-20.00, -10.00, 0.00)  below the mouth
+
+    """
+}
+
+test "a bent tube is described, and compared with the straight one" {
+  bent = Tube { length: 237, bend: Bend { start: 50, radius: 100, lean: 900, toward: 1800 } }
+  text = report_on(design_of(box(), 30), bent, Tube { length: 489 })
+  expect text.contains("The best straight tube, 48.9 mm long, would strand 0.880 ml.")
+  expect text.contains("""
+    Dip tube
+      Length  23.7 mm, from the pump at (0.00, 0.00, 50.00)
+      Lean    90.0° toward 180.0°
+      Bend    radius 10.0 mm, starting 5.0 mm below the pump
+      Mouth   (-12.99, 0.00, 35.00)
+    """)
+}
+
+// The wells have level bottoms here, so any of their corners would do as the deepest point.
+test "a pool that divides as it's sprayed is listed in its parts" {
+  design = design_of(two_wells(), 5, [Hold { tilt: 90.0, toward: 90.0, weight: 2.5 }])
+  tube = Tube { length: 50 }
+  expect report_on(Design { ..design, pump: Point { x: 5000, y: 27_000 } }, tube, tube)
+    .ends_with("""
+      Held at 90° toward 90°, weight 2.5: 2.300 ml stranded, 46.0% of the fill
+                      Pool     Level  Deepest point
+        Full      5.000 ml  23.33 mm  (30.00, 30.00, 0.00)  feeds the tube
+        Stranded  2.000 ml  20.00 mm  (30.00, 30.00, 0.00)  cut off from the tube
+        Stranded  0.300 ml   3.00 mm  (10.00, 30.00, 0.00)  below the mouth
+
+      """)
+}
