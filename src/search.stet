@@ -69,7 +69,14 @@ fn best_straight(bottle: Bottle, longest: Int) -> Tube {
 }
 
 // The search for a bent tube. Lengths are in tenths of a millimeter.
-data Search { bottle: read Bottle, effort: Effort, ample: Int, deepest_start: Int }
+data Search {
+  bottle: read Bottle,
+  effort: Effort,
+  ample: Int,
+  deepest_start: Int,
+  // Among tubes that strand no more than this, the one that leans least is best.
+  good_enough: F64 = 0.0,
+}
 
 // A bent tube as five numbers from 0 to 1: its direction, its lean, where its bend starts, the
 // bend's radius, and how much of the way to the glass it goes. The direction wraps around. The
@@ -91,7 +98,12 @@ fn Search.trial(self, genes: Genes) -> Trial? {
   var tube = try fit(glass, mount, Tube { length: @ample, bend })
   length = round_down(F64(tube.length) * unit(genes[4]))
   if length < tube.length { tube = try fit(glass, mount, Tube { ..tube, length }) }
-  Trial { genes, tube, score: score(@bottle, tube) }
+  Trial { genes, tube, score: @score(tube) }
+}
+
+fn Search.score(self, tube: Tube) -> Score {
+  plain = score(@bottle, tube)
+  if plain.0 <= @good_enough { (@good_enough, F64(tube.bend?.lean else 0)) } else { plain }
 }
 
 fn unit(gene: F64) -> F64 { gene.clamp(0.0, 1.0) }
@@ -101,8 +113,19 @@ pub data Effort { sectors: Size = 12, samples: Size = 2000, generations: Size = 
 
 const population = 24
 
+// Within 1%, or within two microliters, since rounding a tube's length is worth more than that.
+fn nearly_as_little(stranded: F64) -> F64 { stranded + max(0.01 * stranded, 2000.0) }
+
+// Many tubes reach the same spot, and some by an extreme hook. So a second search looks for the
+// least lean that strands nearly as little as the best tube of the first.
 fn best_bent(search: Search) -> Tube? {
-  winners = parallel.filled_by(search.effort.sectors, sector => search.best_in(sector))
+  best = try search.run()
+  gentler = Search { ..search, good_enough: nearly_as_little(search.bottle.mean_stranded(best)) }
+  [best, gentler.run() else best].min_by(tube => gentler.score(tube))
+}
+
+fn Search.run(self) -> Tube? {
+  winners = parallel.filled_by(@effort.sectors, sector => @best_in(sector))
   winners.filter_map(it => it).min_by(trial => trial.score)?.tube
 }
 

@@ -22,6 +22,13 @@ test "in a tilted box the tube finds the low edge, even if there are only a few 
   expect 40_000.0 <= bottle.mean_stranded(propose(bottle, brief).tube) <= 43_000.0
 }
 
+// Bending at once and heading straight for the edge takes a lean of 22°.
+test "of the tubes that reach the low edge, one that leans little is chosen" {
+  set_time_limit(120s)
+  bottle = Bottle(design_of(box(), 30, [Hold { tilt: 45.0 }]))
+  expect propose(bottle).tube.bend is some(bend) and bend.lean < 225
+}
+
 test "the tube goes through a narrow waist before it bends" {
   gourd = stack([
     (0, rectangle(30, 30)),
