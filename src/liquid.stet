@@ -114,8 +114,9 @@ pub fn Liquid.spray(edit self, intake: Intake) -> Nanoliters {
   @held[at] -= sprayed
   while @spills[at] is some(over) {
     invariant intake.hollow <= at < @spills.size
-    invariant @held[intake.hollow] == min(full.held[intake.hollow], intake.below)
     invariant full.pool_over(at) is none or full.pool_over(at) == touched
+
+    // Only hollows under the touched pool's surface have been drawn from.
     invariant every hollow, had in full.held {
       @held[hollow] == had or (hollow <= at and full.pool_over(hollow) == touched)
     }

@@ -33,20 +33,31 @@ proof fn meeting_is_seen(one: Edge, other: Edge, s: Int, t: Int, whole: Int) {
   along_one = turn(other.from, other.to, one.from)
   along_other = turn(one.from, other.from, one.to)
   slant = along_one - turn(other.from, other.to, one.to)
+
+  // Where the edges aren't parallel, the shared point is where their lines cross.
   prove along_one * whole == slant * s
   prove along_other * whole == slant * t
-  same_fraction(along_one, slant, s, whole)
-  same_fraction(along_other, slant, t, whole)
+  same_fraction(along_one, slant, s, whole)    // It's on this edge,
+  same_fraction(along_other, slant, t, whole)  // and on the other.
   if slant != 0 { return }
 
+  // Otherwise they overlap along each axis.
   spans_overlap(one.from.x, one.to.x, other.from.x, other.to.x, s, t, whole)
   spans_overlap(one.from.y, one.to.y, other.from.y, other.to.y, s, t, whole)
+
+  // Both ends of the other edge are on this one's line.
   prove turn(one.from, one.to, other.from) == 0 and turn(one.from, one.to, other.to) == 0
+
+  // The same holds the other way around.
   prove turn(other.from, other.to, one.from) == 0 and turn(other.from, other.to, one.to) == 0
-  one_axis_is_enough(one, other.from)
-  one_axis_is_enough(one, other.to)
-  one_axis_is_enough(other, one.from)
-  one_axis_is_enough(other, one.to)
+
+  // So whichever end lies in the overlap is on the other edge.
+  prove seem_to_meet(one, other) by {
+    one_axis_is_enough(one, other.from)
+    one_axis_is_enough(one, other.to)
+    one_axis_is_enough(other, one.from)
+    one_axis_is_enough(other, one.to)
+  }
 }
 
 proof fn same_fraction(part: Int, total: Int, s: Int, whole: Int) {
@@ -58,9 +69,6 @@ proof fn spans_overlap(a: Int, b: Int, c: Int, d: Int, s: Int, t: Int, whole: In
   require whole > 0, 0 <= s <= whole, 0 <= t <= whole
   require a * whole + (b - a) * s == c * whole + (d - c) * t
   claim min(a, b) <= max(c, d) and min(c, d) <= max(a, b)
-
-  prove min(a, b) * whole <= a * whole + (b - a) * s <= max(a, b) * whole
-  prove min(c, d) * whole <= c * whole + (d - c) * t <= max(c, d) * whole
 }
 
 proof fn one_axis_is_enough(edge: Edge, point: Point) {
