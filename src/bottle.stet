@@ -14,7 +14,10 @@ pub data Bottle { glass: Glass, mount: Mount, upright: Settled, poses: List<Pose
 pub fn milliliters(nanoliters: F64) -> Text { "{(nanoliters / 1e6).to_fixed(3)} ml" }
 
 pub fn Bottle.new(design: Design) -> Bottle {
-  claim if succeeds { result.mount.tubing == design.tubing }
+  claim if succeeds {
+    result.mount.tubing == design.tubing and result.poses.size == design.holds.size
+  }
+
   claim if succeeds {
     every pose in result.poses { pose.settled.liquid.total() == design.fill_nanoliters }
   }
