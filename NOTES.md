@@ -22,3 +22,23 @@
 5. The proposed tube stays inside the cavity.
 6. The proposed tube bends no tighter than I allowed.
 7. The proposed tube never strands more than a plain straight one would.
+
+## Other rules that a user would notice
+- An outline that only touches itself counts as crossing itself. Every bad outline is named at once.
+- Lengths in a design are rounded to 0.001 mm, and have to be within 10 m of zero, which keeps the
+  test for crossing exact.
+- Corners of neighboring outlines are paired by where they lie, and not by their order in the file.
+  Two outlines for which no sound wall is found are refused by their numbers.
+- A fill that's more than the cavity holds is refused.
+- The bottle is tipped in steps of 1°, and of 1/64° where a pool divides. That can put a trapped pool
+  out by a few hundredths of a ml.
+- Perfume that overflows runs down the steepest edges, and drips from points that hang from above.
+  Over two lips of the same height, it all goes one way.
+- Air passes freely, nothing clings to the glass, and the tube neither displaces nor holds perfume.
+- Spraying stops when the level falls to the center of the mouth.
+- The tube's end counts as rounded, so the mouth stays at least the tube's radius from the glass.
+- A tube leans by at most 90°, and its bend's radius is always more than its own radius.
+- A tube's measures are in steps of 0.1 mm and 0.1°, and it's checked as printed.
+- Of tubes that strand within 1% or 0.002 ml of the least found, the least lean found is proposed.
+- A bent tube has to save more than 0.1 mm of the straight one's length is worth.
+- The same design always gets the same report.
