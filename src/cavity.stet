@@ -66,8 +66,8 @@ fn loft_all(stack: [Section]) -> List<List<Rung>> {
     parallel.filled_by(stack.size - 1, at => loft(stack[at].outline, stack[at + 1].outline))
   var walls = List<List<Rung>>(), problems = List<Text>()
   for at, attempt in attempts {
-    if attempt is some(rungs) {
-      walls.push(rungs)
+    if attempt is some(found) {
+      walls.push(found.folded)
     } else {
       pair = "outlines {at + 1} and {at + 2}"
       problems.push(

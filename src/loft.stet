@@ -1,18 +1,23 @@
 // Stretches a wall between two outlines. The wall is a ring of straight rungs, each from a lower
-// corner to an upper one, with a flat triangle between each rung and the next.
+// corner to an upper one, with a triangle or a panel between each rung and the next.
 import vectors { Vec2, vec2 }
 import ./outline { Outline, edge, find_crossing }
 import ./plane { Point }
 
-// From one rung to the next, exactly one end moves on to its outline's next corner.
+// From one rung to the next, one end moves on to its outline's next corner, which makes a triangle,
+// or both do, which makes a panel.
 pub data Rung { lower: Size, upper: Size }
+
+// `paired` has a rung for each two corners that belong together. `folded` also has one across each
+// panel, which leaves only triangles.
+pub data Loft { paired: List<Rung>, folded: List<Rung> }
 
 type Flat = Vec2<F64>
 
-data Wall { rungs: List<Rung>, stretch: F64 }
+data Candidate { loft: Loft, stretch: F64 }
 
-// Returns a wall that doesn't pass through itself, or none if it can't find one.
-pub fn loft(lower: Outline, upper: Outline) -> List<Rung>? {
+// Returns a wall that doesn't pass through itself when it's folded, or none if it can't find one.
+pub fn loft(lower: Outline, upper: Outline) -> Loft? {
   // Matching by shape suits outlines that grow or shift. Matching by place suits one that gains a
   // lobe.
   match_corners(lower, upper, by_shape(lower), by_shape(upper))
@@ -22,14 +27,14 @@ pub fn loft(lower: Outline, upper: Outline) -> List<Rung>? {
 
 // Takes the edges in the order of their headings, as paper wrapped around both outlines would. This
 // always works for convex outlines, however askew they are.
-fn wrap(lower: [Point], upper: [Point]) -> List<Rung>? {
+fn wrap(lower: [Point], upper: [Point]) -> Loft? {
   var rungs = List<Rung>(), i = 0, j = 0
   while i < lower.size or j < upper.size {
     rungs.push(Rung { lower: i % lower.size, upper: j % upper.size })
     if heading(lower, i) <= heading(upper, j) { i += 1 } else { j += 1 }
   }
 
-  if is_sound(lower, upper, rungs) { rungs } else { none }
+  if is_sound(lower, upper, rungs) { Loft { paired: rungs, folded: rungs } } else { none }
 }
 
 // An edge's angle from +y, from -180° to 180°. Around a convex Outline, it only grows.
@@ -59,7 +64,7 @@ fn by_shape(outline: Outline) -> List<Flat> {
 // from each such pair. The directions are askew, since straight sides would tie.
 const anchors: List<Flat> = [vec2(3.0, 1.0), vec2(-1.0, 3.0), vec2(-3.0, -1.0), vec2(1.0, -3.0)]
 
-fn match_corners(lower: Outline, upper: Outline, below: [Flat], above: [Flat]) -> List<Rung>? {
+fn match_corners(lower: Outline, upper: Outline, below: [Flat], above: [Flat]) -> Loft? {
   var walls = anchors.map(direction => {
     start = Rung { lower: farthest(below, direction), upper: farthest(above, direction) }
     tightest_wall(below, above, start)
@@ -67,7 +72,7 @@ fn match_corners(lower: Outline, upper: Outline, below: [Flat], above: [Flat]) -
 
   walls.sort_by(wall => wall.stretch)
 
-  walls.first_where(wall => is_sound(lower.corners, upper.corners, wall.rungs))?.rungs
+  walls.first_where(wall => is_sound(lower.corners, upper.corners, wall.loft.folded))?.loft
 }
 
 fn farthest(places: [Flat], direction: Flat) -> Size {
@@ -79,21 +84,21 @@ type Step = both | lower | upper
 
 // Walks once around both outlines, so that the squared distances between paired corners add up to
 // the least. Outlines of the same shape are thus joined corner to corner.
-fn tightest_wall(below: [Flat], above: [Flat], start: Rung) -> Wall {
+fn tightest_wall(below: [Flat], above: [Flat], start: Rung) -> Candidate {
   lows = below[start.lower..] + below[..=start.lower]
   highs = above[start.upper..] + above[..=start.upper]
   (steps, stretch) = cheapest_steps(lows, highs)
 
-  var rungs = List<Rung>(), i = below.size, j = above.size
+  var paired = List<Rung>(), folded = List<Rung>(), i = below.size, j = above.size
   while i > 0 or j > 0 {
     step = steps[i][j]
     if step is not :both {
       if step is :lower { i -= 1 } else { j -= 1 }
     } else {
-      // Four corners needn't be in one plane, so they're split along their shorter diagonal.
+      // A panel is folded along its shorter diagonal.
       is_lower_first =
         (lows[i] - highs[j - 1]).length_squared() <= (lows[i - 1] - highs[j]).length_squared()
-      rungs.push(
+      folded.push(
         if is_lower_first {
           Rung { lower: i, upper: j - 1 }
         } else {
@@ -104,16 +109,16 @@ fn tightest_wall(below: [Flat], above: [Flat], start: Rung) -> Wall {
       j -= 1
     }
 
-    rungs.push(Rung { lower: i, upper: j })
+    paired.push(Rung { lower: i, upper: j })
+    folded.push(Rung { lower: i, upper: j })
   }
 
-  rungs.reverse()
-  for edit rung in rungs {
-    rung.lower = (rung.lower + start.lower) % below.size
-    rung.upper = (rung.upper + start.upper) % above.size
-  }
+  rings = [paired, folded].map(walk => walk.reversed().map(rung => Rung {
+    lower: (rung.lower + start.lower) % below.size,
+    upper: (rung.upper + start.upper) % above.size,
+  }))
 
-  Wall { rungs, stretch }
+  Candidate { loft: Loft { paired: rings[0], folded: rings[1] }, stretch }
 }
 
 // Returns the last step of the cheapest walk to each pair of corners, and the whole walk's cost.
@@ -148,8 +153,9 @@ fn cheapest_steps(lows: [Flat], highs: [Flat]) -> (List<List<Step>>, F64) {
 // A rung, by its two ends.
 data Ends { low: Point, high: Point }
 
-// Whether every level slice of the wall is a polygon that doesn't cross itself. It's enough that
-// the middle slice doesn't, and that no rung runs into a triangle on the way up or down from there.
+// Whether every level slice of a folded wall is a polygon that doesn't cross itself. It's enough
+// that the middle slice doesn't, and that no rung runs into a triangle on the way up or down from
+// there.
 fn is_sound(lower: [Point], upper: [Point], rungs: [Rung]) -> Bool {
   ends = rungs.map(rung => Ends { low: lower[rung.lower], high: upper[rung.upper] })
   middle = ends.map(rung => Point { x: rung.low.x + rung.high.x, y: rung.low.y + rung.high.y })

@@ -1,7 +1,9 @@
 import random
-import ./shapes { horseshoe, points, rectangle, star }
+import ./shapes { horseshoe, lumpy_stack, points, rectangle, star }
 
-fn wall(lower: Outline, upper: Outline) -> List<Rung> { loft(lower, upper) else panic("no wall") }
+fn wall(lower: Outline, upper: Outline) -> List<Rung> {
+  loft(lower, upper)?.folded else panic("no wall")
+}
 
 // Slices the wall at a hundred heights. The slices are scaled up, so that nothing is rounded.
 fn slices_are_simple(lower: [Point], upper: [Point], rungs: [Rung]) -> Bool {
@@ -22,6 +24,19 @@ test "outlines of the same shape are joined corner to corner" {
   rungs = wall(Outline(horseshoe()), Outline(moved))
   expect rungs.size == 16 and rungs.has(Rung { lower: 0, upper: 0 })
   expect rungs.count(rung => rung.lower == rung.upper) == 8
+}
+
+test "folding a wall only adds a rung across each panel" (seed: u32) {
+  sections = lumpy_stack(seed)
+  found = loft(sections[0].outline, sections[1].outline) else panic("no wall")
+  var panels = 0
+  for at, rung in found.paired {
+    next = found.paired[(at + 1) % found.paired.size]
+    if next.lower != rung.lower and next.upper != rung.upper { panels += 1 }
+  }
+
+  expect found.folded.filter(rung => found.paired.has(rung)) == found.paired
+  expect found.folded.size == found.paired.size + panels
 }
 
 test "a round neck can stand on a square or a horseshoe" {
