@@ -36,6 +36,16 @@ pub fn horseshoe() -> List<Point> {
   points([(0, 0), (30, 0), (30, 30), (20, 30), (20, 10), (10, 10), (10, 30), (0, 30)])
 }
 
+// Turns corners around the axis, and scales them.
+pub fn turned(corners: [Point], degrees: Int, scale: F64 = 1.0) -> List<Point> {
+  angle = F64(degrees).to_radians()
+  (cos, sin) = (scale * angle.cos(), scale * angle.sin())
+  corners.map(corner => Point {
+    x: (F64(corner.x) * cos - F64(corner.y) * sin).round().to_int_clamped(),
+    y: (F64(corner.x) * sin + F64(corner.y) * cos).round().to_int_clamped(),
+  })
+}
+
 pub fn stack(levels: [(Int, List<Point>)]) -> List<Section> {
   levels.map(((height, corners)) => Section { height: height * 1000, outline: Outline(corners) })
 }
@@ -51,6 +61,30 @@ pub fn lumpy_stack(seed: u32) -> List<Section> {
     widest = rng.between(8, 30)
     (at * 20, star(List.filled_by(rng.between(5, 10), _ => rng.between(5, widest)), rng.below(360)))
   }))
+}
+
+// A block with a narrow notch, one of whose sides is twice as long as the other.
+pub fn notched_block() -> List<Point> {
+  points([(-20, -10), (20, -10), (20, 50), (1, 50), (0, 10), (0, 30), (-20, 30)])
+}
+
+// A stack 20 to 60 high, in which each outline is the one below, turned either way and scaled.
+pub fn twisted_stack(seed: u32) -> List<Section> {
+  var rng = random.new(seed)
+  var corners = match rng.below(4) {
+    0 => rectangle(rng.between(10, 60), rng.between(10, 60))
+    1 => star(List.filled(rng.between(3, 8), 20))
+    2 => star([30, 12, 30, 12, 30, 12, 30, 12])
+    else => notched_block()
+  }
+
+  var levels = List<(Int, List<Point>)>()
+  for at in 0..rng.between(2, 4) {
+    levels.push((at * 20, corners))
+    corners = turned(corners, rng.between(-30, 30), 0.8 + 0.4 * rng.float())
+  }
+
+  stack(levels)
 }
 
 // A point whose coordinates are all within `range` of zero.
