@@ -4,11 +4,9 @@ import parallel
 import vectors { vec3 }
 import ./design { Refusal, Section }
 import ./loft { Rung, loft }
+import ./mesh { Face }
 import ./plane { Edge, Point, millimeters, turn }
 import ./space { Triangle, Vector }
-
-// Three vertices, which run counterclockwise when they're seen from inside the cavity.
-pub type Face = [Size; 3]
 
 pub type Cavity {
   pub readonly vertices: List<Vector>,

@@ -2,7 +2,7 @@
 // the search asks this many thousands of times.
 import vectors { vec3 }
 import ./cavity { Cavity }
-import ./space { Segment, Triangle, Vector }
+import ./space { Bounds, Segment, Triangle, Vector }
 
 // A ball that sets out from `from`. Its direction has length 1.
 pub data Ball { from: Vector, direction: Vector, radius: F64 }
@@ -10,7 +10,6 @@ pub data Ball { from: Vector, direction: Vector, radius: F64 }
 // `face` is a position in the cavity's faces, and `distance` is how far the ball has moved.
 pub data Contact { face: Size, distance: F64 }
 
-data Bounds { low: Vector, high: Vector }
 data Pane { face: Size, triangle: Triangle, normal: Vector, bounds: Bounds }
 
 // The nodes are listed depth first, so a miss jumps to `after`. A leaf has one pane.
@@ -21,21 +20,14 @@ pub type Glass { pub readonly cavity: Cavity, panes: List<Pane>, nodes: List<Nod
 pub fn Glass.new(take cavity: Cavity) -> Glass {
   panes = List.filled_by(cavity.faces.size, face => {
     triangle = cavity.triangle(cavity.faces[face])
-    (a, b, c) = (triangle.a, triangle.b, triangle.c)
     normal = triangle.normal() / triangle.normal().length()
-    Pane { face, triangle, normal, bounds: Bounds { low: a.min(b).min(c), high: a.max(b).max(c) } }
+    Pane { face, triangle, normal, bounds: triangle.bounds() }
   })
 
   var glass = Glass { cavity, panes, nodes: [] }
   glass.add_nodes(0, glass.panes.size)
   glass
 }
-
-fn Bounds.join(self, other: Bounds) -> Bounds {
-  Bounds { low: @low.min(other.low), high: @high.max(other.high) }
-}
-
-fn Bounds.center(self) -> Vector { (@low + @high) / 2.0 }
 
 // Halves the panes from `start` to `end` across the axis that they're most spread along.
 fn Glass.add_nodes(edit self, start: Size, end: Size) {
@@ -64,7 +56,7 @@ pub fn Glass.first_contact(self, ball: Ball, range: F64, counts: fn(Size) -> Boo
   var first: Contact? = none, limit = range, at = 0
   while at < @nodes.size {
     node = @nodes[at]
-    if not node.bounds.is_in_way(ball, slowness, limit) {
+    if not node.is_in_way(ball, slowness, limit) {
       at = node.after
       continue
     }
@@ -82,10 +74,10 @@ pub fn Glass.first_contact(self, ball: Ball, range: F64, counts: fn(Size) -> Boo
   first
 }
 
-fn Bounds.is_in_way(self, ball: Ball, slowness: Vector, limit: F64) -> Bool {
+fn Node.is_in_way(self, ball: Ball, slowness: Vector, limit: F64) -> Bool {
   margin = vec3(ball.radius, ball.radius, ball.radius)
-  to_low = (@low - margin - ball.from).times(slowness)
-  to_high = (@high + margin - ball.from).times(slowness)
+  to_low = (@bounds.low - margin - ball.from).times(slowness)
+  to_high = (@bounds.high + margin - ball.from).times(slowness)
   (enter, leave) = (to_low.min(to_high), to_low.max(to_high))
   max(max(enter.x, enter.y), max(enter.z, 0.0)) <= min(min(leave.x, leave.y), min(leave.z, limit))
 }

@@ -7,6 +7,19 @@ pub type Vector = Vec3<F64>
 pub data Segment { from: Vector, to: Vector }
 pub data Triangle { a: Vector, b: Vector, c: Vector }
 
+// A box whose sides run along the axes.
+pub data Bounds { low: Vector, high: Vector }
+
+pub fn Bounds.join(self, other: Bounds) -> Bounds {
+  Bounds { low: @low.min(other.low), high: @high.max(other.high) }
+}
+
+pub fn Bounds.center(self) -> Vector { (@low + @high) / 2.0 }
+
+pub fn Triangle.bounds(self) -> Bounds {
+  Bounds { low: @a.min(@b).min(@c), high: @a.max(@b).max(@c) }
+}
+
 // Points to the side from which the corners run counterclockwise. Its length is twice the area.
 pub fn Triangle.normal(self) -> Vector { (@b - @a).cross(@c - @a) }
 
