@@ -1,4 +1,4 @@
-import ./shapes { horseshoe, lumpy_stack, points, prism, rectangle, stack }
+import ./shapes { banded_stack, horseshoe, lumpy_stack, points, prism, rectangle, stack }
 
 test "a prism holds its area times its height" {
   expect prism(rectangle(40, 20), 50).capacity_nanoliters == 40_000_000
@@ -25,7 +25,7 @@ test "corners in the middle of straight sides are kept" {
 }
 
 test "the skin is closed: each edge is used once in each direction" (seed: u32) {
-  cavity = Cavity(lumpy_stack(seed))
+  cavity = Cavity(each(lumpy_stack(seed), banded_stack(seed)))
   var edges = Set<(Size, Size)>()
   for face in cavity.faces {
     for k in 0..3 { edges.add((face[k], face[(k + 1) % 3])) }

@@ -68,6 +68,11 @@ pub fn notched_block() -> List<Point> {
   points([(-20, -10), (20, -10), (20, 50), (1, 50), (0, 10), (0, 30), (-20, 30)])
 }
 
+// A notched block that's twisted enough for its wall to be cut into bands.
+pub fn banded_stack(seed: u32) -> List<Section> {
+  stack([(0, turned(notched_block(), 20)), (20, turned(notched_block(), 27 + Int(seed % 12)))])
+}
+
 // A stack 20 to 60 high, in which each outline is the one below, turned either way and scaled.
 pub fn twisted_stack(seed: u32) -> List<Section> {
   var rng = random.new(seed)

@@ -1,8 +1,13 @@
 // Segments and triangles in space, in millimeters. The check on a proposed tube rests on these
 // distances, so they're kept plain.
-import vectors { Vec3 }
+import vectors { Vec3, vec3 }
+import ./plane { Point, millimeters }
 
 pub type Vector = Vec3<F64>
+
+pub fn vector(point: Point, height: Int) -> Vector {
+  vec3(millimeters(point.x), millimeters(point.y), millimeters(height))
+}
 
 pub data Segment { from: Vector, to: Vector }
 pub data Triangle { a: Vector, b: Vector, c: Vector }

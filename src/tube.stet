@@ -1,9 +1,9 @@
 // The dip tube's shape, and the rules that a tube has to meet before it's proposed.
 import vectors { vec3 }
-import ./cavity { Cavity, vector }
+import ./cavity { Cavity }
 import ./design { Design, Tubing, refusal }
 import ./plane { millimeters }
-import ./space { Segment, Vector, segment_to_triangle }
+import ./space { Segment, Vector, segment_to_triangle, vector }
 
 // Tenths of a millimeter or of a degree. A tube is held in the units that the report prints, so the
 // tube that's checked is the tube that's made.

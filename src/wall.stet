@@ -1,0 +1,141 @@
+// The wall between two sections, as flat facets.
+//
+// A panel whose two edges aren't parallel is twisted: at each height it runs straight from one rung
+// to the next. Four facets that meet at its center stand for it. A level slice of them zigzags
+// across the panel's slice, and gains as much area on one side as it loses on the other, so they
+// hold the panel's volume under every height. The same goes for any level band of a panel.
+import ./design { Section }
+import ./loft { Rung, loft }
+import ./mesh { Mesh }
+import ./outline { twice_area }
+import ./plane { Edge, Point, millimeters, turn }
+import ./space { Vector, vector }
+
+// The volume is exact, in twelfths of a cubic micrometer. The mesh's vertices begin with the lower
+// outline's corners, and end with the upper one's.
+pub data Wall { mesh: Mesh, twelve_volumes: i128 }
+
+// It's none if the outlines can't be joined. If twisted panels would cross, the wall is folded.
+pub fn wall_between(lower: Section, upper: Section) -> Wall? {
+  rungs = try loft(lower.outline, upper.outline)
+  frame = Frame { lower, upper, rungs: rungs.paired }
+  if frame.most_twist() is some(twist) and frame.band_tops(0.0, 1.0, twist) is some(tops) {
+    return frame.wall(tops)
+  }
+
+  // Folding doesn't change a panel that's flat.
+  Frame { lower, upper, rungs: rungs.folded }.wall([1.0])
+}
+
+// A ring of rungs in space. Heights on it are fractions, from 0 at the bottom to 1 at the top.
+data Frame { lower: read Section, upper: read Section, rungs: [Rung] }
+
+// What lies between a rung and the next. In a triangle, one edge has no length.
+data Panel { low: Edge, high: Edge }
+
+fn Frame.panel(self, at: Size) -> Panel {
+  (left, right) = (@rungs[at], @rungs[(at + 1) % @rungs.size])
+  (lows, highs) = (@lower.outline.corners[..], @upper.outline.corners[..])
+  Panel {
+    low: Edge { from: lows[left.lower], to: lows[right.lower] },
+    high: Edge { from: highs[left.upper], to: highs[right.upper] },
+  }
+}
+
+// How far apart the edges would end if they began at the same point, in millimeters. It's none if
+// they're parallel. The facets stray from the panel by at most a sixteenth of this.
+fn Panel.twist(self) -> F64? {
+  if turn(@low.from, @low.to, @high.from) == turn(@low.from, @low.to, @high.to) { return none }
+
+  (vector(@high.to, 0) - vector(@high.from, 0) - vector(@low.to, 0) + vector(@low.from, 0)).length()
+}
+
+fn Frame.most_twist(self) -> F64? {
+  List.filled_by(@rungs.size, at => @panel(at).twist()).filter_map(it => it).max_by(it => it)
+}
+
+// Where the wall comes close to itself, facets can cross though the panels don't. So this halves a
+// band until its facets are clear of each other, and returns the heights of the parts' tops. It's
+// none if facets that are within a micrometer of the panels still cross.
+fn Frame.band_tops(self, bottom: F64, top: F64, twist: F64) -> List<F64>? {
+  if not @facets(bottom, [top]).touches_itself() { return [top] }
+  if twist < millimeters(1) { return none }
+
+  middle = (bottom + top) / 2.0
+  below = try @band_tops(bottom, middle, twist / 2.0)
+  above = try @band_tops(middle, top, twist / 2.0)
+  below + above
+}
+
+// A slice's area is a quadratic in its height, so Simpson's rule gives the volume exactly.
+fn Frame.wall(self, band_tops: [F64]) -> Wall {
+  // The middle slice at twice its size, which has four times its area.
+  middle = List.filled_by(@rungs.size, at => {
+    (low, high) = (@panel(at).low.from, @panel(at).high.from)
+    Point { x: low.x + high.x, y: low.y + high.y }
+  })
+
+  areas =
+    twice_area(@lower.outline.corners) + twice_area(middle) + twice_area(@upper.outline.corners)
+  Wall {
+    mesh: @facets(0.0, band_tops),
+    twelve_volumes: areas * (Int(@upper.height) - @lower.height),
+  }
+}
+
+fn Frame.facets(self, bottom: F64, band_tops: [F64]) -> Mesh {
+  var mesh = Mesh {}
+  var lows = @add_ring(edit mesh, bottom), height = bottom
+  for top in band_tops {
+    centers = @add_centers(edit mesh, (height + top) / 2.0)
+    highs = @add_ring(edit mesh, top)
+    for at, center in centers {
+      next = (at + 1) % @rungs.size
+      (a, b, c, d) = (lows[at], highs[at], highs[next], lows[next])
+      if center is some(m) {
+        mesh.faces.extend([[a, b, m], [b, c, m], [c, d, m], [d, a, m]])
+      } else {
+        if a != d { mesh.faces.push([a, b, d]) }
+        if b != c { mesh.faces.push([d, b, c]) }
+      }
+    }
+
+    lows = highs
+    height = top
+  }
+
+  mesh
+}
+
+// Adds the corners of a level slice, and returns each rung's vertex. At an outline, rungs may share
+// one.
+fn Frame.add_ring(self, edit mesh: Mesh, height: F64) -> List<Size> {
+  start = mesh.vertices.size
+  if 0.0 < height < 1.0 {
+    for rung in @rungs { mesh.vertices.push(@point(rung, height)) }
+    return List.filled_by(@rungs.size, at => start + at)
+  }
+
+  section = if height == 0.0 { @lower } else { @upper }
+  for corner in section.outline.corners { mesh.vertices.push(vector(corner, section.height)) }
+  @rungs.map(rung => start + if height == 0.0 { rung.lower } else { rung.upper })
+}
+
+// Adds a vertex halfway across each twisted panel, and returns each panel's.
+fn Frame.add_centers(self, edit mesh: Mesh, height: F64) -> List<Size?> {
+  var centers = List<Size?>.filled(@rungs.size, none)
+  for at, rung in @rungs {
+    if @panel(at).twist() is none { continue }
+    centers[at] = mesh.vertices.size
+    next = @rungs[(at + 1) % @rungs.size]
+    mesh.vertices.push((@point(rung, height) + @point(next, height)) / 2.0)
+  }
+
+  centers
+}
+
+fn Frame.point(self, rung: Rung, height: F64) -> Vector {
+  low = vector(@lower.outline.corners[rung.lower], @lower.height)
+  high = vector(@upper.outline.corners[rung.upper], @upper.height)
+  low + (high - low) * height
+}
