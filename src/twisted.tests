@@ -7,7 +7,7 @@ import ./cavity { Cavity }
 import ./design { Design, Hold, Refusal, Section }
 import ./loft { loft }
 import ./search { Effort, propose }
-import ./shapes { design_of, lumpy_stack, twisted_stack }
+import ./shapes { design_of, lumpy_stack, stack, star, turned, twisted_stack }
 import ./space { Segment, Vector }
 
 // For each two outlines, the lines that join their corners.
@@ -107,6 +107,19 @@ fn Model.surrounds(self, point: Vector) -> Bool {
 
 fn filled(sections: [Section], nanoliters: F64) -> Design {
   Design { ..design_of(sections), fill_nanoliters: nanoliters.round().to_int_clamped() }
+}
+
+// This doesn't use the model, which would miss a panel that the pairing calls two triangles.
+test "a twisted regular prism holds what the formula says, whichever way it faces" {
+  polygon = star(List.filled(each(3..=8), 20), each(0..120))
+  twist = each(-15, -4, 4, 15)
+  cavity = Cavity(stack([(0, polygon), (30, turned(polygon, twist))]))
+  sides = F64(polygon.size)
+  area = sides * 200.0 * (360.0 / sides).to_radians().sin()
+  volume = 30.0 * area * (2.0 + F64(twist).to_radians().cos()) / 3.0
+
+  // Rounding the corners to micrometers is worth up to 3 cubic millimeters.
+  expect (F64(cavity.capacity_nanoliters) / 1000.0 - volume).abs() < 3.0
 }
 
 test "a bottle takes every fill that its panels hold, and no more" (seed: u32) {
