@@ -113,6 +113,12 @@ fn tightest_wall(below: [Flat], above: [Flat], start: Rung) -> Candidate {
     folded.push(Rung { lower: i, upper: j })
   }
 
+  // The walk had to use its first rung, even if that's only the diagonal of a panel.
+  (last, second) = (paired[0], paired[paired.size - 2])
+  if second.lower + below.size == last.lower + 1 and second.upper + above.size == last.upper + 1 {
+    _ = paired.pop()
+  }
+
   rings = [paired, folded].map(walk => walk.reversed().map(rung => Rung {
     lower: (rung.lower + start.lower) % below.size,
     upper: (rung.upper + start.upper) % above.size,
