@@ -19,38 +19,50 @@ fn Facet.mean_depth(self, level: F64) -> F64 {
   level - @mean_height() + (@high - level).powi(3) / (3.0 * (@high - @middle) * (@high - @low))
 }
 
-// Facets that are known to be under water are summed into `area` and `moment`. Of the others, any
-// that's dry at some level has only dry ones after it.
-pub type Bed { area: F64, moment: F64, facets: List<Facet> }
+// Facets added up, which is enough to give their volume at any level from `high` up.
+data Sum { area: F64 = 0.0, moment: F64 = 0.0, high: F64 = -F64.infinity() }
 
-pub fn Bed.new() -> Bed { Bed { area: 0.0, moment: 0.0, facets: [] } }
+fn Sum.plus(self, facet: Facet) -> Sum {
+  Sum {
+    area: @area + facet.area,
+    moment: @moment + facet.area * facet.mean_height(),
+    high: max(@high, facet.high),
+  }
+}
+
+// `sums[n]` has the facets that are known to be under water, and the first n of the others. Of
+// those others, any that's dry at some level has only dry ones after it.
+pub type Bed { facets: List<Facet>, sums: List<Sum> }
+
+pub fn Bed.new() -> Bed { Bed { facets: [], sums: [Sum {}] } }
 
 // Facets have to be added from the lowest up.
-pub fn Bed.add(edit self, facet: Facet) { @facets.push(facet) }
+pub fn Bed.add(edit self, facet: Facet) {
+  @sums.push(@sums[@facets.size].plus(facet))
+  @facets.push(facet)
+}
 
 // The bed of two pools that meet at `level`. It can only be asked about levels from there up.
 pub fn Bed.join(self, other: Bed, level: F64) -> Bed {
-  var joined = Bed { area: @area + other.area, moment: @moment + other.moment, facets: [] }
-  joined.flood(@facets, level)
-  joined.flood(other.facets, level)
-  joined
-}
-
-fn Bed.flood(edit self, facets: [Facet], level: F64) {
-  for facet in facets {
-    if facet.high <= level {
-      @area += facet.area
-      @moment += facet.area * facet.mean_height()
-    } else {
-      @facets.push(facet)
+  (one, two) = (@sums[0], other.sums[0])
+  var flooded = Sum { area: one.area + two.area, moment: one.moment + two.moment }
+  var shore = List<Facet>()
+  for facets in [@facets[..], other.facets[..]] {
+    for facet in facets {
+      if facet.high <= level { flooded = flooded.plus(facet) } else { shore.push(facet) }
     }
   }
+
+  var joined = Bed { facets: [], sums: [flooded] }
+  for facet in shore { joined.add(facet) }
+  joined
 }
 
 // In cubic millimeters.
 pub fn Bed.volume(self, level: F64) -> F64 {
-  var total = @area * level - @moment
-  for facet in @facets {
+  covered = @sums[1..].partition_point(sum => sum.high < level)
+  var total = @sums[covered].area * level - @sums[covered].moment
+  for facet in @facets[covered..] {
     if facet.low > level { break }
     if facet.low < level { total += facet.area * facet.mean_depth(level) }
   }

@@ -22,3 +22,20 @@ test "joined beds hold what both did" {
   level = each(2.0, 5.0, 7.0)
   expect pyramid().join(pyramid(), 2.0).volume(level).is_near(2.0 * pyramid().volume(level), 1e-12)
 }
+
+test "a bed holds what its facets do one by one" (corners: List<[u8; 3]>, level: u8) {
+  var bed = Bed(), expected = 0.0
+  for heights in corners.map(it => it.sorted()).sorted() {
+    facet = Facet {
+      low: F64(heights[0]),
+      middle: F64(heights[1]),
+      high: F64(heights[2]),
+      area: 1.5,
+    }
+
+    bed.add(facet)
+    if facet.low < F64(level) { expected += facet.area * facet.mean_depth(F64(level)) }
+  }
+
+  expect (bed.volume(F64(level)) - expected).abs() < 1e-8
+}
