@@ -1,16 +1,27 @@
 # Notes
 
 ## Open questions about the spec
-- **Can a stack branch?** It's taken to have one outline at each height. So an upright bottle holds
-  one pool, and separate hollows appear when it's tilted. Two separate feet, or a dome in the middle
-  of the floor, can't be described.
-- **Is the bottle put down between sprays?** It's taken not to be. For each hold it's filled upright,
-  tipped slowly, and sprayed at that tilt until the tube draws air. Standing it up would let trapped
-  pools run together again, so a real bottle may strand less.
-- **Best for which hold?** One tube has to serve them all, so the search takes the least mean amount
-  stranded. A hold may be given a weight.
-- **What does it mean to touch a pool?** The tube's mouth has to be in it. A pool that the tube only
-  passes through is stranded.
+- **Should a turned copy of an outline always be joined corner to corner?** The pairing was to stay
+  as it is, and it sometimes joins one otherwise. The figures are then those of the wall as it's
+  paired, which may hold more than the designer meant.
+  - A pairing is passed over if its folded wall would cross itself, even if its twisted panels
+    wouldn't. `-20 -10; 20 -10; 20 50; 1 50; 0 10; 0 30; -20 30` has a narrow notch. Turned by 7° over
+    20 mm it gets 42.2 ml, where corner to corner it would hold 39.5. Facing another way, it's refused.
+    With an outline for each degree it comes out right.
+  - A square with a corner in the middle of each side, or a U, is sometimes paired a corner out,
+    which is worth a percent or two.
+
+## Settled by the owner
+- **A stack doesn't branch.** It has one outline at each height. So an upright bottle holds one pool,
+  and separate hollows appear when it's tilted. Two separate feet, or a dome in the middle of the
+  floor, can't be described.
+- **The bottle isn't put down between sprays.** For each hold it's filled upright, tipped slowly, and
+  sprayed at that tilt until the tube draws air. Standing it up would let trapped pools run together
+  again, so a real bottle may strand less.
+- **One tube serves all the holds,** so the search takes the least mean amount stranded. A hold may be
+  given a weight.
+- **To touch a pool, the tube's mouth has to be in it.** A pool that the tube only passes through is
+  stranded.
 
 ## Rules that must always hold
 1. An outline that crosses itself is refused by its number in the stack, and one that doesn't is
@@ -22,6 +33,10 @@
 5. The proposed tube stays inside the cavity.
 6. The proposed tube bends no tighter than I allowed.
 7. The proposed tube never strands more than a plain straight one would.
+8. A twisted bottle's capacity, fill line and air space are those of its twisted panels, whichever way
+   it twists. Only a wall whose panels would cross is folded instead.
+9. A fill that's more than the cavity holds is refused.
+10. The capacity, the pools at every tilt and the tube's clearance all use the same wall.
 
 ## Other rules that a user would notice
 - An outline that only touches itself counts as crossing itself. Every bad outline is named at once.
@@ -29,7 +44,6 @@
   test for crossing exact.
 - Corners of neighboring outlines are paired by where they lie, and not by their order in the file.
   Two outlines for which no sound wall is found are refused by their numbers.
-- A fill that's more than the cavity holds is refused.
 - The bottle is tipped in steps of 1°, and of 1/64° where a pool divides. That can put a trapped pool
   out by a few hundredths of a ml.
 - Perfume that overflows runs down the steepest edges, and drips from points that hang from above.
