@@ -4,10 +4,6 @@
 - **Should a turned copy of an outline always be joined corner to corner?** The pairing was to stay
   as it is, and it sometimes joins one otherwise. The figures are then those of the wall as it's
   paired, which may hold more than the designer meant.
-  - A pairing is passed over if its folded wall would cross itself, even if its twisted panels
-    wouldn't. `-20 -10; 20 -10; 20 50; 1 50; 0 10; 0 30; -20 30` has a narrow notch. Turned by 7° over
-    20 mm it gets 42.2 ml, where corner to corner it would hold 39.5. Facing another way, it's refused.
-    With an outline for each degree it comes out right.
   - A square with a corner in the middle of each side, or a U, is sometimes paired a corner out,
     which is worth a percent or two.
 

@@ -16,25 +16,33 @@ type Flat = Vec2<F64>
 
 data Candidate { loft: Loft, stretch: F64 }
 
-// Returns a wall that doesn't pass through itself when it's folded, or none if it can't find one.
-pub fn loft(lower: Outline, upper: Outline) -> Loft? {
+// Offers pairings to `build`, from the best down, and returns the first wall that it makes of one.
+pub fn loft<T: Owned>(lower: Outline, upper: Outline, build: fn(Loft) -> T?) -> T? {
   // Matching by shape suits outlines that grow or shift. Matching by place suits one that gains a
   // lobe.
-  match_corners(lower, upper, by_shape(lower), by_shape(upper))
-    else match_corners(lower, upper, by_place(lower), by_place(upper))
-    else wrap(lower.corners, upper.corners)
+  first_built(match_corners(by_shape(lower), by_shape(upper)), build)
+    else first_built(match_corners(by_place(lower), by_place(upper)), build)
+    else build(wrap(lower.corners, upper.corners))
+}
+
+fn first_built<T: Owned>(pairings: [Loft], build: fn(Loft) -> T?) -> T? {
+  for pairing in pairings {
+    if build(pairing) is some(wall) { return wall }
+  }
+
+  none
 }
 
 // Takes the edges in the order of their headings, as paper wrapped around both outlines would. This
 // always works for convex outlines, however askew they are.
-fn wrap(lower: [Point], upper: [Point]) -> Loft? {
+fn wrap(lower: [Point], upper: [Point]) -> Loft {
   var rungs = List<Rung>(), i = 0, j = 0
   while i < lower.size or j < upper.size {
     rungs.push(Rung { lower: i % lower.size, upper: j % upper.size })
     if heading(lower, i) <= heading(upper, j) { i += 1 } else { j += 1 }
   }
 
-  if is_sound(lower, upper, rungs) { Loft { paired: rungs, folded: rungs } } else { none }
+  Loft { paired: rungs, folded: rungs }
 }
 
 // An edge's angle from +y, from -180° to 180°. Around a convex Outline, it only grows.
@@ -64,15 +72,14 @@ fn by_shape(outline: Outline) -> List<Flat> {
 // from each such pair. The directions are askew, since straight sides would tie.
 const anchors: List<Flat> = [vec2(3.0, 1.0), vec2(-1.0, 3.0), vec2(-3.0, -1.0), vec2(1.0, -3.0)]
 
-fn match_corners(lower: Outline, upper: Outline, below: [Flat], above: [Flat]) -> Loft? {
+fn match_corners(below: [Flat], above: [Flat]) -> List<Loft> {
   var walls = anchors.map(direction => {
     start = Rung { lower: farthest(below, direction), upper: farthest(above, direction) }
     tightest_wall(below, above, start)
   })
 
   walls.sort_by(wall => wall.stretch)
-
-  walls.first_where(wall => is_sound(lower.corners, upper.corners, wall.loft.folded))?.loft
+  walls.map(wall => wall.loft)
 }
 
 fn farthest(places: [Flat], direction: Flat) -> Size {
@@ -156,17 +163,24 @@ fn cheapest_steps(lows: [Flat], highs: [Flat]) -> (List<List<Step>>, F64) {
   (steps, costs[highs.size - 1])
 }
 
+// The slice halfway up, at twice its size.
+pub fn middle_slice(lower: [Point], upper: [Point], rungs: [Rung]) -> List<Point> {
+  rungs.map(rung => {
+    (low, high) = (lower[rung.lower], upper[rung.upper])
+    Point { x: low.x + high.x, y: low.y + high.y }
+  })
+}
+
 // A rung, by its two ends.
 data Ends { low: Point, high: Point }
 
 // Whether every level slice of a folded wall is a polygon that doesn't cross itself. It's enough
 // that the middle slice doesn't, and that no rung runs into a triangle on the way up or down from
 // there.
-fn is_sound(lower: [Point], upper: [Point], rungs: [Rung]) -> Bool {
-  ends = rungs.map(rung => Ends { low: lower[rung.lower], high: upper[rung.upper] })
-  middle = ends.map(rung => Point { x: rung.low.x + rung.high.x, y: rung.low.y + rung.high.y })
-  if find_crossing(middle) is not none { return false }
+pub fn is_sound(lower: [Point], upper: [Point], rungs: [Rung]) -> Bool {
+  if find_crossing(middle_slice(lower, upper, rungs)) is not none { return false }
 
+  ends = rungs.map(rung => Ends { low: lower[rung.lower], high: upper[rung.upper] })
   for at, left in ends {
     right = ends[(at + 1) % ends.size]
     if ends.any(rung => runs_into(rung, left, right)) { return false }

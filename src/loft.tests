@@ -2,7 +2,9 @@ import random
 import ./shapes { horseshoe, lumpy_stack, points, rectangle, star }
 
 fn wall(lower: Outline, upper: Outline) -> List<Rung> {
-  loft(lower, upper)?.folded else panic("no wall")
+  loft(lower, upper, pairing => {
+    if is_sound(lower.corners, upper.corners, pairing.folded) { some(pairing.folded) } else { none }
+  }) else panic("no wall")
 }
 
 // Slices the wall at a hundred heights. The slices are scaled up, so that nothing is rounded.
@@ -28,7 +30,7 @@ test "outlines of the same shape are joined corner to corner" {
 
 test "folding a wall only adds a rung across each panel" (seed: u32) {
   sections = lumpy_stack(seed)
-  found = loft(sections[0].outline, sections[1].outline) else panic("no wall")
+  found = loft(sections[0].outline, sections[1].outline, it => some(it)) else panic("no wall")
   var panels = 0
   for at, rung in found.paired {
     next = found.paired[(at + 1) % found.paired.size]

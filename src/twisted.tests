@@ -7,7 +7,7 @@ import ./cavity { Cavity }
 import ./design { Design, Hold, Refusal, Section }
 import ./loft { loft }
 import ./search { Effort, propose }
-import ./shapes { design_of, lumpy_stack, stack, star, turned, twisted_stack }
+import ./shapes { design_of, lumpy_stack, notched_block, stack, star, turned, twisted_stack }
 import ./space { Segment, Vector }
 
 // For each two outlines, the lines that join their corners.
@@ -23,7 +23,7 @@ fn Model.of(sections: [Section]) -> Model? {
   var walls = List<List<Segment>>()
   for below, upper in sections[1..] {
     lower = sections[below]
-    rungs = try loft(lower.outline, upper.outline)
+    rungs = try loft(lower.outline, upper.outline, it => some(it))
     lines = rungs.paired.map(rung => Segment {
       from: corner(lower, rung.lower),
       to: corner(upper, rung.upper),
@@ -120,6 +120,15 @@ test "a twisted regular prism holds what the formula says, whichever way it face
 
   // Rounding the corners to micrometers is worth up to 3 cubic millimeters.
   expect (F64(cavity.capacity_nanoliters) / 1000.0 - volume).abs() < 3.0
+}
+
+// Its area is 1,980 square millimeters. Folded, its wall would cross itself in the notch.
+test "a twisted block with a narrow notch holds what its panels do, whichever way it faces" {
+  (facing, twist) = (each(0, 90, 180, 270), each(-7, 7))
+  upper = turned(notched_block(), facing + twist)
+  cavity = Cavity(stack([(0, turned(notched_block(), facing)), (20, upper)]))
+  volume = 20.0 * 1980.0 * (2.0 + F64(twist).to_radians().cos()) / 3.0
+  expect (F64(cavity.capacity_nanoliters) / 1000.0 - volume).abs() < 1.0
 }
 
 test "a bottle takes every fill that its panels hold, and no more" (seed: u32) {

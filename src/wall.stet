@@ -5,9 +5,9 @@
 // across the panel's slice, and gains as much area on one side as it loses on the other, so they
 // hold the panel's volume under every height. The same goes for any level band of a panel.
 import ./design { Section }
-import ./loft { Rung, loft }
+import ./loft { Loft, Rung, is_sound, loft, middle_slice }
 import ./mesh { Mesh }
-import ./outline { twice_area }
+import ./outline { find_crossing, twice_area }
 import ./plane { Edge, Point, millimeters, turn }
 import ./space { Vector, vector }
 
@@ -15,20 +15,39 @@ import ./space { Vector, vector }
 // outline's corners, and end with the upper one's.
 pub data Wall { mesh: Mesh, twelve_volumes: i128 }
 
-// It's none if the outlines can't be joined. If twisted panels would cross, the wall is folded.
+// It's none if the outlines can't be joined.
 pub fn wall_between(lower: Section, upper: Section) -> Wall? {
-  rungs = try loft(lower.outline, upper.outline)
-  frame = Frame { lower, upper, rungs: rungs.paired }
-  if frame.most_twist() is some(twist) and frame.band_tops(0.0, 1.0, twist) is some(tops) {
-    return frame.wall(tops)
-  }
+  loft(lower.outline, upper.outline, pairing => build(lower, upper, pairing))
+}
 
-  // Folding doesn't change a panel that's flat.
-  Frame { lower, upper, rungs: rungs.folded }.wall([1.0])
+// If twisted panels would cross, the wall is folded. Folding doesn't change a panel that's flat.
+fn build(lower: Section, upper: Section, pairing: Loft) -> Wall? {
+  Frame { lower, upper, rungs: pairing.paired }.twisted_wall()
+    else Frame { lower, upper, rungs: pairing.folded }.folded_wall()
 }
 
 // A ring of rungs in space. Heights on it are fractions, from 0 at the bottom to 1 at the top.
 data Frame { lower: read Section, upper: read Section, rungs: [Rung] }
+
+// It's none if no panel is twisted, or if the panels cross.
+fn Frame.twisted_wall(self) -> Wall? {
+  twist = try @most_twist()
+  if find_crossing(@middle()) is not none { return none }
+
+  @wall(try @band_tops(0.0, 1.0, twist))
+}
+
+// For rungs that leave only triangles. It's none if those cross.
+fn Frame.folded_wall(self) -> Wall? {
+  if not is_sound(@lower.outline.corners, @upper.outline.corners, @rungs) { return none }
+
+  @wall([1.0])
+}
+
+// The middle slice at twice its size, which has four times its area.
+fn Frame.middle(self) -> List<Point> {
+  middle_slice(@lower.outline.corners, @upper.outline.corners, @rungs)
+}
 
 // What lies between a rung and the next. In a triangle, one edge has no length.
 data Panel { low: Edge, high: Edge }
@@ -69,14 +88,8 @@ fn Frame.band_tops(self, bottom: F64, top: F64, twist: F64) -> List<F64>? {
 
 // A slice's area is a quadratic in its height, so Simpson's rule gives the volume exactly.
 fn Frame.wall(self, band_tops: [F64]) -> Wall {
-  // The middle slice at twice its size, which has four times its area.
-  middle = List.filled_by(@rungs.size, at => {
-    (low, high) = (@panel(at).low.from, @panel(at).high.from)
-    Point { x: low.x + high.x, y: low.y + high.y }
-  })
-
   areas =
-    twice_area(@lower.outline.corners) + twice_area(middle) + twice_area(@upper.outline.corners)
+    twice_area(@lower.outline.corners) + twice_area(@middle()) + twice_area(@upper.outline.corners)
   Wall {
     mesh: @facets(0.0, band_tops),
     twelve_volumes: areas * (Int(@upper.height) - @lower.height),

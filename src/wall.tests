@@ -40,7 +40,8 @@ test "a flat panel has two facets, and a twisted one has four" {
 
 test "where only the facets would cross, they're made finer and the panels are kept" {
   sections = banded_stack(u32(each(0..12)))
-  rungs = loft(sections[0].outline, sections[1].outline)?.paired else panic("no wall")
+  rungs =
+    loft(sections[0].outline, sections[1].outline, it => some(it.paired)) else panic("no wall")
   coarse = Frame { lower: sections[0], upper: sections[1], rungs }.wall([1.0])
   wall = wall_of(sections)
   expect not has_simple_slices(coarse.mesh)
