@@ -1,11 +1,8 @@
 # Notes
 
 ## Open questions about the spec
-- **Should a turned copy of an outline always be joined corner to corner?** The pairing was to stay
-  as it is, and it sometimes joins one otherwise. The figures are then those of the wall as it's
-  paired, which may hold more than the designer meant.
-  - A square with a corner in the middle of each side, or a U, is sometimes paired a corner out,
-    which is worth a percent or two.
+- **Is it right that a copy of an outline is joined corner to corner?** The pairing was to stay as it
+  was, but it joined copies differently as they faced different ways, so I took the answer to be yes.
 
 ## Settled by the owner
 - **A stack doesn't branch.** It has one outline at each height. So an upright bottle holds one pool,

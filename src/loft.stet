@@ -1,7 +1,8 @@
 // Stretches a wall between two outlines. The wall is a ring of straight rungs, each from a lower
 // corner to an upper one, with a triangle or a panel between each rung and the next.
-import vectors { Vec2, vec2 }
-import ./outline { Outline, edge, find_crossing }
+import vectors { vec2 }
+import ./likeness { find_copy }
+import ./outline { Flat, Outline, edge, find_crossing }
 import ./plane { Point }
 
 // From one rung to the next, one end moves on to its outline's next corner, which makes a triangle,
@@ -12,12 +13,16 @@ pub data Rung { lower: Size, upper: Size }
 // panel, which leaves only triangles.
 pub data Loft { paired: List<Rung>, folded: List<Rung> }
 
-type Flat = Vec2<F64>
-
 data Candidate { loft: Loft, stretch: F64 }
 
 // Offers pairings to `build`, from the best down, and returns the first wall that it makes of one.
 pub fn loft<T: Owned>(lower: Outline, upper: Outline, build: fn(Loft) -> T?) -> T? {
+  if find_copy(lower, upper) is some(shift) {
+    count = lower.corners.size
+    rungs = List.filled_by(count, at => Rung { lower: at, upper: (at + shift) % count })
+    if build(fold(rungs, by_shape(lower), by_shape(upper))) is some(wall) { return wall }
+  }
+
   // Matching by shape suits outlines that grow or shift. Matching by place suits one that gains a
   // lobe.
   first_built(match_corners(by_shape(lower), by_shape(upper)), build)
@@ -90,34 +95,18 @@ fn farthest(places: [Flat], direction: Flat) -> Size {
 type Step = both | lower | upper
 
 // Walks once around both outlines, so that the squared distances between paired corners add up to
-// the least. Outlines of the same shape are thus joined corner to corner.
+// the least.
 fn tightest_wall(below: [Flat], above: [Flat], start: Rung) -> Candidate {
   lows = below[start.lower..] + below[..=start.lower]
   highs = above[start.upper..] + above[..=start.upper]
   (steps, stretch) = cheapest_steps(lows, highs)
 
-  var paired = List<Rung>(), folded = List<Rung>(), i = below.size, j = above.size
+  var paired = List<Rung>(), i = below.size, j = above.size
   while i > 0 or j > 0 {
     step = steps[i][j]
-    if step is not :both {
-      if step is :lower { i -= 1 } else { j -= 1 }
-    } else {
-      // A panel is folded along its shorter diagonal.
-      is_lower_first =
-        (lows[i] - highs[j - 1]).length_squared() <= (lows[i - 1] - highs[j]).length_squared()
-      folded.push(
-        if is_lower_first {
-          Rung { lower: i, upper: j - 1 }
-        } else {
-          Rung { lower: i - 1, upper: j }
-        }
-      )
-      i -= 1
-      j -= 1
-    }
-
+    if step is not :upper { i -= 1 }
+    if step is not :lower { j -= 1 }
     paired.push(Rung { lower: i, upper: j })
-    folded.push(Rung { lower: i, upper: j })
   }
 
   // The walk had to use its first rung, even if that's only the diagonal of a panel.
@@ -126,12 +115,33 @@ fn tightest_wall(below: [Flat], above: [Flat], start: Rung) -> Candidate {
     _ = paired.pop()
   }
 
-  rings = [paired, folded].map(walk => walk.reversed().map(rung => Rung {
+  ring = paired.reversed().map(rung => Rung {
     lower: (rung.lower + start.lower) % below.size,
     upper: (rung.upper + start.upper) % above.size,
-  }))
+  })
 
-  Candidate { loft: Loft { paired: rings[0], folded: rings[1] }, stretch }
+  Candidate { loft: fold(ring, below, above), stretch }
+}
+
+// Folds each panel along its shorter diagonal.
+fn fold(paired: [Rung], below: [Flat], above: [Flat]) -> Loft {
+  var folded = List<Rung>()
+  for at, rung in paired {
+    folded.push(rung)
+    next = paired[(at + 1) % paired.size]
+    if next.lower == rung.lower or next.upper == rung.upper { continue }
+    is_lower_first = (below[next.lower] - above[rung.upper]).length_squared()
+      <= (below[rung.lower] - above[next.upper]).length_squared()
+    folded.push(
+      if is_lower_first {
+        Rung { ..rung, lower: next.lower }
+      } else {
+        Rung { ..rung, upper: next.upper }
+      }
+    )
+  }
+
+  Loft { paired, folded }
 }
 
 // Returns the last step of the cheapest walk to each pair of corners, and the whole walk's cost.

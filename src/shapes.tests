@@ -76,10 +76,12 @@ pub fn banded_stack(seed: u32) -> List<Section> {
 // A stack 20 to 60 high, in which each outline is the one below, turned either way and scaled.
 pub fn twisted_stack(seed: u32) -> List<Section> {
   var rng = random.new(seed)
-  var corners = match rng.below(4) {
+  var corners = match rng.below(6) {
     0 => rectangle(rng.between(10, 60), rng.between(10, 60))
     1 => star(List.filled(rng.between(3, 8), 20))
     2 => star([30, 12, 30, 12, 30, 12, 30, 12])
+    3 => horseshoe().map(corner => Point { x: corner.x - 15_000, y: corner.y - 5000 })
+    4 => points([(-20, -20), (0, -20), (20, -20), (20, 0), (20, 20), (0, 20), (-20, 20), (-20, 0)])
     else => notched_block()
   }
 

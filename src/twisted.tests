@@ -1,11 +1,12 @@
 // Compares bottles with a model of their twisted panels. The model has no facets, and takes only
 // the pairing of corners from the program.
 import random
-import vectors { vec3 }
+import vectors { vec2, vec3 }
 import ./bottle { Bottle }
 import ./cavity { Cavity }
 import ./design { Design, Hold, Refusal, Section }
 import ./loft { loft }
+import ./outline { Flat }
 import ./search { Effort, propose }
 import ./shapes { design_of, lumpy_stack, notched_block, stack, star, turned, twisted_stack }
 import ./space { Segment, Vector }
@@ -16,6 +17,34 @@ data Model { walls: List<List<Segment>> }
 fn corner(section: Section, at: Size) -> Vector {
   point = section.outline.corners[at]
   vec3(F64(point.x), F64(point.y), F64(section.height)) / 1000.0
+}
+
+// Joins each corner of a turned copy to the corner that it came from. The stacks are turned around
+// the axis, so those are the lines that all turn and grow alike. A regular outline takes the least
+// turn.
+fn copy_lines(lower: Section, upper: Section) -> List<Segment> {
+  count = lower.outline.corners.size
+  ways = List.filled_by(count, shift => List.filled_by(count, at => Segment {
+    from: corner(lower, at),
+    to: corner(upper, (at + shift) % count),
+  }))
+
+  ways
+      .filter(lines => lines.all(line => (motion(line) - motion(lines[0])).length() < 0.001))
+      .min_by(lines => lines.sum(line => motion(line).y.atan2(motion(line).x).abs()))
+    else panic("it isn't a copy")
+}
+
+// Where a turn and a scaling that take a line's foot to its head would take (1, 0).
+fn motion(line: Segment) -> Flat {
+  (from, to) = (line.from.xy(), line.to.xy())
+  vec2(from.dot(to), from.cross(to)) / from.length_squared()
+}
+
+fn Model.of_copies(sections: [Section]) -> Model {
+  Model {
+    walls: List.filled_by(sections.size - 1, at => copy_lines(sections[at], sections[at + 1])),
+  }
 }
 
 // It's none if two outlines can't be paired, or if the panels would cross each other.
@@ -129,6 +158,13 @@ test "a twisted block with a narrow notch holds what its panels do, whichever wa
   cavity = Cavity(stack([(0, turned(notched_block(), facing)), (20, upper)]))
   volume = 20.0 * 1980.0 * (2.0 + F64(twist).to_radians().cos()) / 3.0
   expect (F64(cavity.capacity_nanoliters) / 1000.0 - volume).abs() < 1.0
+}
+
+test "turned copies hold what they do joined corner to corner" (seed: u32) {
+  sections = twisted_stack(seed)
+  model = Model.of_copies(sections)
+  expect (F64(Cavity(sections).capacity_nanoliters) - model.volume_under(model.height())).abs()
+    < 1.0
 }
 
 test "a bottle takes every fill that its panels hold, and no more" (seed: u32) {
