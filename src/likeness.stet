@@ -1,17 +1,17 @@
 // Tells whether one outline is a copy of another, which may be moved, turned, scaled or stretched.
 import vectors { vec2 }
-import ./outline { Flat, Outline, twice_area }
+import ./tracing { Flat, Trace }
 
 // A copy that's turned further is taken for another shape. This is short of 45°, which designers
 // use, so that rounding doesn't decide.
 const most_degrees = 44.9
 
 // If `upper` is a copy, this is where the image of the first lower corner is among its corners.
-pub fn find_copy(lower: Outline, upper: Outline) -> Size? {
-  if lower.corners.size != upper.corners.size { return none }
+pub fn find_copy(lower: Trace, upper: Trace) -> Size? {
+  if lower.places.size != upper.places.size { return none }
 
   (below, above) = (lower.centered(), upper.centered())
-  scale = (F64(twice_area(upper.corners)) / F64(twice_area(lower.corners))).sqrt()
+  scale = upper.radius() / lower.radius()
 
   // A turned oval is also a stretched one, but its designer turned it.
   for fit in [Fit.turned, :stretched] {

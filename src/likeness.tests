@@ -1,10 +1,15 @@
+import ./outline { Outline }
 import ./plane { Point }
 import ./shapes { horseshoe, notched_block, star, turned }
 
 // The upper corner that the first lower one is joined to.
 fn image_of_first(lower: Outline, corners: [Point]) -> Point? {
   upper = Outline(corners)
-  upper.corners[try find_copy(lower, upper)]
+  upper.corners[try find_copy(as_drawn(lower), as_drawn(upper))]
+}
+
+fn as_drawn(outline: Outline) -> Trace {
+  Trace { places: outline.corners.map(it => vec2(F64(it.x), F64(it.y))), sources: [] }
 }
 
 fn stretched(corners: [Point]) -> List<Point> {

@@ -2,175 +2,161 @@
 // corner to an upper one, with a triangle or a panel between each rung and the next.
 import vectors { vec2 }
 import ./likeness { find_copy }
-import ./outline { Flat, Outline, edge, find_crossing }
-import ./plane { Point }
-
-// From one rung to the next, one end moves on to its outline's next corner, which makes a triangle,
-// or both do, which makes a panel.
-pub data Rung { lower: Size, upper: Size }
+import ./outline { Outline, find_crossing }
+import ./plane { Point, turn }
+import ./ring { Rung, View }
+import ./tracing { Flat, Trace, Tracing }
 
 // `paired` has a rung for each two corners that belong together. `folded` also has one across each
 // panel, which leaves only triangles.
 pub data Loft { paired: List<Rung>, folded: List<Rung> }
 
-data Candidate { loft: Loft, stretch: F64 }
-
 // Offers pairings to `build`, from the best down, and returns the first wall that it makes of one.
 pub fn loft<T: Owned>(lower: Outline, upper: Outline, build: fn(Loft) -> T?) -> T? {
-  if find_copy(lower, upper) is some(shift) {
-    count = lower.corners.size
-    rungs = List.filled_by(count, at => Rung { lower: at, upper: (at + shift) % count })
-    if build(fold(rungs, by_shape(lower), by_shape(upper))) is some(wall) { return wall }
+  tracing = Tracing(lower, upper)
+  axis = own_axis(tracing)
+  (below, above) = (by_shape(tracing.lower, axis), by_shape(tracing.upper, axis))
+  shapes = View(tracing, below, above)
+  if find_copy(tracing.lower, tracing.upper) is some(shift) {
+    ring = List.filled_by(below.size, at => Rung { lower: at, upper: (at + shift) % above.size })
+    if build(Loft(ring, shapes, tracing)) is some(wall) { return wall }
   }
 
   // Matching by shape suits outlines that grow or shift. Matching by place suits one that gains a
   // lobe.
-  first_built(match_corners(by_shape(lower), by_shape(upper)), build)
-    else first_built(match_corners(by_place(lower), by_place(upper)), build)
-    else build(wrap(lower.corners, upper.corners))
-}
-
-fn first_built<T: Owned>(pairings: [Loft], build: fn(Loft) -> T?) -> T? {
-  for pairing in pairings {
-    if build(pairing) is some(wall) { return wall }
+  for view in [shapes, by_place(tracing)] {
+    if build(Loft(view.tightest_ring(), view, tracing)) is some(wall) { return wall }
   }
 
-  none
+  wrapped = Loft(wrap(tracing.lower.places, tracing.upper.places), shapes, tracing)
+  if is_convex(lower.corners) and is_convex(upper.corners) { return build(wrapped) }
+
+  // Failing those, match them as if the upper one were turned, further and further either way.
+  for degrees in 15..=90 by 15 {
+    rings = [degrees, -degrees].map(way => {
+      turned = above.map(place => place.rotate(unit(F64(way).to_radians())))
+      View(tracing, below, turned).tightest_ring()
+    })
+
+    for ring in rings.sorted_by(it => shapes.cost(it + it[..1])) {
+      if build(Loft(ring, shapes, tracing)) is some(wall) { return wall }
+    }
+  }
+
+  build(wrapped)
+}
+
+fn Loft.new(ring: [Rung], view: View, tracing: Tracing) -> Loft {
+  Loft { paired: untraced(ring, tracing), folded: untraced(fold(ring, view), tracing) }
+}
+
+// Carries a ring from the tracing back to the outlines.
+fn untraced(ring: [Rung], tracing: Tracing) -> List<Rung> {
+  rungs = ring.map(rung => Rung {
+    lower: tracing.lower.sources[rung.lower],
+    upper: tracing.upper.sources[rung.upper],
+  })
+
+  if tracing.is_mirrored { rungs.reversed() } else { rungs }
+}
+
+fn unit(angle: F64) -> Flat { vec2(angle.cos(), angle.sin()) }
+
+fn is_convex(corners: [Point]) -> Bool {
+  every at in 0..corners.size {
+    turn(corners[at], corners[(at + 1) % corners.size], corners[(at + 2) % corners.size]) >= 0
+  }
 }
 
 // Takes the edges in the order of their headings, as paper wrapped around both outlines would. This
 // always works for convex outlines, however askew they are.
-fn wrap(lower: [Point], upper: [Point]) -> Loft {
+fn wrap(lower: [Flat], upper: [Flat]) -> List<Rung> {
   var rungs = List<Rung>(), i = 0, j = 0
   while i < lower.size or j < upper.size {
     rungs.push(Rung { lower: i % lower.size, upper: j % upper.size })
     if heading(lower, i) <= heading(upper, j) { i += 1 } else { j += 1 }
   }
 
-  Loft { paired: rungs, folded: rungs }
+  rungs
 }
 
-// An edge's angle from +y, from -180° to 180°. Around a convex Outline, it only grows.
-fn heading(corners: [Point], at: Size) -> F64 {
-  if at == corners.size { return F64.infinity() }
-  side = edge(corners, at)
-  F64(side.from.x - side.to.x).atan2(F64(side.to.y - side.from.y))
+// An edge's angle from +y, from -180° to 180°. Around a convex Trace, it only grows.
+fn heading(places: [Flat], at: Size) -> F64 {
+  if at == places.size { return F64.infinity() }
+  (from, to) = (places[at], places[(at + 1) % places.size])
+  (from.x - to.x).atan2(to.y - from.y)
 }
 
-fn by_place(outline: Outline) -> List<Flat> {
-  outline.corners.map(corner => vec2(F64(corner.x), F64(corner.y)))
+// The corners where they lie, at about the scale that `by_shape` gives them.
+fn by_place(tracing: Tracing) -> View {
+  (lower, upper) = (tracing.lower, tracing.upper)
+  width = lower.radius() + upper.radius()
+  View(tracing, lower.places.map(it => it / width), upper.places.map(it => it / width))
 }
 
-// Fits the corners to the unit square.
-fn by_shape(outline: Outline) -> List<Flat> {
-  places = by_place(outline)
+// The axis that a designer would draw the two outlines along. It's none if neither has one, as a
+// circle doesn't.
+fn own_axis(tracing: Tracing) -> Flat? {
+  both = grain(tracing.lower) + grain(tracing.upper)
+  if both.length() < 1e-4 { none } else { unit(both.y.atan2(both.x) / 4.0) }
+}
+
+// Points at four times the angle of an outline's axis, so that axes at right angles agree. If most
+// of its edges are square to each other, it goes by those.
+fn grain(outline: Trace) -> Flat {
+  var total = vec2(0.0, 0.0), perimeter = 0.0
+  for at, place in outline.places {
+    side = outline.places[(at + 1) % outline.places.size] - place
+    total += unit(4.0 * side.y.atan2(side.x)) * side.length()
+    perimeter += side.length()
+  }
+
+  if total.length() > 0.8 * perimeter { total / perimeter } else { spread(outline) }
+}
+
+// The same for the way that its corners are most spread. It's short if they're spread about evenly.
+fn spread(outline: Trace) -> Flat {
+  var doubled = vec2(0.0, 0.0), weight = 0.0
+  for place in outline.centered() {
+    doubled += place.rotate(place)
+    weight += place.length_squared()
+  }
+
+  doubled.rotate(doubled) / (weight * weight)
+}
+
+// Fits the corners to a unit square that lies along the axis, or with no axis, to a circle as wide.
+fn by_shape(outline: Trace, axis: Flat?) -> List<Flat> {
+  centered = outline.centered()
+  along = axis else {
+    width = 2.0 * outline.radius()
+    return centered.map(place => place / width)
+  }
+
+  places = centered.map(place => vec2(along.dot(place), along.cross(place)))
   var low = places[0], high = places[0]
   for place in places {
     low = low.min(place)
     high = high.max(place)
   }
 
-  places.map(place => (place - low).over(high - low))
-}
-
-// The corners that reach farthest in some direction are likely to belong together, so a ring starts
-// from each such pair. The directions are askew, since straight sides would tie.
-const anchors: List<Flat> = [vec2(3.0, 1.0), vec2(-1.0, 3.0), vec2(-3.0, -1.0), vec2(1.0, -3.0)]
-
-fn match_corners(below: [Flat], above: [Flat]) -> List<Loft> {
-  var walls = anchors.map(direction => {
-    start = Rung { lower: farthest(below, direction), upper: farthest(above, direction) }
-    tightest_wall(below, above, start)
-  })
-
-  walls.sort_by(wall => wall.stretch)
-  walls.map(wall => wall.loft)
-}
-
-fn farthest(places: [Flat], direction: Flat) -> Size {
-  places.find_max_by(place => place.dot(direction)) else panic("an outline has corners")
-}
-
-// Which ends moved on to reach a pair of corners.
-type Step = both | lower | upper
-
-// Walks once around both outlines, so that the squared distances between paired corners add up to
-// the least.
-fn tightest_wall(below: [Flat], above: [Flat], start: Rung) -> Candidate {
-  lows = below[start.lower..] + below[..=start.lower]
-  highs = above[start.upper..] + above[..=start.upper]
-  (steps, stretch) = cheapest_steps(lows, highs)
-
-  var paired = List<Rung>(), i = below.size, j = above.size
-  while i > 0 or j > 0 {
-    step = steps[i][j]
-    if step is not :upper { i -= 1 }
-    if step is not :lower { j -= 1 }
-    paired.push(Rung { lower: i, upper: j })
-  }
-
-  // The walk had to use its first rung, even if that's only the diagonal of a panel.
-  (last, second) = (paired[0], paired[paired.size - 2])
-  if second.lower + below.size == last.lower + 1 and second.upper + above.size == last.upper + 1 {
-    _ = paired.pop()
-  }
-
-  ring = paired.reversed().map(rung => Rung {
-    lower: (rung.lower + start.lower) % below.size,
-    upper: (rung.upper + start.upper) % above.size,
-  })
-
-  Candidate { loft: fold(ring, below, above), stretch }
+  places.map(place => (place - low).over(high - low) - 0.5)
 }
 
 // Folds each panel along its shorter diagonal.
-fn fold(paired: [Rung], below: [Flat], above: [Flat]) -> Loft {
+fn fold(paired: [Rung], view: View) -> List<Rung> {
   var folded = List<Rung>()
   for at, rung in paired {
     folded.push(rung)
     next = paired[(at + 1) % paired.size]
     if next.lower == rung.lower or next.upper == rung.upper { continue }
-    is_lower_first = (below[next.lower] - above[rung.upper]).length_squared()
-      <= (below[rung.lower] - above[next.upper]).length_squared()
+    (one, other) = (Rung { ..rung, lower: next.lower }, Rung { ..rung, upper: next.upper })
     folded.push(
-      if is_lower_first {
-        Rung { ..rung, lower: next.lower }
-      } else {
-        Rung { ..rung, upper: next.upper }
-      }
+      if view.cost([rung, one, next]) <= view.cost([rung, other, next]) { one } else { other }
     )
   }
 
-  Loft { paired, folded }
-}
-
-// Returns the last step of the cheapest walk to each pair of corners, and the whole walk's cost.
-fn cheapest_steps(lows: [Flat], highs: [Flat]) -> (List<List<Step>>, F64) {
-  var steps = List<List<Step>>(), costs = List.filled(highs.size, F64.infinity())
-  for i, low in lows {
-    var row = List.filled(highs.size, Step.both)
-    var diagonal = if i == 0 { 0.0 } else { F64.infinity() }, left = F64.infinity()
-    for j, high in highs {
-      var best = diagonal
-      if costs[j] < best {
-        best = costs[j]
-        row[j] = :lower
-      }
-
-      if left < best {
-        best = left
-        row[j] = :upper
-      }
-
-      diagonal = costs[j]
-      left = best + (low - high).length_squared()
-      costs[j] = left
-    }
-
-    steps.push(row)
-  }
-
-  (steps, costs[highs.size - 1])
+  folded
 }
 
 // The slice halfway up, at twice its size.

@@ -1,5 +1,4 @@
 // One polygon of the stack.
-import vectors { Vec2, vec2 }
 import ./plane { Edge, Point, share_a_point, turn }
 
 // The corners run counterclockwise from the leftmost one, however the designer listed them.
@@ -106,13 +105,4 @@ pub fn Outline.center(self) -> Point {
 
   whole = 3 * twice_area(@corners)
   Point { x: Int(x / whole), y: Int(y / whole) }
-}
-
-pub type Flat = Vec2<F64>
-
-// The corners around their mean, in micrometers. Moving the outline doesn't change them by a bit.
-pub fn Outline.centered(self) -> List<Flat> {
-  count = @corners.size
-  (x, y) = (@corners.sum(corner => Int(corner.x)), @corners.sum(corner => Int(corner.y)))
-  @corners.map(corner => vec2(F64(corner.x * count - x), F64(corner.y * count - y)) / F64(count))
 }

@@ -6,10 +6,10 @@ import ./bottle { Bottle }
 import ./cavity { Cavity }
 import ./design { Design, Hold, Refusal, Section }
 import ./loft { loft }
-import ./outline { Flat }
 import ./search { Effort, propose }
 import ./shapes { design_of, lumpy_stack, notched_block, stack, star, turned, twisted_stack }
 import ./space { Segment, Vector }
+import ./tracing { Flat }
 
 // For each two outlines, the lines that join their corners.
 data Model { walls: List<List<Segment>> }

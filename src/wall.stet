@@ -5,10 +5,11 @@
 // across the panel's slice, and gains as much area on one side as it loses on the other, so they
 // hold the panel's volume under every height. The same goes for any level band of a panel.
 import ./design { Section }
-import ./loft { Loft, Rung, is_sound, loft, middle_slice }
+import ./loft { Loft, is_sound, loft, middle_slice }
 import ./mesh { Mesh }
 import ./outline { find_crossing, twice_area }
 import ./plane { Edge, Point, millimeters, turn }
+import ./ring { Rung }
 import ./space { Vector, vector }
 
 // The volume is exact, in twelfths of a cubic micrometer. The mesh's vertices begin with the lower

@@ -49,12 +49,18 @@ test "where only the facets would cross, they're made finer and the panels are k
 }
 
 test "where the panels themselves would cross, the wall is folded" {
-  wall = wall_of(stack([
+  sections = stack([
     (0, points([(0, 5), (30, 5), (20, 35), (10, 10)])),
     (20, points([(10, 5), (25, 10), (25, 0), (35, 30)])),
-  ]))
+  ])
+  pairing = loft(sections[0].outline, sections[1].outline, it => some(it)) else panic("no pairing")
+  panels = Frame { lower: sections[0], upper: sections[1], rungs: pairing.paired }
+  expect not has_simple_slices(panels.wall(List.filled_by(64, at => F64(at + 1) / 64.0)).mesh)
+
+  wall = wall_of(sections)
+  expect wall == Frame { ..panels, rungs: pairing.folded }.wall([1.0])
   expect wall.mesh.faces.size == 8 and has_simple_slices(wall.mesh)
-  expect wall.twelve_volumes / 12_000_000 == 6_333_333
+  expect wall.twelve_volumes / 12_000_000 == 5_083_333
 }
 
 test "a wall's facets never cross each other" (seed: u32) {
