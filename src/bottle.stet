@@ -37,11 +37,7 @@ pub fn Bottle.new(design: Design) -> Bottle {
 }
 
 // The height of the surface when the bottle is upright, on the same scale as the outlines' heights.
-pub fn Bottle.fill_line(self) -> F64 {
-  // The floor is flat, so the topmost hollow starts there and holds everything.
-  top = @upright.liquid.held.size - 1
-  @glass.cavity.floor_height() + @upright.terrain.level(top, @upright.liquid.held[top])
-}
+pub fn Bottle.fill_line(self) -> F64 { @glass.cavity.floor_height() + @upright.depth() }
 
 // The nanoliters that a tube strands, averaged over the holds by their weights.
 pub fn Bottle.mean_stranded(self, tube: Tube) -> F64 {

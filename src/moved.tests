@@ -1,10 +1,12 @@
 // A design gets the same figures when it's shifted, turned or mirrored along with its holds.
 import random
+import ./bottle { Bottle }
 import ./cavity { Cavity }
-import ./design { Refusal, Section }
+import ./design { Design, Hold, Refusal, Section }
 import ./outline { Outline }
 import ./plane { Point }
-import ./shapes { lumpy_stack, points, stack, twisted_stack }
+import ./shapes { design_of, lumpy_stack, points, stack, twisted_stack, two_wells }
+import ./tube { Tube }
 
 // A turn, by five times its cosine and sine. Points on a grid of 5 micrometers turn by these with
 // no rounding, so a moved design is exactly the same shape.
@@ -42,6 +44,20 @@ fn Move.stack(self, sections: [Section]) -> List<Section> {
   })
 }
 
+fn Move.hold(self, hold: Hold) -> Hold {
+  degrees = F64(@turn.1).atan2(F64(@turn.0)).to_degrees()
+  Hold { ..hold, toward: degrees + if @is_mirrored { -hold.toward } else { hold.toward } }
+}
+
+fn Move.design(self, design: Design) -> Design {
+  Design {
+    ..design,
+    pump: design.pump.map(it => @point(it)),
+    holds: design.holds.map(it => @hold(it)),
+    stack: @stack(design.stack),
+  }
+}
+
 // Two unrelated outlines on a coarse grid, where ties and walls that cross are common.
 fn blocky_stack(seed: u32) -> List<Section> {
   var rng = random.new(seed), levels = List<(Int, List<Point>)>()
@@ -76,4 +92,76 @@ test "two pairings that tie exactly are told apart the same way after any move" 
   ])
   move = Move { ..stay, is_mirrored: each(false, true), turn: turns[each(0..8)] }
   expect Cavity(move.stack(sections)).capacity_nanoliters == Cavity(sections).capacity_nanoliters
+}
+
+// A prism with a winding outline, whose floor has many hollows when it's tipped.
+fn winding_stack(seed: u32) -> List<Section> {
+  var rng = random.new(seed), corners = points([(-30, -30), (30, -30), (30, 30), (-30, 30)])
+  while corners.size < 12 {
+    var more = copy corners
+    more.insert(rng.below(more.size), Point {
+      x: 50 * rng.between(-700, 700),
+      y: 50 * rng.between(-700, 700),
+    })
+
+    checked = Outline(more) catch _ { continue }
+    if checked.surrounds(Point { x: 0, y: 0 }) { corners = more }
+  }
+
+  stack([(0, corners), (30, corners)])
+}
+
+data Figures { volume: Int = 0, stranded: Int = 0, level: F64 = 0.0 }
+
+// The pools in the first hold, from the largest down, with what a 5 mm tube strands of each.
+fn pools(bottle: Bottle) -> List<Figures> {
+  (terrain, liquid) = (bottle.poses[0].settled.terrain, bottle.poses[0].settled.liquid)
+  intake = terrain.intake(bottle.glass, bottle.mount.mouth(Tube { length: 50 }))
+  liquid.account(intake).sorted_by(pool => -pool.volume).map(pool => Figures {
+    volume: pool.volume,
+    stranded: pool.stranded,
+    level: terrain.level(pool.surface, liquid.held[pool.surface]),
+  })
+}
+
+// Pools have to agree to the report's last digit, and to a thousandth of a fill that's small. They
+// aren't exact, since what lies over a lip at the last short step before it emerges may go either
+// way.
+fn expect_same_figures(design: Design, move: Move) {
+  (here, there) = (Bottle(stay.design(design)), Bottle(move.design(design)))
+  expect (here.fill_line() - there.fill_line()).abs() < 1e-6
+
+  (before, after) = (pools(here), pools(there))
+  tolerance = min(design.fill_nanoliters / 1000 + 2, 1000)
+  for at in 0..max(before.size, after.size) {
+    (one, other) = (before.get(at) else Figures {}, after.get(at) else Figures {})
+    expect (one.volume - other.volume).abs() <= tolerance
+    expect (one.stranded - other.stranded).abs() <= tolerance
+    if one.volume > 100 * tolerance { expect (one.level - other.level).abs() < 0.01 }
+  }
+}
+
+test "a moved design has the same fill line and pools, and strands the same" (seed: u32) {
+  var rng = random.stream(seed, 1)
+  sections = each(lumpy_stack(seed), twisted_stack(seed), winding_stack(seed))
+  hold = Hold { tilt: 180.0 * rng.float(), toward: 360.0 * rng.float() }
+
+  // From a film on the floor to nearly full.
+  fill = 0.99 * F64(Cavity(sections).capacity_nanoliters) * (1e-4).pow(rng.float())
+  design = Design { ..design_of(sections, holds: [hold]), fill_nanoliters: fill.to_int_clamped() }
+  expect_same_figures(design, Move.drawn(edit rng))
+}
+
+test "a few drops divide between two wells in the same way after any move" {
+  design = Design {
+    ..design_of(two_wells(), holds: [Hold { tilt: 60.0, toward: 80.0 }]),
+    fill_nanoliters: 10_000,
+    pump: Point { x: 5000, y: 5000 },
+  }
+
+  expect_same_figures(design, Move {
+    ..stay,
+    is_mirrored: each(false, true),
+    turn: turns[each(0..8)],
+  })
 }

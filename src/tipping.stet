@@ -1,5 +1,6 @@
 // Follows the perfume as a bottle is filled upright and slowly tipped. Which hollows it ends up in
 // depends on the way there, so it's carried from each small step to the next.
+import ./cavity { Cavity }
 import ./design { Hold }
 import ./glass { Glass }
 import ./liquid { Liquid, Nanoliters }
@@ -43,12 +44,34 @@ fn Settled.pool_count(self) -> Size {
 
 // Steps are measured in degrees.
 const long_step = 1.0
-const short_step = 1.0 / 64.0
+
+// The height of the surface over the floor, for perfume that's upright. The floor is flat, so the
+// topmost hollow starts there and holds everything.
+pub fn Settled.depth(self) -> F64 {
+  top = @liquid.held.size - 1
+  @terrain.level(top, @liquid.held[top])
+}
+
+// A step that leaves the whole floor wet. A longer one would pass the moment when a thin layer
+// divides, and send it all toward whichever corner happens to be listed first.
+fn first_step(cavity: Cavity, upright: Settled) -> F64 {
+  floor = cavity.vertices.filter(vertex => vertex.z == cavity.floor_height())
+  var perimeter = 0.0, step = long_step
+  for at, corner in floor {
+    perimeter += (floor[(at + 1) % floor.size] - corner).length()
+  }
+
+  depth = upright.depth()
+  while step.to_radians() * perimeter / 2.0 > depth { step /= 2.0 }
+  step
+}
 
 pub fn tip(glass: Glass, upright: Settled, hold: Hold) -> Settled {
   claim result.liquid.total() == upright.liquid.total()
 
-  var settled = copy upright, tilt = 0.0, step = long_step
+  first = first_step(glass.cavity, upright)
+  short_step = max(first / 64.0, 1e-9)  // Much less would be lost in rounding the tilt.
+  var settled = copy upright, tilt = 0.0, step = first
   while tilt < hold.tilt {
     next_tilt = min(tilt + step, hold.tilt)
     next = settled.shifted(glass, next_tilt, hold.toward)

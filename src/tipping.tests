@@ -1,7 +1,6 @@
 import random
-import ./cavity { Cavity }
 import ./design { Section }
-import ./shapes { box, lumpy_stack, points, stack, two_wells }
+import ./shapes { box, horseshoe, lumpy_stack, points, stack, two_wells }
 
 // Each pool's volume in ml, from the smallest up.
 fn pools(sections: [Section], milliliters: F64, hold: Hold) -> List<F64> {
@@ -33,9 +32,19 @@ test "enough perfume covers the ridge" {
   expect pools(two_wells(), 5.0, Hold { tilt: 90.0, toward: 90.0 }) == [5.0]
 }
 
+// It starts as a film over the whole floor. When its edge passes (10, 10), integrating its depth
+// puts 41.57% of it in the higher arm, however little there is.
+test "a film on the floor divides between the wells that it covered" {
+  amount = each(0.001, 0.01, 0.1)
+  found = pools(two_wells(), amount, Hold { tilt: 90.0, toward: each(80.0, 100.0) })
+  expect are_near(found.map(volume => volume / amount), [0.4157, 0.5843], 0.002)
+}
+
 test "a hollow that the perfume never reaches stays dry" {
-  // The little that there is runs to the low side of the floor, and on into that side's arm.
-  expect pools(two_wells(), 0.01, Hold { tilt: 90.0, toward: 80.0 }) == [0.01]
+  // The floor has no arms, so the little that there is runs to its low side, and into that arm.
+  floor = points([(0, 0), (30, 0), (30, 10), (0, 10)])
+  sections = stack([(0, floor), (10, horseshoe()), (20, horseshoe())])
+  expect pools(sections, 0.01, Hold { tilt: 90.0, toward: 80.0 }) == [0.01]
 }
 
 // A box that's 20 by 10 and 20 high, with a chimney that's 10 by 10 on the half toward -x.
