@@ -24,7 +24,7 @@ test "a tube that's cut to fit passes the check, and a longer one wouldn't" (see
     toward: rng.below(3600),
   }
 
-  tube = fit(glass, mount, Tube { length: ample_length(glass, mount), bend }) else return
+  tube = fit(glass, mount, Tube { length: ample_length(glass, mount), bend }) else panic("no tube")
   expect mount.accepts(tube, glass.cavity)
 
   // The cut leaves a tenth of a micrometer to spare, so the longer tube is a micrometer thicker

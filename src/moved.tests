@@ -5,7 +5,7 @@ import ./cavity { Cavity }
 import ./design { Design, Hold, Refusal, Section }
 import ./outline { Outline }
 import ./plane { Point }
-import ./shapes { design_of, lumpy_stack, points, stack, twisted_stack, two_wells }
+import ./shapes { blocky_stack, design_of, lumpy_stack, points, stack, twisted_stack, two_wells }
 import ./tube { Tube }
 
 // A turn, by five times its cosine and sine. Points on a grid of 5 micrometers turn by these with
@@ -56,20 +56,6 @@ fn Move.design(self, design: Design) -> Design {
     holds: design.holds.map(it => @hold(it)),
     stack: @stack(design.stack),
   }
-}
-
-// Two unrelated outlines on a coarse grid, where ties and walls that cross are common.
-fn blocky_stack(seed: u32) -> List<Section> {
-  var rng = random.new(seed), levels = List<(Int, List<Point>)>()
-  while levels.size < 2 {
-    corners = points(
-      List.filled_by(rng.between(3 + levels.size, 8), _ => (10 * rng.below(5), 10 * rng.below(5)))
-    )
-    _ = Outline(corners) catch _ { continue }
-    levels.push((20 * levels.size, corners))
-  }
-
-  stack(levels)
 }
 
 test "a moved stack has the same capacity, or the same refusal" (seed: u32) {

@@ -63,6 +63,20 @@ pub fn lumpy_stack(seed: u32) -> List<Section> {
   }))
 }
 
+// Two unrelated outlines on a coarse grid, where ties and walls that cross are common.
+pub fn blocky_stack(seed: u32) -> List<Section> {
+  var rng = random.new(seed), levels = List<(Int, List<Point>)>()
+  while levels.size < 2 {
+    corners = points(
+      List.filled_by(rng.between(3 + levels.size, 8), _ => (10 * rng.below(5), 10 * rng.below(5)))
+    )
+    _ = Outline(corners) catch _ { continue }
+    levels.push((20 * levels.size, corners))
+  }
+
+  stack(levels)
+}
+
 // A block with a narrow notch, one of whose sides is twice as long as the other.
 pub fn notched_block() -> List<Point> {
   points([(-20, -10), (20, -10), (20, 50), (1, 50), (0, 10), (0, 30), (-20, 30)])

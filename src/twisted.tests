@@ -1,22 +1,29 @@
-// Compares bottles with a model of their twisted panels. The model has no facets, and takes only
-// the pairing of corners from the program.
+// Compares bottles with a model of their twisted panels, which has no facets. It pairs the corners
+// of like outlines by itself, and takes the program's pairing only for unrelated ones.
 import random
 import vectors { vec2, vec3 }
 import ./bottle { Bottle }
 import ./cavity { Cavity }
 import ./design { Design, Hold, Refusal, Section }
 import ./loft { loft }
+import ./outline { find_crossing }
+import ./plane { Point }
+import ./ring { Rung }
 import ./search { Effort, propose }
 import ./shapes { design_of, lumpy_stack, notched_block, stack, star, turned, twisted_stack }
 import ./space { Segment, Vector }
 import ./tracing { Flat }
+import ./wall { wall_between }
 
 // For each two outlines, the lines that join their corners.
 data Model { walls: List<List<Segment>> }
 
+fn place(point: Point, height: Int) -> Vector {
+  vec3(F64(point.x), F64(point.y), F64(height)) / 1000.0
+}
+
 fn corner(section: Section, at: Size) -> Vector {
-  point = section.outline.corners[at]
-  vec3(F64(point.x), F64(point.y), F64(section.height)) / 1000.0
+  place(section.outline.corners[at], section.height)
 }
 
 // Joins each corner of a turned copy to the corner that it came from. The stacks are turned around
@@ -29,10 +36,18 @@ fn copy_lines(lower: Section, upper: Section) -> List<Segment> {
     to: corner(upper, (at + shift) % count),
   }))
 
-  ways
-      .filter(lines => lines.all(line => (motion(line) - motion(lines[0])).length() < 0.001))
-      .min_by(lines => lines.sum(line => motion(line).y.atan2(motion(line).x).abs()))
-    else panic("it isn't a copy")
+  alike =
+    ways.filter(lines => lines.all(line => (motion(line) - motion(lines[0])).length() < 0.001))
+  turns = alike.map(lines => motion(lines[0]).y.atan2(motion(lines[0]).x).abs())
+  best = turns.find_min_by(it => it) else panic("it isn't a copy")
+  if turns.count(it => it < turns[best] + 0.001) == 1 { return alike[best] }
+
+  // A hexagon that's turned 30° left is also turned 30° right, so the program may take either.
+  rung = loft(lower.outline, upper.outline, it => some(it.paired[0])) else panic("no pairing")
+  first = Segment { from: corner(lower, rung.lower), to: corner(upper, rung.upper) }
+  taken = alike.find_where(lines => lines.has(first)) else panic("it isn't joined corner to corner")
+  expect turns[taken] < turns[best] + 0.001
+  alike[taken]
 }
 
 // Where a turn and a scaling that take a line's foot to its head would take (1, 0).
@@ -47,25 +62,66 @@ fn Model.of_copies(sections: [Section]) -> Model {
   }
 }
 
-// It's none if two outlines can't be paired, or if the panels would cross each other.
-fn Model.of(sections: [Section]) -> Model? {
+// Takes the first pairing on offer that makes a wall.
+fn Model.of_unrelated(sections: [Section]) -> Model {
   var walls = List<List<Segment>>()
   for below, upper in sections[1..] {
     lower = sections[below]
-    rungs = try loft(lower.outline, upper.outline, it => some(it))
-    lines = rungs.paired.map(rung => Segment {
-      from: corner(lower, rung.lower),
-      to: corner(upper, rung.upper),
+    lines = loft(lower.outline, upper.outline, pairing => {
+      (panels, folds) =
+        (lines_of(lower, upper, pairing.paired), lines_of(lower, upper, pairing.folded))
+      if not cross(panels) or is_built(lower, upper, panels) { return some(panels) }
+      if cross(folds) { none } else { some(folds) }
     })
 
-    for at, left in lines {
-      if lines.any(line => pierces(line, left, lines[(at + 1) % lines.size])) { return none }
-    }
-
-    walls.push(lines)
+    walls.push(lines else panic("no wall"))
   }
 
   Model { walls }
+}
+
+fn lines_of(lower: Section, upper: Section, rungs: [Rung]) -> List<Segment> {
+  rungs.map(rung => Segment { from: corner(lower, rung.lower), to: corner(upper, rung.upper) })
+}
+
+fn cross(lines: [Segment]) -> Bool {
+  any at, left in lines {
+    lines.any(line => pierces(line, left, lines[(at + 1) % lines.size]))
+  }
+}
+
+// Panels that cross may be folded, but needn't be if their facets miss each other.
+fn is_built(lower: Section, upper: Section, lines: [Segment]) -> Bool {
+  volume = Model { walls: [lines] }.volume_under(lines[0].to.z)
+  wall_between(lower, upper) is some(wall)
+    and (F64(wall.twelve_volumes) / 12e6 - volume).abs() < 0.01
+}
+
+// A regular outline, and above it the same with each corner pushed its own way by up to 3 mm.
+fn dented(seed: u32) -> (List<Section>, Model) {
+  var rng = random.new(seed)
+  lower = star(List.filled(rng.between(3, 8), 20), rng.below(360))
+  upper = lower.map(it => Point {
+    x: it.x + rng.between(-2000, 2000),
+    y: it.y + rng.between(-2000, 2000),
+  })
+
+  lines = List.filled_by(lower.size, at => Segment {
+    from: place(lower[at], 0),
+    to: place(upper[at], 20_000),
+  })
+
+  (stack([(0, lower), (20, upper)]), Model { walls: [lines] })
+}
+
+type Kind = copies | dented | unrelated
+
+fn drawn(kind: Kind, seed: u32) -> (List<Section>, Model) {
+  match kind {
+    :copies => (twisted_stack(seed), Model.of_copies(twisted_stack(seed)))
+    :dented => dented(seed)
+    :unrelated => (lumpy_stack(seed), Model.of_unrelated(lumpy_stack(seed)))
+  }
 }
 
 // Whether a line passes through the panel between two others. The three are in a row at the heights
@@ -160,16 +216,27 @@ test "a twisted block with a narrow notch holds what its panels do, whichever wa
   expect (F64(cavity.capacity_nanoliters) / 1000.0 - volume).abs() < 1.0
 }
 
-test "turned copies hold what they do joined corner to corner" (seed: u32) {
-  sections = twisted_stack(seed)
-  model = Model.of_copies(sections)
-  expect (F64(Cavity(sections).capacity_nanoliters) - model.volume_under(model.height())).abs()
-    < 1.0
+test "a hexagon that's turned by half a side is twisted one way or the other" {
+  hexagon = star(List.filled(6, 20), each(0..60))
+  sections = stack([(0, hexagon), (20, turned(hexagon, 30, 1.07))])
+  expected = Model.of_copies(sections).volume_under(20.0)
+  expect (F64(Cavity(sections).capacity_nanoliters) - expected).abs() < 1.0
+}
+
+test "panels that cross are kept if their facets don't" {
+  sections = lumpy_stack(1_239_868_092)
+  model = Model.of_unrelated(sections[..2])
+  expect any tenths in 1..200 {
+    find_crossing(model.slice(F64(tenths) / 10.0)
+        .map(it => Point { x: (it.x * 1e5).to_int_clamped(), y: (it.y * 1e5).to_int_clamped() }))
+      is not none
+  }
+
+  expect wall_between(sections[0], sections[1]) is some(wall) and not wall.mesh.touches_itself()
 }
 
 test "a bottle takes every fill that its panels hold, and no more" (seed: u32) {
-  sections = each(twisted_stack(seed), lumpy_stack(seed))
-  model = Model.of(sections) else return
+  (sections, model) = drawn(each(Kind.all), seed)
   capacity = model.volume_under(model.height())
   bottle = Bottle(filled(sections, capacity - 1.0))
   expect (F64(bottle.glass.cavity.capacity_nanoliters) - capacity).abs() < 1.0
@@ -178,16 +245,14 @@ test "a bottle takes every fill that its panels hold, and no more" (seed: u32) {
 
 test "a bottle holds what its panels do under every height" (seed: u32) {
   var rng = random.new(seed)
-  sections = each(twisted_stack(seed), lumpy_stack(seed))
-  model = Model.of(sections) else return
+  (sections, model) = drawn(each(Kind.all), seed)
   height = model.height() * (F64(each(0..4)) + rng.float()) / 4.0
   expect (Bottle(filled(sections, model.volume_under(height))).fill_line() - height).abs() < 1e-4
 }
 
 test "the glass that the pools and the tube meet stays close to the panels" (seed: u32) {
   var rng = random.new(seed)
-  sections = each(twisted_stack(seed), lumpy_stack(seed))
-  model = Model.of(sections) else return
+  (sections, model) = drawn(each(Kind.all), seed)
   cavity = Cavity(sections)
   for face in cavity.faces {
     triangle = cavity.triangle(face)
@@ -198,8 +263,7 @@ test "the glass that the pools and the tube meet stays close to the panels" (see
 
 test "the proposed tube leaves the panels by no more than facets may" (seed: u32) {
   var rng = random.new(seed)
-  sections = twisted_stack(seed)
-  model = Model.of(sections) else return
+  (sections, model) = drawn(each(Kind.all), seed)
   hold = Hold { tilt: F64(rng.between(30, 100)), toward: F64(rng.below(360)) }
   bottle = Bottle(Design { ..filled(sections, 500_000.0), holds: [hold] })
   tube = propose(bottle, Effort { sectors: 2, samples: 20, generations: 2 }).tube

@@ -1,4 +1,4 @@
-import ./shapes { banded_stack, lumpy_stack, points, rectangle, stack, twisted_stack }
+import ./shapes { banded_stack, blocky_stack, lumpy_stack, points, rectangle, stack, twisted_stack }
 
 fn wall_of(sections: [Section]) -> Wall {
   wall_between(sections[0], sections[1]) else panic("no wall")
@@ -65,6 +65,13 @@ test "where the panels themselves would cross, the wall is folded" {
 
 test "a wall's facets never cross each other" (seed: u32) {
   sections = each(lumpy_stack(seed), twisted_stack(seed))
-  wall = wall_between(sections[0], sections[1]) else return
-  expect has_simple_slices(wall.mesh)
+  expect has_simple_slices(wall_of(sections).mesh)
+}
+
+test "nearly all unrelated outlines can be joined, and their facets don't cross" {
+  walls = List
+    .filled_by(1000, seed => blocky_stack(u32(seed)))
+    .filter_map(it => wall_between(it[0], it[1]))
+  expect walls.size >= 990
+  expect walls.all(wall => has_simple_slices(wall.mesh) and wall.twelve_volumes > 0)
 }
