@@ -15,24 +15,35 @@ pub type Cavity {
   pub readonly fans: List<List<Face>>,
   pub readonly capacity_nanoliters: Int,
 }
+  claim @vertices.size > 0 and @first_lid_face <= @faces.size
+  // Only the lid comes after `first_lid_face`, so the floor and all the walls come before it.
+  claim every at in @first_lid_face..@faces.size, corner in @faces[at] {
+    corner < @vertices.size and @vertices[corner].z == @vertices[@vertices.size - 1].z
+  }
 
 pub fn Cavity.new(stack: [Section]) -> Cavity {
   require stack.size >= 2
 
-  var vertices = stack[0].outline.corners.map(corner => vector(corner, stack[0].height))
-  var faces = triangulate(stack[0].outline.corners)
-  var twelve_volumes: i128 = 0, top: Size = 0
+  claim if succeeds {
+    result.lid_height() == F64(stack[stack.size - 1].height) / 1000.0
+  }
+
+  var vertices = List<Vector>(), faces = triangulate(stack[0].outline.corners)
+  var twelve_volumes: i128 = 0
   for at, wall in join_all(stack) {
-    // A wall begins with the corners of the top outline so far.
-    for face in wall.mesh.faces { faces.push([top + face[0], top + face[1], top + face[2]]) }
-    vertices.truncate(top)
-    vertices.extend(wall.mesh.vertices)
-    top = vertices.size - stack[at + 1].outline.corners.size
+    base = vertices.size
+    for face in wall.mesh.faces { faces.push([base + face[0], base + face[1], base + face[2]]) }
+
+    // A wall's upper corners come next, as the start of the wall above it or of the lid.
+    own = wall.mesh.vertices.size - stack[at + 1].outline.corners.size
+    vertices.extend(wall.mesh.vertices[..own])
     twelve_volumes += wall.twelve_volumes
   }
 
-  first_lid_face = faces.size
-  for face in triangulate(stack[stack.size - 1].outline.corners) {
+  lid = stack[stack.size - 1]
+  (top, first_lid_face) = (vertices.size, faces.size)
+  vertices.append(lid.outline.corners.map(corner => vector(corner, lid.height)))
+  for face in triangulate(lid.outline.corners) {
     faces.push([top + face[0], top + face[2], top + face[1]])
   }
 
@@ -50,6 +61,12 @@ pub fn Cavity.new(stack: [Section]) -> Cavity {
 
 pub fn Cavity.floor_height(self) -> F64 { @vertices[0].z }
 pub fn Cavity.lid_height(self) -> F64 { @vertices[@vertices.size - 1].z }
+
+pub spec fn Cavity.is_in_lid(self, face: Face) -> Bool {
+  every corner in face {
+    corner < @vertices.size and @vertices[corner].z == @lid_height()
+  }
+}
 
 pub fn Cavity.triangle(self, face: Face) -> Triangle {
   Triangle { a: @vertices[face[0]], b: @vertices[face[1]], c: @vertices[face[2]] }
@@ -77,6 +94,8 @@ fn join_all(stack: [Section]) -> List<Wall> {
 // Cuts an outline into triangles by clipping off one ear at a time. Every corner is used, even one
 // in the middle of a straight side, so that the triangles meet the wall's edge to edge.
 fn triangulate(corners: [Point]) -> List<Face> {
+  claim every face in result, corner in face { corner < corners.size }
+
   var left: List<Size> = List.filled_by(corners.size, at => at)
   var faces = List<Face>(), at = 0, misses = 0
   while left.size >= 3 {

@@ -11,7 +11,10 @@ import ./tube { Bend, Tube }
 pub data Proposal { tube: Tube, straight: Tube }
 
 pub fn propose(bottle: Bottle, effort: Effort = Effort {}) -> Proposal {
-  claim if succeeds { bottle.mount.stays_inside(result.tube, bottle.glass.cavity) }
+  claim if succeeds {
+    bottle.mount.is_clear(bottle.mount.path(result.tube), bottle.glass.cavity)
+  }
+
   claim if succeeds and result.tube.bend is some(bend) {
     bend.radius * 100 >= bottle.mount.tubing.min_bend_radius
   }

@@ -1,5 +1,7 @@
-import ./design { Design, Hold, Refusal }
-import ./shapes { box, design_of, lumpy_stack, rectangle, stack }
+import arrays
+import ./design { Design, Hold, Refusal, Tubing }
+import ./shapes { box, design_of, lumpy_stack, rectangle, stack, twisted_stack }
+import ./space { Segment, Triangle, Vector, segment_to_triangle }
 
 const brief = Effort { sectors: 4, samples: 100, generations: 40 }
 
@@ -61,5 +63,30 @@ test "no straight tube that fits strands less than the one proposed" (seed: u32)
   straight = Tube { length: rng.between(1, 600) }
   if bottle.mount.accepts(straight, bottle.glass.cavity) {
     expect bottle.mean_stranded(tube) <= bottle.mean_stranded(straight)
+  }
+}
+
+// Seen from inside a closed skin, its faces' solid angles add up to 4π. From outside, they cancel.
+fn solid_angle(face: Triangle, eye: Vector) -> F64 {
+  [a, b, c] = arrays.map([face.a, face.b, face.c], it => (it - eye).normalize_or_zero())
+  -2.0 * a.dot(b.cross(c)).atan2(1.0 + a.dot(b) + b.dot(c) + c.dot(a))
+}
+
+// This follows the bend itself, and uses neither the chords nor the clearance.
+test "every point of the proposed tube is inside, and its radius from the glass" (seed: u32) {
+  var rng = random.stream(seed, 1)
+  hold = Hold { tilt: F64(rng.between(20, 140)), toward: F64(rng.below(360)) }
+  var design = design_of(each(lumpy_stack(seed), twisted_stack(seed)), holds: [hold])
+  design.fill_nanoliters = 500_000
+  design.tubing = Tubing { diameter: rng.between(1, 3000), min_bend_radius: rng.between(1, 20_000) }
+  bottle = Bottle(design)
+  tube = propose(bottle, Effort { sectors: 2, samples: 20, generations: 2 }).tube
+  faces = bottle.glass.cavity.faces.map(face => bottle.glass.cavity.triangle(face))
+  walls = faces.filter(face => face.bounds().low.z < bottle.mount.pump.z)
+  for tenths in 1..=tube.length {
+    point = bottle.mount.point(tube, F64(tenths) / 10.0)
+    expect faces.sum(face => solid_angle(face, point)) > 12.0
+    gaps = walls.map(face => segment_to_triangle(Segment { from: point, to: point }, face))
+    expect gaps.all(gap => gap * 2000.0 >= F64(design.tubing.diameter))
   }
 }

@@ -3,7 +3,7 @@ import vectors { vec3 }
 import ./cavity { Cavity }
 import ./design { Design, Tubing, refusal }
 import ./plane { millimeters }
-import ./space { Segment, Vector, segment_to_triangle, vector }
+import ./space { Segment, Triangle, Vector, segment_to_triangle, vector }
 
 // Tenths of a millimeter or of a degree. A tube is held in the units that the report prints, so the
 // tube that's checked is the tube that's made.
@@ -44,6 +44,9 @@ const chord_error = 0.005
 
 // How far along the tube each chord starts or ends, from 0 to the tube's length.
 pub fn Tube.stations(self) -> List<F64> {
+  claim result.size >= 2 and result[0] == 0.0
+  claim identical(result[result.size - 1], F64(@length) / 10.0)
+
   length = from_tenths(@length)
   var stations: List<F64> = [0.0]
   if @bend is some(bend) {
@@ -64,7 +67,12 @@ pub fn Tube.stations(self) -> List<F64> {
 pub type Mount { pub readonly pump: Vector, pub readonly tubing: Tubing }
 
 pub fn Mount.new(design: Design) -> Mount {
+  require design.stack.size > 0
+
   claim if succeeds { result.tubing == design.tubing }
+  claim if succeeds {
+    result.pump.z == F64(design.stack[design.stack.size - 1].height) / 1000.0
+  }
 
   top = design.stack[design.stack.size - 1]
   pump = design.pump else top.outline.center()
@@ -81,7 +89,20 @@ pub fn Mount.point(self, tube: Tube, along: F64) -> Vector { @pump + tube.offset
 pub fn Mount.mouth(self, tube: Tube) -> Vector { @point(tube, from_tenths(tube.length)) }
 
 // How far every chord has to stay from the glass.
-pub fn Mount.clearance(self) -> F64 { millimeters(@tubing.diameter) / 2.0 + chord_error }
+pub fn Mount.clearance(self) -> F64 {
+  // It's the tube's radius, and the 0.005 mm that a chord may stray.
+  claim 0.004999 <= result - F64(@tubing.diameter) / 2000.0 <= 0.005001
+
+  millimeters(@tubing.diameter) / 2.0 + chord_error
+}
+
+// The ends of the tube's chords, from the pump to the mouth.
+pub fn Mount.path(self, tube: Tube) -> List<Vector> {
+  claim result.size >= 2 and identical(result[result.size - 1], @mouth(tube))
+  claim identical(result[0], @pump + vec3(0.0, 0.0, -0.0))
+
+  tube.stations().map(along => @point(tube, along))
+}
 
 // The radius of the tightest bend that's allowed. Whatever the design says, it's more than the
 // tube's own radius, or the tube would fold through itself and through the lid.
@@ -91,10 +112,30 @@ pub fn Mount.tightest_radius(self) -> Tenths {
   max(@tubing.min_bend_radius.ceil_div(100), @tubing.diameter / 200 + 1)
 }
 
+spec fn Mount.clears(self, path: [Vector], triangle: Triangle) -> Bool {
+  every at in 1..path.size {
+    segment_to_triangle(Segment { from: path[at - 1], to: path[at] }, triangle) >= @clearance()
+  }
+}
+
+// Every chord keeps its clearance from every face that isn't flat in the lid.
+pub spec fn Mount.is_clear(self, path: [Vector], cavity: Cavity) -> Bool {
+  every face in cavity.faces {
+    cavity.is_in_lid(face) or @clears(path, cavity.triangle(face))
+  }
+}
+
 // The tube starts within the lid and never climbs, so it can only leave through the floor or a
 // wall. Its end counts as rounded, which keeps the glass from sealing its mouth.
 pub fn Mount.stays_inside(self, tube: Tube, cavity: Cavity) -> Bool {
-  path = tube.stations().map(along => @point(tube, along))
+  claim if result { @is_clear(@path(tube), cavity) }
+
+  // It only turns down a tube that does come too close.
+  claim result or any face in cavity.faces[..cavity.first_lid_face] {
+    not @clears(@path(tube), cavity.triangle(face))
+  }
+
+  path = @path(tube)
   for face in cavity.faces[..cavity.first_lid_face] {
     for at in 1..path.size {
       gap = segment_to_triangle(Segment { from: path[at - 1], to: path[at] }, cavity.triangle(face))
@@ -106,7 +147,7 @@ pub fn Mount.stays_inside(self, tube: Tube, cavity: Cavity) -> Bool {
 }
 
 pub fn Mount.accepts(self, tube: Tube, cavity: Cavity) -> Bool {
-  claim if result { @stays_inside(tube, cavity) }
+  claim if result { tube.length > 0 and @is_clear(@path(tube), cavity) }
   claim if result and tube.bend is some(bend) { bend.radius * 100 >= @tubing.min_bend_radius }
 
   if tube.bend is some(bend) {
