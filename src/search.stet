@@ -5,7 +5,7 @@ import random
 import ./bottle { Bottle }
 import ./design { refusal }
 import ./fitting { ample_length, fit, round_down }
-import ./tube { Bend, Tube }
+import ./tube { Bend, Tenths, Tube }
 
 // The tube to use, and the best straight one to compare it with. They may be the same.
 pub data Proposal { tube: Tube, straight: Tube }
@@ -23,18 +23,64 @@ pub fn propose(bottle: Bottle, effort: Effort = Effort {}) -> Proposal {
     bottle.mean_stranded(result.tube) < bottle.mean_stranded(result.straight)
   }
 
-  ample = ample_length(bottle.glass, bottle.mount)
-  longest = fit(bottle.glass, bottle.mount, Tube { length: ample })
-    else fail refusal("no tube fits: the glass is too close to the pump for this diameter")
-  straight = best_straight(bottle, longest.length)
-  bent = best_bent(Search { bottle, effort, ample, deepest_start: longest.length }) else straight
+  // That one is straight, and fits. No straight tube that slides in strands less than either.
+  claim if succeeds {
+    result.straight.bend is none and fits_straight(bottle, result.straight.length)
+  }
 
-  tube = if is_worth_bending(bottle, bent, straight, longest.length) { bent } else { straight }
-  if not bottle.mount.accepts(tube, bottle.glass.cavity) {
+  claim if succeeds {
+    every length: Tenths {
+      if slides_in(bottle, length) {
+        not strands_less(bottle, length, result.straight)
+          and not strands_less(bottle, length, result.tube)
+      }
+    }
+  }
+
+  // A design is only refused if even the shortest tube doesn't fit.
+  claim if fails { not fits_straight(bottle, 1) }
+
+  ample = ample_length(bottle.glass, bottle.mount)
+  longest = longest_straight(bottle, ample)
+  if longest == 0 {
+    fail refusal("no tube fits: the glass is too close to the pump for this diameter")
+  }
+
+  straight = best_straight(bottle, longest)
+  bent = best_bent(Search { bottle, effort, ample, deepest_start: longest }) else straight
+
+  tube = if is_worth_bending(bottle, bent, straight, longest) { bent } else { straight }
+  if not bottle.mount.accepts(tube, bottle.glass.cavity)
+      or not fits_straight(bottle, straight.length) {
     panic("the search made a tube that doesn't fit")
   }
 
   Proposal { tube, straight }
+}
+
+pub fn fits_straight(bottle: Bottle, length: Tenths) -> Bool {
+  claim result == (length > 0 and bottle.mount.stays_inside(Tube { length }, bottle.glass.cavity))
+
+  bottle.mount.accepts(Tube { length }, bottle.glass.cavity)
+}
+
+// A straight tube fits at every length on the way to this one.
+pub spec fn slides_in(bottle: Bottle, length: Tenths) -> Bool {
+  length > 0 and every part in 1..=length { fits_straight(bottle, part) }
+}
+
+// Whether the straight tube of this length does better than another tube.
+pub spec fn strands_less(bottle: Bottle, length: Tenths, other: Tube) -> Bool {
+  bottle.mean_stranded(Tube { length }) < bottle.mean_stranded(other)
+}
+
+// Cutting to fit leaves a little to spare, so the check itself may let a tube go further.
+fn longest_straight(bottle: Bottle, ample: Tenths) -> Tenths {
+  claim not fits_straight(bottle, result + 1)
+
+  var length = fit(bottle.glass, bottle.mount, Tube { length: ample })?.length else 0
+  while fits_straight(bottle, length + 1) { length += 1 }
+  length
 }
 
 // A bent tube can often creep closer to the floor just because lengths are rounded. So it has to
@@ -52,6 +98,8 @@ fn is_worth_bending(bottle: Bottle, bent: Tube, straight: Tube, longest: Int) ->
 type Score = (F64, F64)
 
 fn score(bottle: Bottle, tube: Tube) -> Score {
+  claim identical(result.0, bottle.mean_stranded(tube))
+
   mouth = bottle.mount.mouth(tube)
   var nearest = F64.infinity()
   for pose in bottle.poses {
@@ -66,8 +114,24 @@ fn score(bottle: Bottle, tube: Tube) -> Score {
 }
 
 fn best_straight(bottle: Bottle, longest: Int) -> Tube {
+  require longest > 0
+
+  claim result.bend is none
+  claim every length in 1..=longest { not strands_less(bottle, length, result) }
+
   scores = parallel.filled_by(longest, at => score(bottle, Tube { length: at + 1 }))
-  best = scores.find_min_by(it => it) else panic("a tube that fits has some length")
+  prove every length in 1..=longest {
+    identical(scores[length - 1].0, bottle.mean_stranded(Tube { length }))
+  }
+
+  var best = 0
+  for at, next in scores {
+    invariant 0 <= best < scores.size
+    invariant every earlier in 0..at { not scores[earlier].0 < scores[best].0 }
+
+    if next < scores[best] { best = at }
+  }
+
   Tube { length: best + 1 }
 }
 

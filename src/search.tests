@@ -59,11 +59,22 @@ test "no straight tube that fits strands less than the one proposed" (seed: u32)
   var rng = random.new(seed)
   holds = List.filled_by(2, _ => Hold { tilt: F64(rng.below(120)), toward: F64(rng.below(360)) })
   bottle = Bottle(Design { ..design_of(lumpy_stack(seed), holds: holds), fill_nanoliters: 500_000 })
-  tube = propose(bottle, Effort { sectors: 2, samples: 10, generations: 1 }).tube
-  straight = Tube { length: rng.between(1, 600) }
-  if bottle.mount.accepts(straight, bottle.glass.cavity) {
-    expect bottle.mean_stranded(tube) <= bottle.mean_stranded(straight)
-  }
+  proposal = propose(bottle, Effort { sectors: 2, samples: 10, generations: 1 })
+  fitting = List
+    .filled_by(600, at => Tube { length: at + 1 })
+    .filter(tube => bottle.mount.accepts(tube, bottle.glass.cavity))
+  expect fitting.has(proposal.straight)
+  expect fitting.map(tube => bottle.mean_stranded(tube)).min()
+    == bottle.mean_stranded(proposal.straight)
+  expect bottle.mean_stranded(proposal.tube) <= bottle.mean_stranded(proposal.straight)
+}
+
+test "a straight tube that fits with nothing to spare isn't missed" {
+  var design = design_of(box(), 30)
+  design.tubing.diameter = 1190
+  bottle = Bottle(design)
+  expect bottle.mount.accepts(Tube { length: 494 }, bottle.glass.cavity)
+  expect propose(bottle, brief).straight == Tube { length: 494 }
 }
 
 // Seen from inside a closed skin, its faces' solid angles add up to 4π. From outside, they cancel.
