@@ -22,6 +22,21 @@ pub fn Bottle.new(design: Design) -> Bottle {
     every pose in result.poses { pose.settled.liquid.total() == design.fill_nanoliters }
   }
 
+  // The upright bottle holds the whole fill, and has room for it.
+  claim if succeeds {
+    result.upright.liquid.total() == design.fill_nanoliters
+      and result.upright.liquid.total() <= result.glass.cavity.capacity_nanoliters
+  }
+
+  // With a sound stack and pump, a design is refused exactly when its fill is too much.
+  claim if Cavity(design.stack) returns cavity and Mount(design) succeeds {
+    fails == (design.fill_nanoliters > cavity.capacity_nanoliters)
+  }
+
+  // The capacity, the pools and the tube share one cavity, and the pump is level with its lid.
+  claim if succeeds { identical(result.glass.cavity, Cavity(design.stack)) }
+  claim if succeeds { result.mount.pump.z == result.glass.cavity.lid_height() }
+
   glass = Glass(Cavity(design.stack))
   mount = Mount(design)
 

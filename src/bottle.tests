@@ -54,3 +54,7 @@ test "a full comb strands what a model of its columns does" (seed: u32) {
 
   expect bottle.mean_stranded(Tube { length: 50 }) == F64(expected)
 }
+
+test "one nanoliter too much is refused" {
+  expect Bottle(Design { ..design_of(box()), fill_nanoliters: 40_000_001 }) fails Refusal { .. }
+}

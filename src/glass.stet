@@ -18,6 +18,8 @@ data Node { bounds: Bounds, after: Size, pane: Size? }
 pub type Glass { pub readonly cavity: Cavity, panes: List<Pane>, nodes: List<Node> }
 
 pub fn Glass.new(take cavity: Cavity) -> Glass {
+  claim identical(result.cavity, old cavity)
+
   panes = List.filled_by(cavity.faces.size, face => {
     triangle = cavity.triangle(cavity.faces[face])
     normal = triangle.normal() / triangle.normal().length()
@@ -31,6 +33,8 @@ pub fn Glass.new(take cavity: Cavity) -> Glass {
 
 // Halves the panes from `start` to `end` across the axis that they're most spread along.
 fn Glass.add_nodes(edit self, start: Size, end: Size) {
+  claim identical(@cavity, old @cavity)
+
   var bounds = @panes[start].bounds
   var centers = Bounds { low: bounds.center(), high: bounds.center() }
   for pane in @panes[start..end] {

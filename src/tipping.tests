@@ -1,6 +1,6 @@
 import random
 import ./design { Section }
-import ./shapes { box, horseshoe, lumpy_stack, points, stack, two_wells }
+import ./shapes { blocky_stack, box, horseshoe, lumpy_stack, points, stack, two_wells }
 
 // Each pool's volume in ml, from the smallest up.
 fn pools(sections: [Section], milliliters: F64, hold: Hold) -> List<F64> {
@@ -17,6 +17,21 @@ fn pools(sections: [Section], milliliters: F64, hold: Hold) -> List<F64> {
 fn are_near(found: [F64], expected: [F64], tolerance: F64) -> Bool {
   found.size == expected.size
     and every at, volume in found { volume.is_near(expected[at], tolerance) }
+}
+
+// The capacity comes from a formula, and the depth from the facets, which here are often folded.
+test "filled to its capacity, a cavity has one pool that reaches the lid" {
+  var joined = 0
+  for seed in 0..500 {
+    cavity = Cavity(blocky_stack(u32(seed))) catch _ { continue }
+    upright = fill(Glass(cavity), cavity.capacity_nanoliters)
+    expect upright.liquid.held.last() == cavity.capacity_nanoliters
+    expect (upright.depth() - 20.0).abs() < 1e-4
+    expect fill(Glass(cavity), cavity.capacity_nanoliters - 2).depth() < upright.depth()
+    joined += 1
+  }
+
+  expect joined >= 490
 }
 
 test "a box keeps one pool, all the way over" {
