@@ -1,6 +1,6 @@
 // Reads a design file: the stack of outlines, the fill, the tubing and the ways the bottle is held.
 import unicode
-import ./outline { Outline }
+import ./outline { Flaw, Outline, crosses_itself, tidy }
 import ./plane { Micrometers, Point, max_micrometers, millimeters }
 
 pub type Thickness = Int where 1 <= it <= max_micrometers
@@ -124,28 +124,75 @@ fn Draft.read_line(edit self, line: Str, line_number: Int) {
   }
 }
 
+type Problem = too_low | flawed(Flaw)
+
+// What's wrong with the outline at this position in the stack.
+data Fault { at: Size, line: Int, problem: Problem }
+
+spec fn Fault.is_crossing(self) -> Bool { @problem is :flawed(:crossing(_, _)) }
+
 // Outlines are numbered from 1, at the bottom.
-fn complaint(at: Size, sketch: Sketch, problem: Str) -> Text {
-  "outline {at + 1} (line {sketch.line}) {problem}"
+fn Fault.message(self) -> Text {
+  claim result.starts_with("outline {@at + 1} (line {@line}) crosses itself") == @is_crossing()
+
+  reason: Text = match @problem {
+    :too_low => "isn't higher than the one before it"
+    :flawed(flaw) => flaw.message()
+  }
+
+  "outline {@at + 1} (line {@line}) {reason}"
+}
+
+// The outlines that are sound, and what's wrong with the stack.
+data Review { stack: List<Section> = [], faults: List<Fault> = [] }
+
+fn review(sketches: [Sketch]) -> Review {
+  // Every outline that crosses itself is found, and no other is said to.
+  claim every at, sketch in sketches {
+    if crosses_itself(tidy(sketch.points)) {
+      any fault in result.faults {
+        fault.at == at and fault.line == sketch.line and fault.is_crossing()
+      }
+    }
+  }
+
+  claim every fault in result.faults {
+    fault.at < sketches.size
+      and if fault.is_crossing() { crosses_itself(tidy(sketches[fault.at].points)) }
+  }
+
+  claim if result.faults.is_empty() { result.stack.size == sketches.size }
+
+  var found = Review {}
+  for at, sketch in sketches {
+    if at > 0 and sketch.height <= sketches[at - 1].height {
+      found.faults.push(Fault { at, line: sketch.line, problem: :too_low })
+    }
+
+    checked = Outline(sketch.points) catch flaw {
+      found.faults.push(Fault { at, line: sketch.line, problem: :flawed(flaw) })
+      continue
+    }
+
+    found.stack.push(Section { height: sketch.height, outline: checked })
+  }
+
+  found
 }
 
 // Names every outline that's at fault, so that the designer can mend them all at once.
 fn check_stack(sketches: [Sketch]) -> List<Section> {
-  var stack = List<Section>(), problems = List<Text>()
-  for at, sketch in sketches {
-    if at > 0 and sketch.height <= sketches[at - 1].height {
-      problems.push(complaint(at, sketch, "isn't higher than the one before it"))
-    }
-
-    checked = Outline(sketch.points) catch flaw {
-      problems.push(complaint(at, sketch, flaw.message()))
-      continue
-    }
-
-    stack.push(Section { height: sketch.height, outline: checked })
+  claim if not review(sketches).faults.is_empty() {
+    fails Refusal { problems } and problems == review(sketches).faults.map(fault => fault.message())
   }
 
-  if not problems.is_empty() { fail Refusal { problems } }
+  claim if review(sketches).faults.is_empty() and sketches.size >= 2 { succeeds }
+
+  Review { stack, faults } = review(sketches)
+  if not faults.is_empty() {
+    fail Refusal { problems: faults.map(fault => fault.message()) }
+  }
+
   if stack.size < 2 { fail refusal("a cavity needs at least two outlines") }
 
   stack

@@ -1,3 +1,4 @@
+import random
 import ./shapes { points }
 
 const settings = "fill 30\ntube 1.6\nbend 25\nhold 0\n"
@@ -47,6 +48,46 @@ test "every outline that crosses itself is refused by its number" (crossed: [Boo
   }
 
   expect problems(text) == expected
+}
+
+type Spot = (Int, Int)
+
+fn side_of(a: Spot, b: Spot, c: Spot) -> Int {
+  ((b.0 - a.0) * (c.1 - a.1) - (b.1 - a.1) * (c.0 - a.0)).sign()
+}
+
+// The textbook test, on the corners as they're written. It shares nothing with the program's.
+fn has_crossing(spots: [Spot]) -> Bool {
+  edges = List
+    .filled_by(spots.size, at => (spots[at], spots[(at + 1) % spots.size]))
+    .filter(((from, to)) => from != to)
+  for i, (a, b) in edges {
+    for j, (c, d) in edges {
+      if not 2 <= j - i <= edges.size - 2 { continue }
+      straddle =
+        side_of(a, b, c) * side_of(a, b, d) <= 0 and side_of(c, d, a) * side_of(c, d, b) <= 0
+      (one, other) = ([a, b].sorted(), [c, d].sorted())
+      if straddle and one[0] <= other[1] and other[0] <= one[1] { return true }
+    }
+  }
+
+  false
+}
+
+test "the right numbers are named, among repeated corners and other faults" (seed: u32) {
+  var rng = random.new(seed), text: Text = settings, expected = List<Text>()
+  for number in 1..=12 {
+    spots = List.filled_by(rng.below(7), _ => (rng.below(3), rng.below(3)))
+    if has_crossing(spots) {
+      expected.push("outline {number} (line {text.lines().size + 1}) crosses itself")
+    }
+
+    text += "outline {number + rng.below(3)}\n"
+    for (x, y) in spots { text += "{x} {y}\n" }
+  }
+
+  expect problems(text).filter(it => it.contains("crosses")).map(it => "{it.cut(':').0}")
+    == expected
 }
 
 test "the stack has to rise" {

@@ -9,6 +9,8 @@ pub type Outline { pub readonly corners: List<Point> }
 pub type Flaw = too_few_corners | no_area | crossing(Edge, Edge)
 
 pub fn Flaw.message(self) -> Text {
+  claim result.starts_with("crosses itself") == (self is :crossing(_, _))
+
   match self {
     :too_few_corners => "has fewer than three corners"
     :no_area => "encloses no area"
@@ -55,7 +57,7 @@ pub fn twice_area(corners: [Point]) -> i128 {
 
 // Drops points that repeat the one before, such as a last one that closes the loop, and puts the
 // rest in an Outline's order.
-fn tidy(points: [Point]) -> List<Point> {
+pub fn tidy(points: [Point]) -> List<Point> {
   var corners = copy points
   corners.dedup()
   if corners.size > 1 and corners.first() == corners.last() { _ = corners.pop() }
