@@ -26,6 +26,13 @@ data Options {
 Options is cli.Cli { design as "DESIGN" }
 
 fn study(text: Str) -> Text {
+  // What's proved of a design, its bottle and its tube holds for the ones that are reported.
+  claim before report(given, built, proposed) {
+    identical(given, read_design(text))
+      and identical(built, Bottle(given))
+      and proposed == propose(built)
+  }
+
   design = read_design(text)
   bottle = Bottle(design)
   report(design, bottle, propose(bottle))

@@ -1,5 +1,6 @@
+import random
 import ./plane { Point }
-import ./shapes { box, design_of, two_wells }
+import ./shapes { box, design_of, lumpy_stack, two_wells }
 import ./tube { Bend }
 
 fn report_on(design: Design, tube: Tube, straight: Tube) -> Text {
@@ -56,4 +57,31 @@ test "a pool that divides as it's sprayed is listed in its parts" {
         Stranded  0.300 ml   3.00 mm  (10.00, 30.00, 0.00)  below the mouth
 
       """)
+}
+
+// The first amount on a line, in ml.
+fn amount_on(line: Str) -> F64 {
+  line.cut_text(" ml").0.words().last()?.to_float() else panic("no amount")
+}
+
+test "as printed, the pools add up to the fill, and what's left to the amount stranded" (
+  seed: u32,
+) {
+  var rng = random.stream(seed, 1)
+  hold = Hold { tilt: F64(rng.below(181)), toward: F64(rng.below(360)) }
+  design = Design { ..design_of(lumpy_stack(seed), holds: [hold]), fill_nanoliters: 500_000 }
+  tube = Tube { length: rng.between(1, 180) }
+  text = report_on(design, tube, tube)
+  lines = text.lines()
+  full = lines.filter(line => line.starts_with("  Full"))
+  left = lines.filter(line => line.starts_with("  Stranded"))
+  totals =
+    lines.filter(line => line.starts_with("Stranded") or line.starts_with("Held")).map(amount_on)
+  untouched = full.filter(line => line.ends_with("cut off from the tube")).sum(amount_on)
+
+  // Each figure is rounded to a microliter.
+  expect (full.sum(amount_on) - 0.5).abs() <= 0.00051 * F64(full.size)
+  expect totals.size == 2 and totals[0] == totals[1]
+  expect (left.sum(amount_on) - totals[0]).abs() <= 0.00051 * F64(left.size + 1)
+  expect untouched <= totals[0] + 0.00051 * F64(full.size + 1)
 }

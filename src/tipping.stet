@@ -94,6 +94,15 @@ pub fn tip(glass: Glass, upright: Settled, hold: Hold) -> Settled {
 
 // What's left when the tube, with its mouth here, draws air.
 pub fn Settled.after_spraying(self, glass: Glass, mouth: Vector) -> Liquid {
+  claim result.held.size == @liquid.held.size and result.total() <= @liquid.total()
+
+  // A pool that the mouth isn't in is left whole.
+  claim every hollow, had in @liquid.held {
+    if @liquid.pool_over(hollow) != @liquid.pool_over(@terrain.intake(glass, mouth).hollow) {
+      result.held[hollow] == had
+    }
+  }
+
   var left = copy @liquid
   _ = left.spray(@terrain.intake(glass, mouth))
   left
