@@ -4,6 +4,7 @@ import ./cavity { Cavity }
 import ./design { Design, Hold, refusal }
 import ./glass { Glass }
 import ./tipping { Settled, fill, tip }
+import ./tracing { bearing_of }
 import ./tube { Mount, Tube }
 
 pub data Pose { hold: Hold, settled: Settled }
@@ -12,6 +13,8 @@ pub data Bottle { glass: Glass, mount: Mount, upright: Settled, poses: List<Pose
 
 // Shows nanoliters as milliliters, to the nearest microliter.
 pub fn milliliters(nanoliters: F64) -> Text { "{(nanoliters / 1e6).to_fixed(3)} ml" }
+
+pub fn cavity_of(design: Design) -> Cavity { Cavity(design.stack, bearing_of(design)) }
 
 pub fn Bottle.new(design: Design) -> Bottle {
   claim if succeeds {
@@ -29,15 +32,15 @@ pub fn Bottle.new(design: Design) -> Bottle {
   }
 
   // With a sound stack and pump, a design is refused exactly when its fill is too much.
-  claim if Cavity(design.stack) returns cavity and Mount(design) succeeds {
+  claim if cavity_of(design) returns cavity and Mount(design) succeeds {
     fails == (design.fill_nanoliters > cavity.capacity_nanoliters)
   }
 
   // The capacity, the pools and the tube share one cavity, and the pump is level with its lid.
-  claim if succeeds { identical(result.glass.cavity, Cavity(design.stack)) }
+  claim if succeeds { identical(result.glass.cavity, cavity_of(design)) }
   claim if succeeds { result.mount.pump.z == result.glass.cavity.lid_height() }
 
-  glass = Glass(Cavity(design.stack))
+  glass = Glass(cavity_of(design))
   mount = Mount(design)
 
   if design.fill_nanoliters > glass.cavity.capacity_nanoliters {

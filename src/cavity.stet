@@ -5,6 +5,7 @@ import ./design { Refusal, Section }
 import ./mesh { Face }
 import ./plane { Point, turn }
 import ./space { Triangle, Vector, vector }
+import ./tracing { Base, as_drawn }
 import ./wall { Wall, wall_between }
 
 pub type Cavity {
@@ -21,7 +22,7 @@ pub type Cavity {
     corner < @vertices.size and @vertices[corner].z == @vertices[@vertices.size - 1].z
   }
 
-pub fn Cavity.new(stack: [Section]) -> Cavity {
+pub fn Cavity.new(stack: [Section], bearing: Base = as_drawn) -> Cavity {
   require stack.size >= 2
 
   claim if succeeds {
@@ -30,7 +31,7 @@ pub fn Cavity.new(stack: [Section]) -> Cavity {
 
   var vertices = List<Vector>(), faces = triangulate(stack[0].outline.corners)
   var twelve_volumes: i128 = 0
-  for at, wall in join_all(stack) {
+  for at, wall in join_all(stack, bearing) {
     base = vertices.size
     for face in wall.mesh.faces { faces.push([base + face[0], base + face[1], base + face[2]]) }
 
@@ -72,8 +73,9 @@ pub fn Cavity.triangle(self, face: Face) -> Triangle {
   Triangle { a: @vertices[face[0]], b: @vertices[face[1]], c: @vertices[face[2]] }
 }
 
-fn join_all(stack: [Section]) -> List<Wall> {
-  attempts = parallel.filled_by(stack.size - 1, at => wall_between(stack[at], stack[at + 1]))
+fn join_all(stack: [Section], bearing: Base) -> List<Wall> {
+  attempts =
+    parallel.filled_by(stack.size - 1, at => wall_between(stack[at], stack[at + 1], bearing))
   var walls = List<Wall>(), problems = List<Text>()
   for at, attempt in take attempts {
     if attempt is some(wall) {

@@ -5,10 +5,10 @@ import ./shapes { horseshoe, notched_block, star, turned }
 // The upper corner that the first lower one is joined to.
 fn image_of_first(lower: Outline, corners: [Point]) -> Point? {
   upper = Outline(corners)
-  upper.corners[try find_copy(as_drawn(lower), as_drawn(upper))]
+  upper.corners[try find_copy(untouched(lower), untouched(upper))]
 }
 
-fn as_drawn(outline: Outline) -> Trace {
+fn untouched(outline: Outline) -> Trace {
   Trace { places: outline.corners.map(it => vec2(F64(it.x), F64(it.y))), sources: [] }
 }
 

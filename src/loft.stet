@@ -5,15 +5,20 @@ import ./likeness { find_copy }
 import ./outline { Outline, find_crossing }
 import ./plane { Point, turn }
 import ./ring { Rung, View }
-import ./tracing { Flat, Trace, Tracing }
+import ./tracing { Base, Flat, Trace, Tracing, as_drawn }
 
 // `paired` has a rung for each two corners that belong together. `folded` also has one across each
 // panel, which leaves only triangles.
 pub data Loft { paired: List<Rung>, folded: List<Rung> }
 
 // Offers pairings to `build`, from the best down, and returns the first wall that it makes of one.
-pub fn loft<T: Owned>(lower: Outline, upper: Outline, build: fn(Loft) -> T?) -> T? {
-  tracing = Tracing(lower, upper)
+pub fn loft<T: Owned>(
+  lower: Outline,
+  upper: Outline,
+  build: fn(Loft) -> T?,
+  bearing: Base = as_drawn,
+) -> T? {
+  tracing = Tracing(lower, upper, bearing)
   axis = own_axis(tracing)
   (below, above) = (by_shape(tracing.lower, axis), by_shape(tracing.upper, axis))
   shapes = View(tracing, below, above)

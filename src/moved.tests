@@ -5,7 +5,9 @@ import ./cavity { Cavity }
 import ./design { Design, Hold, Refusal, Section }
 import ./outline { Outline }
 import ./plane { Point }
-import ./shapes { blocky_stack, design_of, lumpy_stack, points, stack, twisted_stack, two_wells }
+import ./shapes {
+  blocky_stack, design_of, lumpy_stack, points, rectangle, stack, star, twisted_stack, two_wells,
+}
 import ./tube { Tube }
 
 // A turn, by five times its cosine and sine. Points on a grid of 5 micrometers turn by these with
@@ -145,6 +147,19 @@ test "a few drops divide between two wells in the same way after any move" {
     pump: Point { x: 5000, y: 5000 },
   }
 
+  expect_same_figures(design, Move {
+    ..stay,
+    is_mirrored: each(false, true),
+    turn: turns[each(0..8)],
+  })
+}
+
+// A corner of the neck is over the middle of each side, and could be joined to either end of it.
+test "a symmetric flask whose wall has to be lopsided gets the same pools after any move" {
+  (body, neck) =
+    each((rectangle(40, 24), star(List.filled(8, 5))), (rectangle(40, 40), star([20, 20, 20, 20])))
+  holds = [Hold { tilt: 100.0, toward: each(0.0, 30.0) }, Hold { tilt: 20.0, toward: 200.0 }]
+  design = design_of(stack([(0, body), (20, body), (27, neck), (37, neck)]), 1, holds)
   expect_same_figures(design, Move {
     ..stay,
     is_mirrored: each(false, true),

@@ -11,14 +11,15 @@ import ./outline { find_crossing, twice_area }
 import ./plane { Edge, Point, millimeters, turn }
 import ./ring { Rung }
 import ./space { Vector, vector }
+import ./tracing { Base, as_drawn }
 
 // The volume is exact, in twelfths of a cubic micrometer. The mesh's vertices begin with the lower
 // outline's corners, and end with the upper one's.
 pub data Wall { mesh: Mesh, twelve_volumes: i128 }
 
 // It's none if the outlines can't be joined.
-pub fn wall_between(lower: Section, upper: Section) -> Wall? {
-  loft(lower.outline, upper.outline, pairing => build(lower, upper, pairing))
+pub fn wall_between(lower: Section, upper: Section, bearing: Base = as_drawn) -> Wall? {
+  loft(lower.outline, upper.outline, pairing => build(lower, upper, pairing), bearing)
 }
 
 // If twisted panels would cross, the wall is folded. Folding doesn't change a panel that's flat.
