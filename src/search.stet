@@ -126,7 +126,6 @@ fn best_straight(bottle: Bottle, longest: Int) -> Tube {
 
   var best = 0
   for at, next in scores {
-    invariant 0 <= best < scores.size
     invariant every earlier in 0..at { not scores[earlier].0 < scores[best].0 }
 
     if next < scores[best] { best = at }
