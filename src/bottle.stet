@@ -39,6 +39,15 @@ pub fn Bottle.new(design: Design) -> Bottle {
   // The capacity, the pools and the tube share one cavity, and the pump is level with its lid.
   claim if succeeds { identical(result.glass.cavity, cavity_of(design)) }
   claim if succeeds { result.mount.pump.z == result.glass.cavity.lid_height() }
+  claim if succeeds {
+    identical(result.upright, fill(result.glass, design.fill_nanoliters))
+  }
+
+  claim if succeeds {
+    every at, pose in result.poses {
+      identical(pose.settled, tip(result.glass, result.upright, design.holds[at]))
+    }
+  }
 
   glass = Glass(cavity_of(design))
   mount = Mount(design)
