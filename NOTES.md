@@ -1,8 +1,15 @@
 # Notes
 
 ## Open questions about the spec
-- **Is it right that a copy of an outline is joined corner to corner?** The pairing was to stay as it
-  was, but it joined copies differently as they faced different ways, so I took the answer to be yes.
+- **Is it right that the pairing has changed?** It was to stay as it was, but it depended on which way
+  a design faced, so it couldn't both stay and keep rule 11. I put rule 11 first. A design whose
+  pairing used to change as it turned may now get another capacity, or rarely a refusal.
+- **Should a copy of an outline always be joined corner to corner?** I took the answer to be yes, up to
+  a turn of 44.9°. So `-20 -10; 20 -10; 20 50; 1 50; 0 10; 0 30; -20 30`, turned by 7° over 20 mm, holds
+  39.502 ml whichever way it faces. A turned oval narrows between its outlines, as a square does.
+- **Should a symmetric bottle always get a symmetric wall?** A corner that's over the middle of a side
+  is joined to one end of it, and the holds decide which. Joining it to both would be symmetric, but
+  would raise the capacity of most square flasks with round necks.
 
 ## Settled by the owner
 - **A stack doesn't branch.** It has one outline at each height. So an upright bottle holds one pool,
@@ -30,15 +37,18 @@
    it twists. Only a wall whose panels would cross is folded instead.
 9. A fill that's more than the cavity holds is refused.
 10. The capacity, the pools at every tilt and the tube's clearance all use the same wall.
+11. A design gets the same volumes and pools when it's shifted, turned or mirrored along with its
+    holds.
 
 ## Other rules that a user would notice
 - An outline that only touches itself counts as crossing itself. Every bad outline is named at once.
 - Lengths in a design are rounded to 0.001 mm, and have to be within 10 m of zero, which keeps the
   test for crossing exact.
 - Corners of neighboring outlines are paired by where they lie, and not by their order in the file.
+  Of two pairings that are about as good, the one that holds less is taken.
   Two outlines for which no sound wall is found are refused by their numbers.
 - The bottle is tipped in steps of 1°, and of 1/64° where a pool divides. That can put a trapped pool
-  out by a few hundredths of a ml.
+  out by a few hundredths of a ml. A fill that barely covers the floor takes shorter steps.
 - Perfume that overflows runs down the steepest edges, and drips from points that hang from above.
   Over two lips of the same height, it all goes one way.
 - Air passes freely, nothing clings to the glass, and the tube neither displaces nor holds perfume.
