@@ -1,4 +1,3 @@
-import arrays
 import ./design { Design, Hold, Refusal, Tubing }
 import ./shapes { box, design_of, lumpy_stack, rectangle, stack, twisted_stack }
 import ./space { Segment, Triangle, Vector, segment_to_triangle }
@@ -79,7 +78,8 @@ test "a straight tube that fits with nothing to spare isn't missed" {
 
 // Seen from inside a closed skin, its faces' solid angles add up to 4π. From outside, they cancel.
 fn solid_angle(face: Triangle, eye: Vector) -> F64 {
-  [a, b, c] = arrays.map([face.a, face.b, face.c], it => (it - eye).normalize_or_zero())
+  rays = [face.a, face.b, face.c].map(it => (it - eye).normalize_or_zero())
+  (a, b, c) = (rays[0], rays[1], rays[2])
   -2.0 * a.dot(b.cross(c)).atan2(1.0 + a.dot(b) + b.dot(c) + c.dot(a))
 }
 
