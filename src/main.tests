@@ -197,3 +197,24 @@ test "unlike rectangles are joined by flat panels" {
 
     """
 }
+
+// On its side, the upper arm keeps a wedge that's 40 long, 40 tan 20° deep and 20 wide.
+test "a flat shoulder holds back a pool, as a flat lid does" {
+  set_time_limit(120s)
+  horseshoe = "-30 -10; 30 -10; 30 50; 10 50; 10 10; -10 10; -10 50; -30 50"
+  neck = "4 0; 3 3; 0 4; -3 3; -4 0; -3 -3; 0 -4; 3 -3"
+  design = """
+    fill 45
+    tube 1.2
+    bend 15
+    pump 0 0
+    hold 90 toward 20
+    outline 0
+      {horseshoe}
+    outline 20
+      {horseshoe}
+    {each("", "outline 20.001\n{neck}\noutline 30\n{neck}")}
+    """
+  trapped = study(design).lines().filter(line => line.ends_with("cut off from the tube")).join("\n")
+  expect trapped.starts_with("  Stranded   5.824 ml")
+}
