@@ -5,6 +5,7 @@ import ./design { Refusal, Section }
 import ./mesh { Face }
 import ./plane { Point, turn }
 import ./space { Triangle, Vector, vector }
+import ./step { is_flat_step }
 import ./tracing { Base, as_drawn }
 import ./wall { Wall, wall_between }
 
@@ -81,10 +82,13 @@ fn join_all(stack: [Section], bearing: Base) -> List<Wall> {
     if attempt is some(wall) {
       walls.push(wall)
     } else {
-      pair = "outlines {at + 1} and {at + 2}"
-      problems.push(
-        "{pair} are too unlike to join without the wall crossing itself: add one between them"
-      )
+      reason = if is_flat_step(stack[at], stack[at + 1]) {
+        "make a flat step, but don't overlap"
+      } else {
+        "are too unlike to join without the wall crossing itself: add one between them"
+      }
+
+      problems.push("outlines {at + 1} and {at + 2} {reason}")
     }
   }
 

@@ -1,4 +1,6 @@
-import ./shapes { banded_stack, horseshoe, lumpy_stack, points, prism, rectangle, stack }
+import ./shapes {
+  banded_stack, horseshoe, lumpy_stack, points, prism, rectangle, stack, stepped_stack,
+}
 
 test "a prism holds its area times its height" {
   expect prism(rectangle(40, 20), 50).capacity_nanoliters == 40_000_000
@@ -25,7 +27,7 @@ test "corners in the middle of straight sides are kept" {
 }
 
 test "the skin is closed: each edge is used once in each direction" (seed: u32) {
-  cavity = Cavity(each(lumpy_stack(seed), banded_stack(seed)))
+  cavity = Cavity(each(lumpy_stack(seed), banded_stack(seed), stepped_stack(seed)))
   var edges = Set<(Size, Size)>()
   for face in cavity.faces {
     for k in 0..3 { edges.add((face[k], face[(k + 1) % 3])) }
@@ -55,5 +57,14 @@ test "outlines that can't be joined are refused by their numbers" {
     problems: [
       "outlines 2 and 3 are too unlike to join without the wall crossing itself: add one between them",
     ],
+  }
+}
+
+test "a flat step between outlines that only touch is refused by their numbers" {
+  beside = rectangle(10, 10).map(corner => Point { ..corner, x: corner.x + 10_000 })
+  var sections = stack([(0, rectangle(10, 10)), (5, rectangle(10, 10)), (5, beside), (9, beside)])
+  sections[2].height += 1
+  expect Cavity(sections) fails Refusal {
+    problems: ["outlines 2 and 3 make a flat step, but don't overlap"],
   }
 }

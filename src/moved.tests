@@ -6,7 +6,8 @@ import ./design { Design, Hold, Refusal, Section }
 import ./outline { Outline }
 import ./plane { Point }
 import ./shapes {
-  blocky_stack, design_of, lumpy_stack, points, rectangle, stack, star, twisted_stack, two_wells,
+  blocky_stack, design_of, lumpy_stack, points, rectangle, stack, star, stepped_stack,
+  twisted_stack, two_wells,
 }
 import ./tube { Tube }
 
@@ -131,7 +132,7 @@ fn expect_same_figures(design: Design, move: Move) {
 
 test "a moved design has the same fill line and pools, and strands the same" (seed: u32) {
   var rng = random.stream(seed, 1)
-  sections = each(lumpy_stack(seed), twisted_stack(seed), winding_stack(seed))
+  sections = each(lumpy_stack(seed), twisted_stack(seed), winding_stack(seed), stepped_stack(seed))
   hold = Hold { tilt: 180.0 * rng.float(), toward: 360.0 * rng.float() }
 
   // From a film on the floor to nearly full.

@@ -1,5 +1,5 @@
 import ./design { Design, Hold, Refusal, Tubing }
-import ./shapes { box, design_of, lumpy_stack, rectangle, stack, twisted_stack }
+import ./shapes { box, design_of, lumpy_stack, rectangle, stack, stepped_stack, twisted_stack }
 import ./space { Segment, Triangle, Vector, segment_to_triangle }
 
 const brief = Effort { sectors: 4, samples: 100, generations: 40 }
@@ -87,7 +87,8 @@ fn solid_angle(face: Triangle, eye: Vector) -> F64 {
 test "every point of the proposed tube is inside, and its radius from the glass" (seed: u32) {
   var rng = random.stream(seed, 1)
   hold = Hold { tilt: F64(rng.between(20, 140)), toward: F64(rng.below(360)) }
-  var design = design_of(each(lumpy_stack(seed), twisted_stack(seed)), holds: [hold])
+  var design =
+    design_of(each(lumpy_stack(seed), twisted_stack(seed), stepped_stack(seed)), holds: [hold])
   design.fill_nanoliters = 500_000
   design.tubing = Tubing { diameter: rng.between(1, 3000), min_bend_radius: rng.between(1, 20_000) }
   bottle = Bottle(design)

@@ -77,6 +77,14 @@ pub fn blocky_stack(seed: u32) -> List<Section> {
   stack(levels)
 }
 
+// Two unrelated tiers, 20 high, with a flat step between them.
+pub fn stepped_stack(seed: u32) -> List<Section> {
+  tiers = lumpy_stack(seed).map(section => copy section.outline.corners)
+  var sections = stack([(0, tiers[0]), (20, tiers[0]), (20, tiers[1]), (40, tiers[1])])
+  sections[2].height += 1
+  sections
+}
+
 // A block with a narrow notch, one of whose sides is twice as long as the other.
 pub fn notched_block() -> List<Point> {
   points([(-20, -10), (20, -10), (20, 50), (1, 50), (0, 10), (0, 30), (-20, 30)])

@@ -45,11 +45,10 @@ fn Settled.pool_count(self) -> Size {
 // Steps are measured in degrees.
 const long_step = 1.0
 
-// The height of the surface over the floor, for perfume that's upright. The floor is flat, so the
-// topmost hollow starts there and holds everything.
+// The height of the surface over the cavity's lowest point, which has to be wet.
 pub fn Settled.depth(self) -> F64 {
-  top = @liquid.held.size - 1
-  @terrain.level(top, @liquid.held[top])
+  surface = @liquid.pools()[0] else panic("upright, the perfume covers the floor")
+  @terrain.level(surface, @liquid.held[surface])
 }
 
 // A step that leaves the whole floor wet. A longer one would pass the moment when a thin layer

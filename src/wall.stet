@@ -11,6 +11,7 @@ import ./outline { find_crossing, twice_area }
 import ./plane { Edge, Point, millimeters, turn }
 import ./ring { Rung }
 import ./space { Vector, vector }
+import ./step { flat_step, is_flat_step }
 import ./tracing { Base, as_drawn }
 
 // The volume is exact, in twelfths of a cubic micrometer. The mesh's vertices begin with the lower
@@ -19,6 +20,8 @@ pub data Wall { mesh: Mesh, twelve_volumes: i128 }
 
 // It's none if the outlines can't be joined.
 pub fn wall_between(lower: Section, upper: Section, bearing: Base = as_drawn) -> Wall? {
+  if is_flat_step(lower, upper) { return flat_step(lower, upper) }
+
   loft(lower.outline, upper.outline, pairing => build(lower, upper, pairing), bearing)
 }
 
