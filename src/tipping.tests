@@ -97,3 +97,13 @@ test "tipping divides the perfume as it does in steps that are twenty times shor
     (held - slow.liquid.held[hollow]).abs() <= 10_000
   }
 }
+
+// The wall toward +x is flat, and a crease that starts 20 up it makes two like lobes at the lid. A
+// small pool goes from the floor to the lid between 89° and 91°.
+test "a small pool that slides along a wall divides between the lobes at its end" {
+  plain = points([(-20, -25), (15, -25), (15, -8), (15, 0), (15, 8), (15, 25), (-20, 25)])
+  creased = points([(-20, -25), (15, -25), (15, -8), (3, 0), (15, 8), (15, 25), (-20, 25)])
+  sections = stack([(0, plain), (20, plain), (100, creased)])
+  amount = each(0.5, 0.1, 1.0)
+  expect are_near(pools(sections, amount, Hold { tilt: 100.0 }), [amount / 2.0, amount / 2.0], 0.01)
+}
