@@ -1,5 +1,6 @@
 import random
 import ./design { Section }
+import ./plane { Point }
 import ./shapes { blocky_stack, box, horseshoe, lumpy_stack, points, stack, two_wells }
 
 // Each pool's volume in ml, from the smallest up.
@@ -106,4 +107,36 @@ test "a small pool that slides along a wall divides between the lobes at its end
   sections = stack([(0, plain), (20, plain), (100, creased)])
   amount = each(0.5, 0.1, 1.0)
   expect are_near(pools(sections, amount, Hold { tilt: 100.0 }), [amount / 2.0, amount / 2.0], 0.01)
+}
+
+// A box whose wall toward +x leans, and has creases that start partway up.
+fn creased_box(edit rng: random.Rng) -> List<Section> {
+  (lean, height) = (rng.between(-10, 10), rng.between(60, 140))
+  dents = List.filled_by(7, at => if at % 2 == 0 { 0 } else { rng.below(3) * rng.between(2, 8) })
+  levels = [0, rng.between(1, 3), 4].map(quarters => {
+    var corners = points([(-40, 45), (-40, -45)])
+    for at, dent in dents {
+      x = 20_000 + 250 * lean * quarters - if quarters == 4 { 1000 * dent } else { 0 }
+      corners.push(Point { x, y: 15_000 * at - 45_000 })
+    }
+
+    (height * quarters / 4, corners)
+  })
+
+  stack(levels)
+}
+
+// Here whole walls come level, which the walls of a lumpy stack hardly ever do.
+test "a shallow pool divides as it does in steps of a sixty-fourth of a degree" (seed: u32) {
+  var rng = random.new(seed)
+  glass = Glass(Cavity(creased_box(edit rng)))
+  upright = fill(glass, (1.5e6 * (0.03).pow(rng.float())).to_int_clamped())
+  hold = Hold { tilt: 110.0, toward: each(0.0, 0.1 * rng.float()) }
+  var slow = copy upright
+  for at in 1..=110 * 64 { slow = slow.shifted(glass, F64(at) / 64.0, hold.toward) }
+
+  quick = tip(glass, upright, hold)
+  expect every hollow, held in quick.liquid.held {
+    (held - slow.liquid.held[hollow]).abs() <= 30_000
+  }
 }
