@@ -47,8 +47,9 @@
 - Corners of neighboring outlines are paired by where they lie, and not by their order in the file.
   Of two pairings that are about as good, the one that holds less is taken.
   Two outlines for which no sound wall is found are refused by their numbers.
-- The bottle is tipped in steps of 1°, and of 1/64° where a pool divides. That can put a trapped pool
-  out by a few hundredths of a ml. A fill that barely covers the floor takes shorter steps.
+- The bottle is tipped in steps of 1°, and of 1/64° where a pool divides or slides along a wall. That
+  can put a trapped pool out by a few hundredths of a ml. A fill that barely covers the floor takes
+  shorter steps.
 - Perfume that overflows runs down the steepest edges, and drips from points that hang from above.
   Over two lips of the same height, it all goes one way.
 - Air passes freely, nothing clings to the glass, and the tube neither displaces nor holds perfume.

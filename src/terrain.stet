@@ -196,3 +196,11 @@ pub fn Terrain.level(self, hollow: Size, held: Nanoliters) -> F64 {
 
 // The lowest vertex under a hollow.
 pub fn Terrain.deepest(self, hollow: Size) -> Size { @hollows[hollow].deepest }
+
+pub fn Terrain.vertex_count(self) -> Size { @heights.size }
+
+// A vertex's height over the cavity's lowest point.
+pub fn Terrain.height(self, vertex: Size) -> F64 { @heights[vertex] - @heights[@hollows[0].first] }
+
+// The pit that a drop at this vertex runs down to.
+pub fn Terrain.pit_under(self, vertex: Size) -> Size { @runs_to[vertex] }

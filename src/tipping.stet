@@ -33,22 +33,40 @@ fn Settled.shifted(self, glass: Glass, tilt: F64, toward: F64) -> Settled {
   Settled { terrain, liquid }
 }
 
-fn Settled.pool_count(self) -> Size {
-  var count = 0
-  for hollow, pool in @liquid.pools() {
-    if pool == hollow { count += 1 }
+// Whether a pool has come apart on the way to the next tilt, or has slid off its deepest point. A
+// step that does either may have passed the moment that decides how it divides. Pools that hold
+// less than `least` don't count.
+fn Settled.is_upset_by(self, next: Settled, least: Nanoliters) -> Bool {
+  (before, after) = (@liquid.pools(), next.liquid.pools())
+  var volumes = Map<Size, Int>()
+  for hollow, pool in before {
+    volumes.get_or_insert(pool else continue, 0) += @liquid.held[hollow]
   }
 
-  count
+  for pool, volume in volumes {
+    if volume < least { continue }
+    bottom = @terrain.deepest(pool)
+    home = after[next.terrain.pit_under(bottom)] else return true
+    if next.terrain.height(bottom) >= next.level(home) { return true }
+
+    level = @level(pool)
+    for vertex in 0..@terrain.vertex_count() {
+      is_wet = before[@terrain.pit_under(vertex)] == pool and @terrain.height(vertex) < level
+      if is_wet and after[next.terrain.pit_under(vertex)] != home { return true }
+    }
+  }
+
+  false
 }
+
+fn Settled.level(self, pool: Size) -> F64 { @terrain.level(pool, @liquid.held[pool]) }
 
 // Steps are measured in degrees.
 const long_step = 1.0
 
 // The height of the surface over the cavity's lowest point, which has to be wet.
 pub fn Settled.depth(self) -> F64 {
-  surface = @liquid.pools()[0] else panic("upright, the perfume covers the floor")
-  @terrain.level(surface, @liquid.held[surface])
+  @level(@liquid.pools()[0] else panic("upright, the perfume covers the floor"))
 }
 
 // A step that leaves the whole floor wet. A longer one would pass the moment when a thin layer
@@ -70,6 +88,7 @@ pub fn tip(glass: Glass, upright: Settled, hold: Hold) -> Settled {
 
   first = first_step(glass.cavity, upright)
   short_step = max(first / 64.0, 1e-9)  // Much less would be lost in rounding the tilt.
+  least = min(upright.liquid.held.sum() / 1000, 5000)  // Droplets aren't worth short steps.
   var settled = copy upright, tilt = 0.0, step = first
   while tilt < hold.tilt {
     next_tilt = min(tilt + step, hold.tilt)
@@ -77,8 +96,7 @@ pub fn tip(glass: Glass, upright: Settled, hold: Hold) -> Settled {
 
     // How a pool divides is decided at the moment that a ridge breaks its surface, so close in on
     // that.
-    has_divided = next.pool_count() > settled.pool_count()
-    if has_divided and step > short_step {
+    if step > short_step and settled.is_upset_by(next, least) {
       step /= 2.0
       continue
     }
