@@ -167,3 +167,20 @@ test "a symmetric flask whose wall has to be lopsided gets the same pools after 
     turn: turns[each(0..8)],
   })
 }
+
+// A comb that tapers. What spills from one tooth runs across the flat wall of the next.
+test "overflow that crosses a flat wall lands in the same hollow after any move" {
+  teeth = [(9, 8), (7, 8), (7, 3), (5, 3), (5, 6), (3, 6), (3, 1), (1, 1), (1, 4), (-1, 4)]
+  rest = [(-1, 2), (-3, 2), (-3, 6), (-5, 6), (-5, 2), (-7, 2), (-7, 6), (-9, 6), (-9, -2), (9, -2)]
+  sections = stack(
+    [(0, 13), (30, 8), (60, 4)].map(
+      ((height, scale)) => (
+        height,
+        (teeth[..] + rest).map(((x, y)) => Point { x: 750 * scale * x, y: 500 * scale * y }),
+      )
+    )
+  )
+
+  design = design_of(sections, 75, [Hold { tilt: 100.0, toward: 35.0 }])
+  expect_same_figures(design, Move { ..stay, is_mirrored: true, turn: turns[each(0..8)] })
+}
