@@ -3,12 +3,14 @@ import random
 import ./bottle { Bottle }
 import ./cavity { Cavity }
 import ./design { Design, Hold, Refusal, Section }
+import ./glass { Glass }
 import ./outline { Outline }
 import ./plane { Point }
 import ./shapes {
   blocky_stack, design_of, lumpy_stack, points, rectangle, stack, star, stepped_stack,
   twisted_stack, two_wells,
 }
+import ./terrain { Terrain, up_at }
 import ./tube { Tube }
 
 // A turn, by five times its cosine and sine. Points on a grid of 5 micrometers turn by these with
@@ -183,4 +185,30 @@ test "overflow that crosses a flat wall lands in the same hollow after any move"
 
   design = design_of(sections, 75, [Hold { tilt: 100.0, toward: 35.0 }])
   expect_same_figures(design, Move { ..stay, is_mirrored: true, turn: turns[each(0..8)] })
+}
+
+// All of these walls are flat, so an outline halfway up only adds triangles.
+test "each lip spills into the same hollow, however the glass is cut into triangles" (seed: u32) {
+  var rng = random.stream(seed, 1)
+  corners = winding_stack(seed)[0].outline.corners
+  (low, high) = (2 * rng.between(1, 5), 2 * rng.between(1, 5))
+  levels = [(0, low), (20, (low + high) / 2), (40, high)].map(
+    ((height, scale)) => (
+      height,
+      corners.map(corner => Point { x: corner.x / 10 * scale, y: corner.y / 10 * scale }),
+    )
+  )
+
+  move = Move.drawn(edit rng)
+  plain = Glass(Cavity(stack([levels[0], levels[2]])))
+  recut = Glass(Cavity(move.stack(stack(levels))))
+  for _ in 0..20 {
+    hold = Hold { tilt: 180.0 * rng.float(), toward: 360.0 * rng.float() }
+    expect landings(recut, move.hold(hold)) == landings(plain, hold)
+  }
+}
+
+// Hollows are numbered from the lowest up.
+fn landings(glass: Glass, hold: Hold) -> List<Size> {
+  Terrain(glass, up_at(hold.tilt, hold.toward)).spills.filter_map(spill => spill?.landing)
 }
