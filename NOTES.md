@@ -50,8 +50,8 @@
 - The bottle is tipped in steps of 1°, and of 1/64° where a pool divides or slides along a wall. That
   can put a trapped pool out by a few hundredths of a ml. A fill that barely covers the floor takes
   shorter steps.
-- Perfume that overflows runs down the steepest edges, and drips from points that hang from above.
-  Over two lips of the same height, it all goes one way.
+- Perfume that overflows takes the steepest way down the glass, even along an overhang, and drips
+  from points that hang from above. Over two lips of the same height, it all goes one way.
 - Air passes freely, nothing clings to the glass, and the tube neither displaces nor holds perfume.
 - Spraying stops when the level falls to the center of the mouth.
 - The tube's end counts as rounded, so the mouth stays at least the tube's radius from the glass.

@@ -38,6 +38,18 @@ pub fn Triangle.is_facing(self, point: Vector) -> Bool {
   @sides().all(side => (side.to - side.from).cross(point - side.from).dot(normal) >= 0.0)
 }
 
+// How much each corner's weight changes as a point moves by `step`, as seen from in front.
+pub fn Triangle.weight_rates(self, step: Vector) -> [F64; 3] {
+  across = step.cross(@normal()) / @normal().length_squared()
+  [(@c - @b).dot(across), (@a - @c).dot(across), (@b - @a).dot(across)]
+}
+
+// The weights of the corners whose mean is this point, as seen from in front.
+pub fn Triangle.weights(self, point: Vector) -> [F64; 3] {
+  rates = @weight_rates(point - @a)
+  [1.0 + rates[0], rates[1], rates[2]]
+}
+
 fn Segment.at(self, fraction: F64) -> Vector { @from + (@to - @from) * fraction }
 
 fn point_to_segment(point: Vector, segment: Segment) -> F64 {

@@ -30,3 +30,8 @@ test "agrees with trying points all over the segment and the triangle" (seed: u3
   // Neighboring points are at most 0.44 apart.
   expect least - 0.5 <= segment_to_triangle(segment, Triangle { a, b, c }) <= least + 1e-9
 }
+
+test "a point's weights give the point back" {
+  face = Triangle { a: vec3(1.0, 1.0, 0.0), b: vec3(5.0, 1.0, 0.0), c: vec3(1.0, 3.0, 0.0) }
+  expect face.weights(vec3(2.0, 2.0, 7.0)) == [0.25, 0.25, 0.5]
+}

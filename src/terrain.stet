@@ -1,12 +1,15 @@
 // Maps the cavity's hollows at one tilt. The vertices are visited from the lowest up, as rising
 // water would reach them. One with no lower neighbor starts a hollow, and one that touches two is
 // their lip.
+part runoff
+
 import graph { UnionFind }
 import vectors { vec3 }
 import ./bed { Bed, Facet }
 import ./cavity { Cavity }
-import ./glass { Ball, Glass }
+import ./glass { Ball, Contact, Glass }
 import ./liquid { Intake, Nanoliters, Spill }
+import ./mesh { Face }
 import ./space { Vector }
 
 // Which way is up, in the bottle's own axes, when its top is tipped `toward` a direction.
@@ -22,8 +25,8 @@ data Hollow { first: Size, deepest: Size, top: F64, beneath: F64, bed: Bed }
 
 pub type Terrain {
   up: Vector,
-  // For each vertex: its height, its place in the order of heights, and the hollow that a drop
-  // there runs down to.
+  // For each vertex: its height, its place in the order of heights, and a pit that it has a way
+  // down to.
   heights: List<F64>,
   ranks: List<Size>,
   runs_to: List<Size>,
@@ -68,8 +71,8 @@ fn Terrain.reach(edit self, edit flood: Flood, glass: Glass, vertex: Size) -> Si
   near = @runs_to[ways_down[0]]
   @runs_to[vertex] = near
   for way in ways_down[1..] {
-    far = @runs_to[way]
-    if flood.surface(near) != flood.surface(far) { @join_at_lip(edit flood, vertex, near, far) }
+    (one, other) = (flood.surface(near), flood.surface(@runs_to[way]))
+    if one != other { @join_at_lip(edit flood, glass, vertex, one, other) }
   }
 
   flood.surface(near)
@@ -107,18 +110,21 @@ fn Terrain.is_drip_point(self, cavity: Cavity, vertex: Size) -> Bool {
   half_angle < 0.0
 }
 
-// Lets a drop fall from a point, and returns the lowest corner of the face that it lands on. Only
-// faces with a corner ranked under `rank` count. The drop has a radius, so it can't slip between
-// two faces.
-fn Terrain.vertex_under(self, glass: Glass, point: Vector, rank: Size) -> Size {
+// Lets a drop fall from a point, and finds the face that it lands on. Only faces with a corner
+// ranked under `rank` count. The drop has a radius, so it can't slip between two faces.
+fn Terrain.landing_under(self, glass: Glass, point: Vector, rank: Size) -> Contact {
   faces = glass.cavity.faces
   drop = Ball { from: point, direction: -@up, radius: 1e-7 }
-  landing = glass.first_contact(
+  glass.first_contact(
     drop,
     F64.infinity(),
     face => faces[face].any(corner => @ranks[corner] < rank),
   ) else panic("the cavity is closed, so there's glass under every point in it")
-  faces[landing.face].min_by(corner => @ranks[corner]) else panic("a face has corners")
+}
+
+// The lowest corner of that face.
+fn Terrain.vertex_under(self, glass: Glass, point: Vector, rank: Size) -> Size {
+  @lowest_corner(glass.cavity.faces[@landing_under(glass, point, rank).face])
 }
 
 fn Terrain.add_hollow(edit self, edit flood: Flood, take hollow: Hollow) -> Size {
@@ -128,11 +134,18 @@ fn Terrain.add_hollow(edit self, edit flood: Flood, take hollow: Hollow) -> Size
   @hollows.size - 1
 }
 
-// A drop at this vertex can run down to the pit `near` or the pit `far`, whose pools meet here.
-fn Terrain.join_at_lip(edit self, edit flood: Flood, lip: Size, near: Size, far: Size) {
+// Two hollows meet at this vertex, from which a drop can run down into either.
+fn Terrain.join_at_lip(
+  edit self,
+  edit flood: Flood,
+  glass: Glass,
+  lip: Size,
+  one: Size,
+  other: Size,
+) {
   level = @heights[lip]
-  one = flood.surface(near)
-  other = flood.surface(far)
+  near = @run_down(glass, lip, way => flood.surface(@runs_to[way]) == one)
+  far = @run_down(glass, lip, way => flood.surface(@runs_to[way]) == other)
   bed = @hollows[one].bed.join(@hollows[other].bed, level)
   (a, b) = (@hollows[one].deepest, @hollows[other].deepest)
   deepest = if @ranks[a] < @ranks[b] { a } else { b }
@@ -175,8 +188,8 @@ fn Terrain.room_under(self, hollow: Size, level: F64) -> Nanoliters {
 }
 
 // The pit that a hollow's perfume, let go where it lies in `before`, runs down to at this tilt.
-pub fn Terrain.pit_for(self, before: Terrain, hollow: Size) -> Size {
-  @runs_to[before.hollows[hollow].first]
+pub fn Terrain.pit_for(self, glass: Glass, before: Terrain, hollow: Size) -> Size {
+  @run_down(glass, before.hollows[hollow].first, _ => true)
 }
 
 // Where a tube's mouth is among the hollows. It has to be inside the cavity.
@@ -202,5 +215,5 @@ pub fn Terrain.vertex_count(self) -> Size { @heights.size }
 // A vertex's height over the cavity's lowest point.
 pub fn Terrain.height(self, vertex: Size) -> F64 { @heights[vertex] - @heights[@hollows[0].first] }
 
-// The pit that a drop at this vertex runs down to.
+// A pit that this vertex has a way down to. If the vertex is wet, they're in the same pool.
 pub fn Terrain.pit_under(self, vertex: Size) -> Size { @runs_to[vertex] }

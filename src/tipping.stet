@@ -27,7 +27,9 @@ fn Settled.shifted(self, glass: Glass, tilt: F64, toward: F64) -> Settled {
   terrain = Terrain(glass, up_at(tilt, toward))
   var liquid = Liquid.empty(terrain.spills)
   for hollow, amount in @liquid.held {
-    if amount > 0 { liquid.pour(terrain.pit_for(@terrain, hollow), amount) }
+    if amount > 0 {
+      liquid.pour(terrain.pit_for(glass, @terrain, hollow), amount)
+    }
   }
 
   Settled { terrain, liquid }
