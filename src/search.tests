@@ -102,3 +102,11 @@ test "every point of the proposed tube is inside, and its radius from the glass"
     expect gaps.all(gap => gap * 2000.0 >= F64(design.tubing.diameter))
   }
 }
+
+// Upside down, no bent tube beats the shortest one, so the search wanders among tubes that tie.
+test "a long search in which all tubes tie still ends with a tube" {
+  var design = design_of(box(), 30, [Hold { tilt: 180.0 }])
+  design.tubing.min_bend_radius = 100_000
+  effort = Effort { sectors: 1, samples: 50, generations: 600 }
+  expect propose(Bottle(design), effort).tube == Tube { length: 1 }
+}
