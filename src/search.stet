@@ -147,7 +147,12 @@ data Search {
 // A bent tube as five numbers from 0 to 1: its direction, its lean, where its bend starts, the
 // bend's radius, and how much of the way to the glass it goes. The direction wraps around. The
 // others are clamped, so that many tries land right on a limit, where the best tube often is.
-type Genes = [F64; 5]
+type Genes = [Gene; 5]
+
+// Where many tubes tie, nothing draws a gene back, so it needs a limit to stay in an Int's range.
+const max_gene = 1e6
+
+type Gene = F64 where -max_gene <= it <= max_gene
 
 data Trial { genes: Genes, tube: Tube, score: Score }
 
@@ -200,7 +205,7 @@ fn Search.best_in(self, sector: Size) -> Trial? {
   var rng = random.new(u64(sector)), trials = List<Trial>()
   for _ in 0..@effort.samples {
     direction = (F64(sector) + rng.float()) / F64(@effort.sectors)
-    genes = [
+    genes: Genes = [
       direction,
       rng.float(),
       1.1 * rng.float() - 0.1,
