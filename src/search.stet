@@ -240,7 +240,7 @@ fn offspring(trials: [Trial], at: Size, edit rng: random.Rng) -> Genes {
   var genes = trials[at].genes
   for k, edit gene in genes {
     pull = trials[leader].genes[k] - gene + trials[one].genes[k] - trials[other].genes[k]
-    if rng.chance(0.9) { gene += stride * pull }
+    if rng.chance(0.9) { gene = (gene + stride * pull).clamp(-max_gene, max_gene) }
   }
 
   genes
