@@ -9,7 +9,21 @@
   39.502 ml whichever way it faces. A turned oval narrows between its outlines, as a square does.
 - **Should a symmetric bottle always get a symmetric wall?** A corner that's over the middle of a side
   is joined to one end of it, and the holds decide which. Joining it to both would be symmetric, but
-  would raise the capacity of most square flasks with round necks.
+  would raise the capacity of most square flasks with round necks. It matters for a crease that starts
+  from the middle of a side: two like lobes got 5.9 and 4.1 ml of 10. A corner under the crease cures it.
+- **Should a shoulder that's nearly flat count as flat?** Only outlines that are exactly 0.001 mm apart
+  make a flat step. Any further apart, they get a sloping wall, which can reach over a gap as a thin
+  slit that perfume drains through. A horseshoe's arm traps 5.824 ml under a flat shoulder, and
+  1.694 ml under one that's 0.01 mm high. A wider limit, such as 0.1 mm, would be the alternative.
+- **Should a stream that meets a ridge head on divide?** Now it all goes one way. A heart over a waist,
+  tipped exactly along its axis, gets 5.466 ml in one lobe and none in the other. Half a degree changes
+  the lobe, so give such a bottle a hold to each side.
+- **Should perfume fall from an overhang?** Now it runs along it, as far as a point that hangs down.
+- **Should the tube keep clear of the true twisted panel too?** It's kept clear of the facets. In a
+  50 mm square that turns by 30°, a tube of radius 0.55 mm came within 0.39 mm of the panel.
+- **Should the report say when a wall is folded, or a turned outline isn't taken as a copy?** Now it
+  says neither. A heart that's turned by 41° and rounded to whole mm is said to hold 7.7% more than if
+  it were joined corner to corner.
 
 ## Settled by the owner
 - **A stack doesn't branch.** It has one outline at each height. So an upright bottle holds one pool,
@@ -42,6 +56,8 @@
 
 ## Other rules that a user would notice
 - An outline that only touches itself counts as crossing itself. Every bad outline is named at once.
+- A `#` starts a comment, even in a name. Only plain spaces and tabs part words, so a no-break space
+  before a `;` is refused.
 - Lengths in a design are rounded to 0.001 mm, and have to be within 10 m of zero, which keeps the
   test for crossing exact.
 - Corners of neighboring outlines are paired by where they lie, and not by their order in the file.
@@ -50,8 +66,8 @@
 - The bottle is tipped in steps of 1°, and of 1/64° where a pool divides or slides along a wall. That
   can put a trapped pool out by a few hundredths of a ml. A fill that barely covers the floor takes
   shorter steps.
-- Perfume that overflows takes the steepest way down the glass, even along an overhang, and drips
-  from points that hang from above. Over two lips of the same height, it all goes one way.
+- Perfume that overflows takes the steepest way down the glass, and drips from points that hang from
+  above. Over two lips of the same height, it all goes one way.
 - Air passes freely, nothing clings to the glass, and the tube neither displaces nor holds perfume.
 - Spraying stops when the level falls to the center of the mouth.
 - The tube's end counts as rounded, so the mouth stays at least the tube's radius from the glass.
