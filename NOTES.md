@@ -1,29 +1,12 @@
 # Notes
 
 ## Open questions about the spec
-- **Is it right that the pairing has changed?** It was to stay as it was, but it depended on which way
-  a design faced, so it couldn't both stay and keep rule 11. I put rule 11 first. A design whose
-  pairing used to change as it turned may now get another capacity, or rarely a refusal.
-- **Should a copy of an outline always be joined corner to corner?** I took the answer to be yes, up to
-  a turn of 44.9°. So `-20 -10; 20 -10; 20 50; 1 50; 0 10; 0 30; -20 30`, turned by 7° over 20 mm, holds
-  39.502 ml whichever way it faces. A turned oval narrows between its outlines, as a square does.
-- **Should a symmetric bottle always get a symmetric wall?** A corner that's over the middle of a side
-  is joined to one end of it, and the holds decide which. Joining it to both would be symmetric, but
-  would raise the capacity of most square flasks with round necks. It matters for a crease that starts
-  from the middle of a side: two like lobes got 5.9 and 4.1 ml of 10. A corner under the crease cures it.
 - **Should a shoulder that's nearly flat count as flat?** Only outlines that are exactly 0.001 mm apart
   make a flat step. Any further apart, they get a sloping wall, which can reach over a gap as a thin
   slit that perfume drains through. A horseshoe's arm traps 5.824 ml under a flat shoulder, and
   1.694 ml under one that's 0.01 mm high. A wider limit, such as 0.1 mm, would be the alternative.
-- **Should a stream that meets a ridge head on divide?** Now it all goes one way. A heart over a waist,
-  tipped exactly along its axis, gets 5.466 ml in one lobe and none in the other. Half a degree changes
-  the lobe, so give such a bottle a hold to each side.
-- **Should perfume fall from an overhang?** Now it runs along it, as far as a point that hangs down.
 - **Should the tube keep clear of the true twisted panel too?** It's kept clear of the facets. In a
   50 mm square that turns by 30°, a tube of radius 0.55 mm came within 0.39 mm of the panel.
-- **Should the report say when a wall is folded, or a turned outline isn't taken as a copy?** Now it
-  says neither. A heart that's turned by 41° and rounded to whole mm is said to hold 7.7% more than if
-  it were joined corner to corner.
 
 ## Settled by the owner
 - **A stack doesn't branch.** It has one outline at each height. So an upright bottle holds one pool,
@@ -36,6 +19,12 @@
   given a weight.
 - **To touch a pool, the tube's mouth has to be in it.** A pool that the tube only passes through is
   stranded.
+- **The pairing doesn't depend on which way a design faces.** A copy of an outline that's turned by up
+  to 44.9° is joined to it corner to corner. Of a regular outline's fits, the least turn wins.
+- **A coarsely rounded copy gets no warning,** though it may be paired as another shape.
+- **A symmetric bottle needn't get a symmetric wall.**
+- **A stream that meets a ridge head on all goes one way.**
+- **Perfume runs along an overhang,** and doesn't fall from it.
 
 ## Rules that must always hold
 1. An outline that crosses itself is refused by its number in the stack, and one that doesn't is
@@ -53,6 +42,7 @@
 10. The capacity, the pools at every tilt and the tube's clearance all use the same wall.
 11. A design gets the same volumes and pools when it's shifted, turned or mirrored along with its
     holds.
+12. A report that rests on a folded wall says so, by the outlines' numbers.
 
 ## Other rules that a user would notice
 - An outline that only touches itself counts as crossing itself. Every bad outline is named at once.
