@@ -218,3 +218,37 @@ test "a flat shoulder holds back a pool, as a flat lid does" {
   trapped = study(design).lines().filter(line => line.ends_with("cut off from the tube")).join("\n")
   expect trapped.starts_with("  Stranded   5.824 ml")
 }
+
+test "a straight tube stops short of a twisted panel that bulges past its facets" {
+  design = """
+    fill 20
+    tube 1.1
+    bend 10000
+    pump 14 1
+    hold 0
+    outline 0
+      -2 -14; 14 -2; 2 14; -14 2
+    outline 10
+      -25 -25; 25 -25; 25 25; -25 25
+    outline 15
+      -25 -25; 25 -25; 25 25; -25 25
+    """
+  expect study(design) == """
+    Capacity   24.833 ml
+    Fill       20.000 ml
+    Fill line  13.07 mm, which is 1.93 mm below the top
+    Air space  4.833 ml, 19.5% of the capacity
+    Stranded   2.247 ml, 11.2% of the fill, on average over the holds
+
+    Dip tube
+      Length  11.3 mm, from the pump at (14.00, 1.00, 15.00)
+      Lean    none: the tube is straight
+      Mouth   (14.00, 1.00, 3.70)
+
+    Held upright: 2.247 ml stranded, 11.2% of the fill
+                     Pool     Level  Deepest point
+      Full      20.000 ml  13.07 mm  (-14.00, 2.00, 0.00)  feeds the tube
+      Stranded   2.247 ml   3.70 mm  (-14.00, 2.00, 0.00)  below the mouth
+
+    """
+}
