@@ -11,8 +11,9 @@ import ./plane { Point }
 import ./ring { Rung }
 import ./search { Effort, propose }
 import ./shapes { design_of, lumpy_stack, notched_block, stack, star, turned, twisted_stack }
-import ./space { Segment, Vector }
+import ./space { Segment, Vector, segment_to_triangle }
 import ./tracing { Flat }
+import ./tube { Tube }
 import ./wall { wall_between }
 
 // For each two outlines, the lines that join their corners.
@@ -165,15 +166,28 @@ fn Model.volume_under(self, height: F64) -> F64 {
   total * 1000.0
 }
 
+fn gap_to_side(point: Vector, from: Vector, to: Vector) -> F64 {
+  along = ((point - from).dot(to - from) / (to - from).length_squared()).clamp(0.0, 1.0)
+  (from.mix(to, along) - point).length()
+}
+
+// Whether a point is closer than this to the wall, going by many level slices of it.
+fn Model.is_within(self, gap: F64, point: Vector) -> Bool {
+  heights = List.filled_by(41, at => point.z + gap * F64(at - 20) / 20.0)
+    + @walls.map(lines => lines[0].to.z)
+  heights.filter(height => 0.0 <= height <= @height()).any(height => {
+    slice = @slice(height)
+    any at, from in slice { gap_to_side(point, from, slice[(at + 1) % slice.size]) < gap }
+  })
+}
+
 // Whether a point is as close to some panel as README.md says that its facets are.
 fn Model.is_near(self, point: Vector) -> Bool {
   (lines, slice) = (@lines_at(point.z), @slice(point.z))
   for at, from in slice {
     next = (at + 1) % slice.size
-    side = slice[next] - from
-    along = ((point - from).dot(side) / side.length_squared()).clamp(0.0, 1.0)
     twist = (lines[next].to - lines[at].to - lines[next].from + lines[at].from).length()
-    if (from + side * along - point).length() <= twist / 16.0 + 1e-9 { return true }
+    if gap_to_side(point, from, slice[next]) <= twist / 16.0 + 1e-9 { return true }
   }
 
   false
@@ -261,14 +275,47 @@ test "the glass that the pools and the tube meet stays close to the panels" (see
   }
 }
 
-test "the proposed tube leaves the panels by no more than facets may" (seed: u32) {
-  var rng = random.new(seed)
-  (sections, model) = drawn(each(Kind.all), seed)
-  hold = Hold { tilt: F64(rng.between(30, 100)), toward: F64(rng.below(360)) }
-  bottle = Bottle(Design { ..filled(sections, 500_000.0), holds: [hold] })
-  tube = propose(bottle, Effort { sectors: 2, samples: 20, generations: 2 }).tube
-  for tenths in 1..=tube.length {
-    point = bottle.mount.point(tube, F64(tenths) / 10.0)
-    expect model.surrounds(point) or model.is_near(point)
+// The pump is anywhere in the lid that a tube can hang from, so that straight tubes meet walls too.
+fn tubed(sections: [Section], model: Model, edit rng: random.Rng) -> Design {
+  var design = filled(sections, 500_000.0)
+  design.tubing.diameter = rng.between(200, 3000)
+  design.holds = [Hold { tilt: F64(rng.below(100)), toward: F64(rng.below(360)) }]
+  for _ in 0..100 {
+    pump = Point { x: rng.between(-30_000, 30_000), y: rng.between(-30_000, 30_000) }
+    top = place(pump, sections[sections.size - 1].height)
+    if model.surrounds(top) and not model.is_within(2.0, top) { design.pump = pump }
   }
+
+  design
+}
+
+test "both tubes stay inside the true panels, and their radius from them" (seed: u32) {
+  var rng = random.stream(seed, 1)
+  (sections, model) = drawn(each(Kind.all), seed)
+  design = tubed(sections, model, edit rng)
+  bottle = Bottle(design)
+  proposal = propose(bottle, Effort { sectors: 2, samples: 20, generations: 2 })
+  for tube in [proposal.tube, proposal.straight] {
+    for tenths in 1..=tube.length {
+      point = bottle.mount.point(tube, F64(tenths) / 10.0)
+      expect model.surrounds(point)
+      expect not model.is_within(F64(design.tubing.diameter) / 2000.0, point)
+    }
+  }
+}
+
+test "a tube is only stopped by a facet, or within 0.03 mm of touching a true panel" (seed: u32) {
+  var rng = random.stream(seed, 1)
+  (sections, model) = drawn(each(Kind.all), seed)
+  bottle = Bottle(tubed(sections, model, edit rng))
+  (mount, cavity) = (bottle.mount, bottle.glass.cavity)
+  var length = 1
+  while mount.accepts(Tube { length }, cavity) { length += 1 }
+
+  radius = F64(mount.tubing.diameter) / 2000.0
+  tip = Segment { from: mount.mouth(Tube { length: length - 1 }), to: mount.mouth(Tube { length }) }
+  expect model.is_within(radius + 0.03, tip.to)
+    or cavity.faces[..cavity.first_lid_face].any(
+      face => segment_to_triangle(tip, cavity.triangle(face)) < radius + 0.005
+    )
 }
