@@ -1,5 +1,6 @@
 // Cuts a tube to fit. This is quick, for the search's sake, and `Mount.accepts` has the last word.
-import ./glass { Ball, Glass }
+import ./box_tree { Ball }
+import ./glass { Glass }
 import ./tube { Bend, Mount, Tenths, Tube }
 
 pub fn round_down(number: F64) -> Int {

@@ -1,4 +1,5 @@
 import random
+import vectors { vec3 }
 import ./shapes { box, lumpy_stack, somewhere }
 import ./space { segment_to_triangle }
 
@@ -20,6 +21,6 @@ test "agrees with measuring the distance to every face" (seed: u32) {
   path = Segment { from, to: from + direction * (contact?.distance else 1000.0) }
   gaps = cavity.faces.map(face => segment_to_triangle(path, cavity.triangle(face)))
 
-  if contact is some(touch) { expect gaps[touch.face] <= ball.radius + 1e-9 }
+  if contact is some(touch) { expect gaps[touch.at] <= ball.radius + 1e-9 }
   if path.to != from { expect gaps.all(gap => gap >= ball.radius - 1e-9) }
 }

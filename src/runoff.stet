@@ -43,7 +43,7 @@ fn Terrain.steepest_way(self, cavity: Cavity, vertex: Size, may_take: fn(Size) -
 fn Terrain.drip(self, glass: Glass, vertex: Size) -> Size {
   from = glass.cavity.vertices[vertex]
   landing = @landing_under(glass, from, @ranks[vertex])
-  face = glass.cavity.faces[landing.face]
+  face = glass.cavity.faces[landing.at]
   weights = glass.cavity.triangle(face).weights(from - @up * landing.distance)
   place = @cross(glass.cavity, face, weights, @heights[vertex]) else return @lowest_corner(face)
   @next_vertex(glass.cavity, place, @ranks[vertex])

@@ -6,8 +6,9 @@ part runoff
 import graph { UnionFind }
 import vectors { vec3 }
 import ./bed { Bed, Facet }
+import ./box_tree { Ball, Contact }
 import ./cavity { Cavity }
-import ./glass { Ball, Contact, Glass }
+import ./glass { Glass }
 import ./liquid { Intake, Nanoliters, Spill }
 import ./mesh { Face }
 import ./space { Vector }
@@ -124,7 +125,7 @@ fn Terrain.landing_under(self, glass: Glass, point: Vector, rank: Size) -> Conta
 
 // The lowest corner of that face.
 fn Terrain.vertex_under(self, glass: Glass, point: Vector, rank: Size) -> Size {
-  @lowest_corner(glass.cavity.faces[@landing_under(glass, point, rank).face])
+  @lowest_corner(glass.cavity.faces[@landing_under(glass, point, rank).at])
 }
 
 fn Terrain.add_hollow(edit self, edit flood: Flood, take hollow: Hollow) -> Size {
