@@ -50,7 +50,7 @@ pub fn Triangle.weights(self, point: Vector) -> [F64; 3] {
   [1.0 + rates[0], rates[1], rates[2]]
 }
 
-fn Segment.at(self, fraction: F64) -> Vector { @from + (@to - @from) * fraction }
+pub fn Segment.at(self, fraction: F64) -> Vector { @from + (@to - @from) * fraction }
 
 fn point_to_segment(point: Vector, segment: Segment) -> F64 {
   span = segment.to - segment.from
