@@ -5,8 +5,6 @@
   make a flat step. Any further apart, they get a sloping wall, which can reach over a gap as a thin
   slit that perfume drains through. A horseshoe's arm traps 5.824 ml under a flat shoulder, and
   1.694 ml under one that's 0.01 mm high. A wider limit, such as 0.1 mm, would be the alternative.
-- **Should the tube keep clear of the true twisted panel too?** It's kept clear of the facets. In a
-  50 mm square that turns by 30°, a tube of radius 0.55 mm came within 0.39 mm of the panel.
 
 ## Settled by the owner
 - **A stack doesn't branch.** It has one outline at each height. So an upright bottle holds one pool,
@@ -33,13 +31,14 @@
    sprayed and stranded.
 3. Each pool lies level, and perfume leaves a hollow only over its lip.
 4. A pool that the tube doesn't touch is stranded, all of it.
-5. The proposed tube stays inside the cavity.
+5. The proposed tube stays inside the cavity: inside its facets, and inside the true twisted glass.
 6. The proposed tube bends no tighter than I allowed.
 7. The proposed tube never strands more than a plain straight one would.
 8. A twisted bottle's capacity, fill line and air space are those of its twisted panels, whichever way
    it twists. Only a wall whose panels would cross is folded instead.
 9. A fill that's more than the cavity holds is refused.
-10. The capacity, the pools at every tilt and the tube's clearance all use the same wall.
+10. The capacity, the pools at every tilt and the tube's clearance all use the same facets. The tube
+    clears the true twisted panels as well.
 11. A design gets the same volumes and pools when it's shifted, turned or mirrored along with its
     holds.
 12. A report that rests on a folded wall says so, by the outlines' numbers.

@@ -3,6 +3,7 @@
 import parallel
 import ./design { Refusal, Section }
 import ./mesh { Face }
+import ./patch { Patch }
 import ./plane { Point, turn }
 import ./space { Triangle, Vector, vector }
 import ./step { is_flat_step }
@@ -16,6 +17,8 @@ pub type Cavity {
   // For each vertex, the faces around it, turned so that they begin with it.
   pub readonly fans: List<List<Face>>,
   pub readonly capacity_nanoliters: Int,
+  // The twisted panels, as they're made in glass. A tube has to clear these as well as the faces.
+  pub readonly panels: List<Patch>,
 }
   claim @vertices.size > 0 and @first_lid_face <= @faces.size
   // Only the lid comes after `first_lid_face`, so the floor and all the walls come before it.
@@ -31,7 +34,7 @@ pub fn Cavity.new(stack: [Section], bearing: Base = as_drawn) -> Cavity {
   }
 
   var vertices = List<Vector>(), faces = triangulate(stack[0].outline.corners)
-  var twelve_volumes: i128 = 0
+  var twelve_volumes: i128 = 0, panels = List<Patch>()
   for at, wall in join_all(stack, bearing) {
     base = vertices.size
     for face in wall.mesh.faces { faces.push([base + face[0], base + face[1], base + face[2]]) }
@@ -40,6 +43,7 @@ pub fn Cavity.new(stack: [Section], bearing: Base = as_drawn) -> Cavity {
     own = wall.mesh.vertices.size - stack[at + 1].outline.corners.size
     vertices.extend(wall.mesh.vertices[..own])
     twelve_volumes += wall.twelve_volumes
+    panels.extend(wall.panels)
   }
 
   lid = stack[stack.size - 1]
@@ -58,7 +62,7 @@ pub fn Cavity.new(stack: [Section], bearing: Base = as_drawn) -> Cavity {
 
   // It's rounded down to a nanoliter, which is a million cubic micrometers.
   capacity_nanoliters = Int(twelve_volumes / 12_000_000)
-  Cavity { vertices, faces, first_lid_face, fans, capacity_nanoliters }
+  Cavity { vertices, faces, first_lid_face, fans, capacity_nanoliters, panels }
 }
 
 pub fn Cavity.floor_height(self) -> F64 { @vertices[0].z }

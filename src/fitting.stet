@@ -17,8 +17,8 @@ fn reach(glass: Glass, mount: Mount, tube: Tube) -> Tenths {
     span = (to - from).length()
     direction = (to - from).normalize() else continue
     ball = Ball { from, direction, radius: mount.clearance() + 1e-4 }
-    if glass.first_contact(ball, span, face => face < glass.cavity.first_lid_face) is some(touch) {
-      return round_down((stations[at - 1] + touch.distance) * 10.0)
+    if glass.headway(ball, span) is some(distance) {
+      return round_down((stations[at - 1] + distance) * 10.0)
     }
 
     from = to

@@ -1,6 +1,6 @@
 import random
 import ./cavity { Cavity }
-import ./shapes { box, design_of, lumpy_stack, rectangle, stack }
+import ./shapes { box, design_of, lumpy_stack, rectangle, stack, twisted_stack }
 
 test "a straight tube is cut just short of the floor" {
   expect fit(Glass(Cavity(box())), Mount(design_of(box())), Tube { length: 999 })
@@ -14,7 +14,7 @@ test "nothing fits a neck that's no wider than the tube" {
 
 test "a tube that's cut to fit passes the check, and a longer one wouldn't" (seed: u32) {
   var rng = random.new(seed)
-  sections = lumpy_stack(seed)
+  sections = each(lumpy_stack(seed), twisted_stack(seed))
   glass = Glass(Cavity(sections))
   mount = Mount(design_of(sections))
   bend = Bend {

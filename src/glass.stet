@@ -2,6 +2,7 @@
 // the search asks this many thousands of times.
 import ./box_tree { Ball, BoxTree, Contact }
 import ./cavity { Cavity }
+import ./patch { Patch, fine_stray }
 import ./space { Segment, Triangle, Vector }
 
 // Its normal has length 1.
@@ -12,14 +13,20 @@ fn Pane.new(triangle: Triangle) -> Pane {
 }
 
 // There's a pane for each of the cavity's faces.
-pub type Glass { pub readonly cavity: Cavity, panes: List<Pane>, pane_tree: BoxTree }
+pub type Glass {
+  pub readonly cavity: Cavity,
+  panes: List<Pane>,
+  pane_tree: BoxTree,
+  panel_tree: BoxTree,
+}
 
 pub fn Glass.new(take cavity: Cavity) -> Glass {
   claim identical(result.cavity, old cavity)
 
   panes = cavity.faces.map(face => Pane(cavity.triangle(face)))
   pane_tree = BoxTree(panes.map(pane => pane.triangle.bounds()))
-  Glass { cavity, panes, pane_tree }
+  panel_tree = BoxTree(cavity.panels.map(panel => panel.bounds()))
+  Glass { cavity, panes, pane_tree, panel_tree }
 }
 
 // The first of the faces that `counts` which the ball touches, before it has moved `range`.
@@ -29,7 +36,41 @@ pub fn Glass.first_contact(self, ball: Ball, range: F64, counts: fn(Size) -> Boo
   })
 }
 
+// How far the tip of a tube can move before it touches the floor, a wall's facet or a true twisted
+// panel. It's none if that's `range` or more.
+pub fn Glass.headway(self, ball: Ball, range: F64) -> F64? {
+  to_face = @first_contact(ball, range, face => face < @cavity.first_lid_face)?.distance
+
+  // A panel can stop the ball from this much further away.
+  padded = Ball { ..ball, radius: ball.radius + fine_stray }
+  to_panel = @panel_tree.first_contact(padded, to_face else range, (panel, limit) => {
+    distance_to_patch(ball, @cavity.panels[panel], limit)
+  })
+
+  to_panel?.distance else to_face
+}
+
 const out_of_reach = F64.infinity()
+
+// How far the ball moves before `Patch.is_clear_of` would turn down its path, so the two have to
+// halve a patch alike. Past `limit`, the answer needn't be exact.
+fn distance_to_patch(ball: Ball, patch: Patch, limit: F64) -> F64 {
+  stray = patch.stray()
+  padded = Ball { ..ball, radius: ball.radius + stray }
+  var to_whole = out_of_reach
+  for triangle in patch.triangles() {
+    to_whole = min(to_whole, Pane(triangle).distance_to_touch(padded, min(to_whole, limit)))
+  }
+
+  if to_whole >= limit or stray <= fine_stray { return to_whole }
+
+  var to_half = out_of_reach
+  for half in patch.halves() {
+    to_half = min(to_half, distance_to_patch(ball, half, min(to_half, limit)))
+  }
+
+  max(to_whole, to_half)
+}
 
 // How far the ball moves before it touches this pane. Past `limit`, the answer needn't be exact.
 fn Pane.distance_to_touch(self, ball: Ball, limit: F64) -> F64 {

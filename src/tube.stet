@@ -2,6 +2,7 @@
 import vectors { vec3 }
 import ./cavity { Cavity }
 import ./design { Design, Tubing, refusal }
+import ./patch { Patch }
 import ./plane { millimeters }
 import ./space { Segment, Triangle, Vector, segment_to_triangle, vector }
 
@@ -118,11 +119,18 @@ spec fn Mount.clears(self, path: [Vector], triangle: Triangle) -> Bool {
   }
 }
 
-// Every chord keeps its clearance from every face that isn't flat in the lid.
+spec fn Mount.clears_panel(self, path: [Vector], panel: Patch) -> Bool {
+  every at in 1..path.size {
+    panel.is_clear_of(Segment { from: path[at - 1], to: path[at] }, @clearance())
+  }
+}
+
+// Every chord keeps its clearance from every face that isn't flat in the lid, and from every
+// twisted panel.
 pub spec fn Mount.is_clear(self, path: [Vector], cavity: Cavity) -> Bool {
   every face in cavity.faces {
     cavity.is_in_lid(face) or @clears(path, cavity.triangle(face))
-  }
+  } and every panel in cavity.panels { @clears_panel(path, panel) }
 }
 
 // The tube starts within the lid and never climbs, so it can only leave through the floor or a
@@ -131,15 +139,24 @@ pub fn Mount.stays_inside(self, tube: Tube, cavity: Cavity) -> Bool {
   claim if result { @is_clear(@path(tube), cavity) }
 
   // It only turns down a tube that does come too close.
-  claim result or any face in cavity.faces[..cavity.first_lid_face] {
-    not @clears(@path(tube), cavity.triangle(face))
-  }
+  claim result
+    or any face in cavity.faces[..cavity.first_lid_face] {
+      not @clears(@path(tube), cavity.triangle(face))
+    }
+    or any panel in cavity.panels { not @clears_panel(@path(tube), panel) }
 
   path = @path(tube)
   for face in cavity.faces[..cavity.first_lid_face] {
     for at in 1..path.size {
       gap = segment_to_triangle(Segment { from: path[at - 1], to: path[at] }, cavity.triangle(face))
       if not gap >= @clearance() { return false }
+    }
+  }
+
+  for panel in cavity.panels {
+    for at in 1..path.size {
+      chord = Segment { from: path[at - 1], to: path[at] }
+      if not panel.is_clear_of(chord, @clearance()) { return false }
     }
   }
 

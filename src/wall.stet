@@ -8,15 +8,17 @@ import ./design { Section }
 import ./loft { Loft, is_sound, loft, middle_slice }
 import ./mesh { Mesh }
 import ./outline { find_crossing, twice_area }
+import ./patch { Patch }
 import ./plane { Edge, Point, millimeters, turn }
 import ./ring { Rung }
-import ./space { Vector, vector }
+import ./space { Segment, Vector, vector }
 import ./step { flat_step, is_flat_step }
 import ./tracing { Base, as_drawn }
 
 // The volume is exact, in twelfths of a cubic micrometer. The mesh's vertices begin with the lower
-// outline's corners, and end with the upper one's.
-pub data Wall { mesh: Mesh, twelve_volumes: i128 }
+// outline's corners, and end with the upper one's. `panels` has the twisted panels that its facets
+// stand for.
+pub data Wall { mesh: Mesh, twelve_volumes: i128, panels: List<Patch> = [] }
 
 // It's none if the outlines can't be joined.
 pub fn wall_between(lower: Section, upper: Section, bearing: Base = as_drawn) -> Wall? {
@@ -98,7 +100,15 @@ fn Frame.wall(self, band_tops: [F64]) -> Wall {
   Wall {
     mesh: @facets(0.0, band_tops),
     twelve_volumes: areas * (Int(@upper.height) - @lower.height),
+    panels: List
+      .filled_by(@rungs.size, at => @panel(at))
+      .filter(panel => panel.twist() is not none)
+      .map(panel => Patch { low: placed(panel.low, @lower), high: placed(panel.high, @upper) }),
   }
+}
+
+fn placed(edge: Edge, section: Section) -> Segment {
+  Segment { from: vector(edge.from, section.height), to: vector(edge.to, section.height) }
 }
 
 fn Frame.facets(self, bottom: F64, band_tops: [F64]) -> Mesh {

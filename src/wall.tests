@@ -60,6 +60,7 @@ test "where the panels themselves would cross, the wall is folded" {
   wall = wall_of(sections)
   expect wall == Frame { ..panels, rungs: pairing.folded }.wall([1.0])
   expect wall.mesh.faces.size == 8 and has_simple_slices(wall.mesh)
+  expect wall.panels.is_empty()
   expect wall.twelve_volumes / 12_000_000 == 5_083_333
 }
 
