@@ -252,3 +252,64 @@ test "a straight tube stops short of a twisted panel that bulges past its facets
 
     """
 }
+
+fn horseshoe_with_shoulder(height: Str) -> Text {
+  """
+    fill 45
+    tube 1.1
+    bend 10000
+    hold 85 toward 20
+    outline 0
+      -30 -10; 30 -10; 30 50; 10 50; 10 10; -10 10; -10 50; -30 50
+    outline 20
+      -30 -10; 30 -10; 30 50; 10 50; 10 10; -10 10; -10 50; -30 50
+    outline {height}
+      -4 -4; 4 -4; 4 4; -4 4
+    outline 25
+      -4 -4; 4 -4; 4 4; -4 4
+    """
+}
+
+test "a shoulder that's 0.01 mm high holds back a pool" {
+  expect study(horseshoe_with_shoulder("20.01")) == """
+    Capacity   56.329 ml
+    Fill       45.000 ml
+    Fill line  16.07 mm, which is 8.93 mm below the top
+    Air space  11.329 ml, 20.1% of the capacity
+    Stranded   32.844 ml, 73.0% of the fill, on average over the holds
+
+    Dip tube
+      Length  24.4 mm, from the pump at (0.00, 0.00, 25.00)
+      Lean    none: the tube is straight
+      Mouth   (0.00, 0.00, 0.60)
+
+    Held at 85° toward 20°: 32.844 ml stranded, 73.0% of the fill
+                     Pool     Level  Deepest point
+      Full      45.000 ml  58.48 mm  (30.00, 50.00, 0.00)   feeds the tube
+      Stranded  27.733 ml  45.17 mm  (30.00, 50.00, 0.00)   below the mouth
+      Stranded   5.111 ml  51.07 mm  (-10.00, 50.00, 0.00)  cut off from the tube
+
+    """
+}
+
+test "so does one that's 0.1 mm high" {
+  expect study(horseshoe_with_shoulder("20.1")) == """
+    Capacity   56.411 ml
+    Fill       45.000 ml
+    Fill line  16.07 mm, which is 8.93 mm below the top
+    Air space  11.411 ml, 20.2% of the capacity
+    Stranded   32.891 ml, 73.1% of the fill, on average over the holds
+
+    Dip tube
+      Length  24.4 mm, from the pump at (0.00, 0.00, 25.00)
+      Lean    none: the tube is straight
+      Mouth   (0.00, 0.00, 0.60)
+
+    Held at 85° toward 20°: 32.891 ml stranded, 73.1% of the fill
+                     Pool     Level  Deepest point
+      Full      45.000 ml  58.43 mm  (30.00, 50.00, 0.00)   feeds the tube
+      Stranded  27.773 ml  45.17 mm  (30.00, 50.00, 0.00)   below the mouth
+      Stranded   5.118 ml  51.07 mm  (-10.00, 50.00, 0.00)  cut off from the tube
+
+    """
+}
