@@ -6,7 +6,8 @@ import ./plane { Point }
 import ./shapes { design_of, points, stack }
 import ./tube { Tube }
 
-// A box that's 10 mm each way, by its place on a grid.
+// A box that's 10 mm square, by its place on a grid and its layer. The tiers are layers 0, 2 and 4,
+// and between them are the steps' throats.
 type Cell = (Int, Int, Int)
 
 data Tier { cells: List<Cell>, corners: List<Point> }
@@ -35,40 +36,48 @@ fn Tier.drawn(edit rng: random.Rng, z: Int) -> Tier {
   }
 }
 
-fn Tier.stands_on(self, below: Tier) -> Bool {
-  @cells.any(((x, y, z)) => below.cells.has((x, y, z - 1)))
+fn Tier.throat_over(self, below: Tier) -> List<Cell> {
+  @cells.filter(((x, y, z)) => below.cells.has((x, y, z - 2))).map(((x, y, z)) => (x, y, z - 1))
 }
 
-// How much height is gained by 1 mm along each axis.
-data Slope { x: F64, y: F64, z: F64 }
+// How much height is gained by 1 mm along each axis. A layer runs from its floor to the next one.
+data Slope { x: F64, y: F64, z: F64, floors: [F64; 6] }
 
-fn Slope.new(hold: Hold) -> Slope {
+fn Slope.new(hold: Hold, floors: [F64; 6]) -> Slope {
   (tilt, toward) = (hold.tilt.to_radians(), hold.toward.to_radians())
-  Slope { x: -tilt.sin() * toward.cos(), y: -tilt.sin() * toward.sin(), z: tilt.cos() }
+  Slope { x: -tilt.sin() * toward.cos(), y: -tilt.sin() * toward.sin(), z: tilt.cos(), floors }
 }
 
-fn Slope.center(self, cell: Cell) -> F64 {
-  @x * F64(10 * cell.0 + 5) + @y * F64(10 * cell.1 + 5) + @z * F64(10 * cell.2 + 5)
+// The height of the point that's at `z` on a cell's axis.
+fn Slope.on_axis(self, cell: Cell, z: F64) -> F64 {
+  @x * F64(10 * cell.0 + 5) + @y * F64(10 * cell.1 + 5) + @z * z
 }
 
-fn Slope.bottom(self, cell: Cell) -> F64 { @center(cell) - 5.0 * (@x.abs() + @y.abs() + @z.abs()) }
+fn Slope.thickness(self, cell: Cell) -> F64 { @floors[cell.2 + 1] - @floors[cell.2] }
+
+fn Slope.bottom(self, cell: Cell) -> F64 {
+  min(@on_axis(cell, @floors[cell.2]), @on_axis(cell, @floors[cell.2 + 1]))
+    - 5.0 * (@x.abs() + @y.abs())
+}
 
 // The cubic millimeters of a cell that are under a level, as a sum of pyramids from its corners.
 fn Slope.volume(self, cell: Cell, level: F64) -> F64 {
   var total = 0.0
   for corner in 0..8 {
     (i, j, k) = (F64(corner % 2), F64(corner / 2 % 2), F64(corner / 4))
-    depth = level - @bottom(cell) - 10.0 * (i * @x.abs() + j * @y.abs() + k * @z.abs())
+    rise = 10.0 * (i * @x.abs() + j * @y.abs()) + @thickness(cell) * k * @z.abs()
+    depth = level - @bottom(cell) - rise
     total += (1.0 - 2.0 * i) * (1.0 - 2.0 * j) * (1.0 - 2.0 * k) * max(depth, 0.0).powi(3)
   }
 
   total / (6.0 * (@x * @y * @z).abs())
 }
 
-// In nanoliters, for a full bottle whose mouth is at the center of a cell. A cell drains through a
-// side that it shares, down to that side's lowest corner or to its neighbor's level.
+// In nanoliters, for a full bottle whose mouth is on a cell's axis, 25 mm up. A cell drains through
+// a side that it shares, down to that side's lowest corner or to its neighbor's level.
 fn model_stranded(cells: [Cell], mouth: Cell, slope: Slope) -> F64 {
-  var levels = cells.map(cell => if cell == mouth { slope.center(cell) } else { F64.infinity() })
+  var levels =
+    cells.map(cell => if cell == mouth { slope.on_axis(cell, 25.0) } else { F64.infinity() })
   for _ in cells {
     for i, one in cells {
       for j, other in cells {
@@ -87,9 +96,11 @@ fn model_stranded(cells: [Cell], mouth: Cell, slope: Slope) -> F64 {
 
 test "a bottle with flat steps holds and strands what a model of its boxes does" (seed: u32) {
   var rng = random.new(seed)
-  tiers = [Tier.drawn(edit rng, 0), Tier.drawn(edit rng, 1), Tier.drawn(edit rng, 2)]
+  tiers = [Tier.drawn(edit rng, 0), Tier.drawn(edit rng, 2), Tier.drawn(edit rng, 4)]
   var sections = stack(List.filled_by(6, at => (10 * ((at + 1) / 2), tiers[at / 2].corners)))
-  for at in [2, 4] { sections[at].height += 1 }
+  for at in [2, 4] {
+    sections[at].height += [1, 100, rng.between(2, 99)][rng.below(3)]
+  }
 
   // The model's formula needs every axis to slope.
   hold = Hold {
@@ -103,19 +114,22 @@ test "a bottle with flat steps holds and strands what a model of its boxes does"
     pump: points([(10 * mouth.0 + 5, 10 * mouth.1 + 5)])[0],
   }
 
-  if not (tiers[1].stands_on(tiers[0]) and tiers[2].stands_on(tiers[1])) {
+  throats = [tiers[1].throat_over(tiers[0]), tiers[2].throat_over(tiers[1])]
+  if throats.any(throat => throat.is_empty()) {
     expect Bottle(design) fails Refusal { .. }
     return
   }
 
-  // Two steps of 0.001 mm, each at most 50 mm square, are worth 5,000 nanoliters.
-  cells = tiers.flat_map(tier => copy tier.cells)
+  // A throat is the middle third of its step.
+  (low, high) = (F64(sections[2].height - 10_000) / 3e3, F64(sections[4].height - 20_000) / 3e3)
+  slope = Slope(hold, [0.0, 10.0 + low, 10.0 + 2.0 * low, 20.0 + high, 20.0 + 2.0 * high, 30.0])
+  cells = tiers.flat_map(tier => copy tier.cells) + throats[0] + throats[1]
   part_full = Bottle(design)
   capacity = part_full.glass.cavity.capacity_nanoliters
-  expect (capacity - 1_000_000 * cells.size).abs() <= 5000
   expect part_full.fill_line().is_near(10.0 / F64(tiers[0].cells.size), 1e-6)
 
   stranded =
     Bottle(Design { ..design, fill_nanoliters: capacity }).mean_stranded(Tube { length: 50 })
-  expect (stranded - model_stranded(cells, mouth, Slope(hold))).abs() <= 5000.0
+  expect (stranded - model_stranded(cells, mouth, slope)).abs() <= 20.0
+  expect (F64(capacity) - 1e5 * cells.sum(cell => slope.thickness(cell))).abs() <= 1.001
 }
