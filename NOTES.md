@@ -1,10 +1,7 @@
 # Notes
 
 ## Open questions about the spec
-- **Should a shoulder that's nearly flat count as flat?** Only outlines that are exactly 0.001 mm apart
-  make a flat step. Any further apart, they get a sloping wall, which can reach over a gap as a thin
-  slit that perfume drains through. A horseshoe's arm traps 5.824 ml under a flat shoulder, and
-  1.694 ml under one that's 0.01 mm high. A wider limit, such as 0.1 mm, would be the alternative.
+None.
 
 ## Settled by the owner
 - **A stack doesn't branch.** It has one outline at each height. So an upright bottle holds one pool,
@@ -42,6 +39,7 @@
 11. A design gets the same volumes and pools when it's shifted, turned or mirrored along with its
     holds.
 12. A report that rests on a folded wall says so, by the outlines' numbers.
+13. Perfume crosses a flat step only where its two outlines overlap, whatever the step's height.
 
 ## Other rules that a user would notice
 - An outline that only touches itself counts as crossing itself. Every bad outline is named at once.

@@ -58,3 +58,16 @@ test "a full comb strands what a model of its columns does" (seed: u32) {
 test "one nanoliter too much is refused" {
   expect Bottle(Design { ..design_of(box()), fill_nanoliters: 40_000_001 }) fails Refusal { .. }
 }
+
+// The slabs cross, so each third of the step has its own area: 800, 200 and 500 square millimeters.
+test "a fill that ends within a step has its line in the right third" {
+  var sections = stack([
+    (0, rectangle(40, 20)),
+    (10, rectangle(40, 20)),
+    (10, rectangle(10, 50)),
+    (20, rectangle(10, 50)),
+  ])
+  sections[2].height += 90
+  (fill_nanoliters, line) = each((8_012_000, 10.015), (8_027_000, 10.045), (8_037_500, 10.075))
+  expect Bottle(Design { ..design_of(sections), fill_nanoliters }).fill_line().is_near(line, 1e-6)
+}

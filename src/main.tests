@@ -313,3 +313,100 @@ test "so does one that's 0.1 mm high" {
 
     """
 }
+
+test "a side that moves by 1 mm, and a shoulder that's 0.101 mm high, keep their slopes" {
+  design = """
+    fill 150
+    tube 1.1
+    bend 20
+    hold 0
+    outline 0
+      -49 -50; 50 -50; 50 50; -49 50
+    outline 0.1
+      -50 -50; 50 -50; 50 50; -50 50
+    outline 20
+      -50 -50; 50 -50; 50 50; -50 50
+    outline 20.101
+      -10 -10; 10 -10; 10 10; -10 10
+    outline 30
+      -10 -10; 10 -10; 10 10; -10 10
+    """
+  expect study(design) == """
+    Capacity   204.372 ml
+    Fill       150.000 ml
+    Fill line  15.00 mm, which is 15.00 mm below the top
+    Air space  54.372 ml, 26.6% of the capacity
+    Stranded   5.995 ml, 4.0% of the fill, on average over the holds
+
+    Dip tube
+      Length  29.4 mm, from the pump at (0.00, 0.00, 30.00)
+      Lean    none: the tube is straight
+      Mouth   (0.00, 0.00, 0.60)
+
+    Held upright: 5.995 ml stranded, 4.0% of the fill
+                      Pool     Level  Deepest point
+      Full      150.000 ml  15.00 mm  (-49.00, -50.00, 0.00)  feeds the tube
+      Stranded    5.995 ml   0.60 mm  (-49.00, -50.00, 0.00)  below the mouth
+
+    """
+}
+
+test "a side that moves by 1.001 mm, and a shoulder that's 0.1 mm high, are flat steps" {
+  design = """
+    fill 150
+    tube 1.1
+    bend 20
+    hold 0
+    outline 0
+      -48.999 -50; 50 -50; 50 50; -48.999 50
+    outline 0.1
+      -50 -50; 50 -50; 50 50; -50 50
+    outline 20
+      -50 -50; 50 -50; 50 50; -50 50
+    outline 20.1
+      -10 -10; 10 -10; 10 10; -10 10
+    outline 30
+      -10 -10; 10 -10; 10 10; -10 10
+    """
+  expect study(design) == """
+    Capacity   204.313 ml
+    Fill       150.000 ml
+    Fill line  15.00 mm, which is 15.00 mm below the top
+    Air space  54.313 ml, 26.6% of the capacity
+    Stranded   5.993 ml, 4.0% of the fill, on average over the holds
+
+    Dip tube
+      Length  29.4 mm, from the pump at (0.00, 0.00, 30.00)
+      Lean    none: the tube is straight
+      Mouth   (0.00, 0.00, 0.60)
+
+    Held upright: 5.993 ml stranded, 4.0% of the fill
+                      Pool     Level  Deepest point
+      Full      150.000 ml  15.00 mm  (-49.00, -50.00, 0.00)  feeds the tube
+      Stranded    5.993 ml   0.60 mm  (-49.00, -50.00, 0.00)  below the mouth
+
+    """
+}
+
+test "a step of 0.05 mm is refused if its outlines don't overlap" with scenarios {
+  design = """
+    fill 5
+    tube 1.1
+    bend 20
+    hold 0
+    outline 0
+      -10 -10; 10 -10; 10 10; -10 10
+    outline 20
+      -10 -10; 10 -10; 10 10; -10 10
+    outline 20.05
+      20 -10; 40 -10; 40 10; 20 10
+    outline 30
+      20 -10; 40 -10; 40 10; 20 10
+    """
+  with_tool(() => {
+    expect run_command("-", input: design) == CommandResult {
+      exit_code: 1,
+      stderr: "lastdrops: outlines 2 and 3 make a flat step, but don't overlap\n",
+    }
+  })
+}

@@ -46,6 +46,20 @@ pub fn Edge.has(self, point: Point) -> Bool {
     and min(@from.y, @to.y) <= point.y <= max(@from.y, @to.y)
 }
 
+// The dot product of the ways from a to b, and from a to c.
+fn dot(a: Point, b: Point, c: Point) -> Int {
+  (b.x - a.x) * (c.x - a.x) + (b.y - a.y) * (c.y - a.y)
+}
+
+// Whether the nearest point of this edge is no more than `distance` away.
+pub fn Edge.is_within(self, distance: Micrometers, point: Point) -> Bool {
+  if dot(@from, @to, point) <= 0 { return dot(@from, point, point) <= distance * distance }
+  if dot(@to, @from, point) <= 0 { return dot(@to, point, point) <= distance * distance }
+
+  aside = i128(turn(@from, @to, point))
+  aside * aside <= i128(distance * distance) * dot(@from, @to, @to)
+}
+
 // Whether two edges cross, touch or overlap.
 pub fn Edge.meets(self, other: Edge) -> Bool {
   claim result == share_a_point(self, other)

@@ -81,7 +81,7 @@ pub fn blocky_stack(seed: u32) -> List<Section> {
 pub fn stepped_stack(seed: u32) -> List<Section> {
   tiers = lumpy_stack(seed).map(section => copy section.outline.corners)
   var sections = stack([(0, tiers[0]), (20, tiers[0]), (20, tiers[1]), (40, tiers[1])])
-  sections[2].height += 1
+  sections[2].height += [1, 10, 100][seed % 3]
   sections
 }
 

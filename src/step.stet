@@ -1,17 +1,34 @@
-// A flat step, which joins two outlines that are 0.001 mm apart. A wall of rungs would reach over
-// the gaps beside them, as a slit that perfume could drain through.
+// A flat step, which joins two outlines that are at almost the same height. A wall of rungs would
+// reach over the gaps beside them, as a slit that perfume could drain through.
 //
-// A step has three upright layers: the lower outline, the throat where the two overlap, and the
-// upper outline. What the throat doesn't cover is a flat ceiling under it, and a flat floor over
-// it.
+// A step has three upright layers of equal height: the lower outline, the throat where the two
+// overlap, and the upper outline. What the throat doesn't cover is a flat ceiling under it, and a
+// flat floor over it.
 import vectors { vec3 }
 import ./design { Section }
 import ./mesh { Mesh }
-import ./outline { twice_area }
+import ./outline { Outline, edge, twice_area }
 import ./region { Region, Side, Spot, cut_edges, parts_per_micrometer }
 import ./wall { Wall }
 
-pub fn is_flat_step(lower: Section, upper: Section) -> Bool { upper.height == lower.height + 1 }
+// In micrometers. Outlines that stay within `widest_slope` of each other are slices of one curve,
+// so they keep their sloping wall.
+const highest_step = 100
+const widest_slope = 1000
+
+pub fn is_flat_step(lower: Section, upper: Section) -> Bool {
+  height = upper.height - lower.height
+  height == 1
+    or (height <= highest_step
+      and (leaves(lower.outline, upper.outline) or leaves(upper.outline, lower.outline)))
+}
+
+// Whether some corner of one outline is far from all of the other's edges.
+fn leaves(one: Outline, other: Outline) -> Bool {
+  one.corners.any(corner => every at in 0..other.corners.size {
+    not edge(other.corners, at).is_within(widest_slope, corner)
+  })
+}
 
 // A vertex, whose level is in thirds of the step's height.
 type Node = (Spot, Int)
@@ -35,7 +52,10 @@ pub fn flat_step(lower: Section, upper: Section) -> Wall? {
 
   areas =
     twice_area(lower.outline.corners) + throat.twice_area() + twice_area(upper.outline.corners)
-  Wall { mesh: mesh_of(faces, lower, upper), twelve_volumes: 2 * areas }
+  Wall {
+    mesh: mesh_of(faces, lower, upper),
+    twelve_volumes: 2 * areas * (upper.height - lower.height),
+  }
 }
 
 // An upright strip along an edge, which is whole at one level and in pieces at the other.
@@ -59,7 +79,8 @@ fn mesh_of(faces: [[Node; 3]], lower: Section, upper: Section) -> Mesh {
   for (spot, level) in nodes {
     numbers[(spot, level)] = mesh.vertices.size
     (x, y) = (F64(spot.x) / F64(parts_per_micrometer), F64(spot.y) / F64(parts_per_micrometer))
-    mesh.vertices.push(vec3(x, y, F64(lower.height) + F64(level) / 3.0) / 1000.0)
+    z = F64(lower.height) + F64(level * (upper.height - lower.height)) / 3.0
+    mesh.vertices.push(vec3(x, y, z) / 1000.0)
   }
 
   mesh.faces = faces.map(it => [numbers[it[0]], numbers[it[1]], numbers[it[2]]])
