@@ -410,3 +410,34 @@ test "a step of 0.05 mm is refused if its outlines don't overlap" with scenarios
     }
   })
 }
+
+test "a design with French spacing gets its report" {
+  design = """
+    fill\u{a0}10
+    tube 1,1
+    bend 20
+    hold\u{202f}0
+    outline 0
+    \u{a0}\u{a0}-10 -10\u{a0}; 10\u{2009}-10\u{202f}; 10 10\u{a0};\u{a0}-10 10
+    outline 40
+      -10 -10; 10 -10; 10 10; -10 10
+    """
+  expect study(design) == """
+    Capacity   16.000 ml
+    Fill       10.000 ml
+    Fill line  25.00 mm, which is 15.00 mm below the top
+    Air space  6.000 ml, 37.5% of the capacity
+    Stranded   0.240 ml, 2.4% of the fill, on average over the holds
+
+    Dip tube
+      Length  39.4 mm, from the pump at (0.00, 0.00, 40.00)
+      Lean    none: the tube is straight
+      Mouth   (0.00, 0.00, 0.60)
+
+    Held upright: 0.240 ml stranded, 2.4% of the fill
+                     Pool     Level  Deepest point
+      Full      10.000 ml  25.00 mm  (-10.00, -10.00, 0.00)  feeds the tube
+      Stranded   0.240 ml   0.60 mm  (-10.00, -10.00, 0.00)  below the mouth
+
+    """
+}
