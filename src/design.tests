@@ -114,3 +114,48 @@ test "a bad line is refused by its number" {
   line = each("fill nan", "bend inf", "outline 1e300", "hold 5 toward", "hold 5 weight 0", "côté 3")
   expect problems(line)[0].starts_with("line 1: ")
 }
+
+const spaces: List<Text> = [" ", "\u{a0}", "\u{202f}", "\u{2009}"]
+
+fn drawn_spaces(edit rng: random.Rng) -> Text {
+  List.filled_by(rng.between(1, 3), _ => spaces[rng.below(spaces.size)]).join("")
+}
+
+// Puts a few spaces of any kind in place of each plain one.
+fn respaced(text: Str, edit rng: random.Rng) -> Text {
+  var result = ""
+  for char in text.chars {
+    if char == ' ' { result.add(drawn_spaces(edit rng)) } else { result.push_char(char) }
+  }
+
+  result
+}
+
+const roomy_design = """
+  # Every kind of line, with a space wherever one may be.
+   name Flacon # a comment
+   fill 7,5 \n tube 1,6 \n bend 25 \n pump 1 2 \n \n
+   hold 22,5 toward -90 weight 3 #
+   outline 0
+   0 0 ; 9 0 ; ; 0 9 ; \r
+   outline 40
+   {square}
+  """
+
+test "a design reads the same with any kind of space" (seed: u32) {
+  var rng = random.new(seed)
+  expect read_design(respaced(roomy_design, edit rng)) == read_design(roomy_design)
+}
+
+test "a bad line gets the same refusal with any kind of space" (seed: u32) {
+  var rng = random.new(seed)
+  text = each("fill 1 000", "fill lots ", "tube ", "outline 0\n1 2 3 ; 4 5", " côté 3")
+  expect problems(respaced(text, edit rng)) == problems(text)
+}
+
+test "French spaces are kept within a name, and not around it" (seed: u32) {
+  var rng = random.new(seed)
+  name = "«\u{a0}N°\u{2009}\u{2009}5 \u{a0}bis\u{202f}!\u{a0}»"
+  line = "{respaced(" name ", edit rng)}{name}{drawn_spaces(edit rng)}"
+  expect read_design("{line}\n{settings}outline 0\n{square}\noutline 9\n{square}").name == name
+}
