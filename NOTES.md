@@ -43,8 +43,8 @@ None.
 
 ## Other rules that a user would notice
 - An outline that only touches itself counts as crossing itself. Every bad outline is named at once.
-- A `#` starts a comment, even in a name. Only plain spaces and tabs part words, so a no-break space
-  before a `;` is refused.
+- A `#` starts a comment, even in a name. Within a name, a run of plain spaces and tabs becomes one
+  space.
 - Lengths in a design are rounded to 0.001 mm, and have to be within 10 m of zero, which keeps the
   test for crossing exact.
 - Corners of neighboring outlines are paired by where they lie, and not by their order in the file.

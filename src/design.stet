@@ -99,11 +99,29 @@ fn Draft.read_points(edit self, line: Str) {
   }
 }
 
-fn Draft.read_line(edit self, line: Str, line_number: Int) {
+// French typography also parts words by no-break, narrow no-break and thin spaces.
+fn is_space(char: Char) -> Bool { char is ' ' | '\t' | '\u{a0}' | '\u{202f}' | '\u{2009}' }
+
+fn with_plain_spaces(text: Str) -> Text {
+  var plain = ""
+  for char in text.chars {
+    plain.push_char(if is_space(char) { ' ' } else { char })
+  }
+
+  plain
+}
+
+// French spaces within the name are kept.
+fn read_name(line: Str) -> Text {
+  unicode.trim_where(line.trim_prefix("name"), is_space).words().list().join(" ")
+}
+
+fn Draft.read_line(edit self, written: Str, line_number: Int) {
+  line = with_plain_spaces(written)
   words = line.words().list()
   keyword = words.first() else return
   match keyword {
-    "name" => set_once(edit @name, words[1..].join(" "), keyword)
+    "name" => set_once(edit @name, read_name(written), keyword)
     "fill" => {
       milliliters = read_number(only_value(words), "the fill", 0.001, 1e10)
       set_once(edit @fill_nanoliters, thousandths(milliliters * 1000.0), keyword)

@@ -85,3 +85,8 @@ test "as printed, the pools add up to the fill, and what's left to the amount st
   expect (left.sum(amount_on) - totals[0]).abs() <= 0.00051 * F64(left.size + 1)
   expect untouched <= totals[0] + 0.00051 * F64(full.size + 1)
 }
+
+test "a name is printed with its French spaces" {
+  (name, tube) = ("N°\u{a0}5\u{2009}bis\u{202f}!", Tube { length: 489 })
+  expect report_on(Design { ..design_of(box()), name }, tube, tube).starts_with("{name}\n")
+}
