@@ -50,6 +50,8 @@ None.
 - Corners of neighboring outlines are paired by where they lie, and not by their order in the file.
   Of two pairings that are about as good, the one that holds less is taken.
   Two outlines for which no sound wall is found are refused by their numbers.
+- Only the pairing that's built counts for the warning on a folded wall. If one is given up for another
+  that has no twisted panel, there's no warning. Nor does a refusal have any.
 - The bottle is tipped in steps of 1°, and of 1/64° where a pool divides or slides along a wall. That
   can put a trapped pool out by a few hundredths of a ml. A fill that barely covers the floor takes
   shorter steps.

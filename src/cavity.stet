@@ -19,6 +19,8 @@ pub type Cavity {
   pub readonly capacity_nanoliters: Int,
   // The twisted panels, as they're made in glass. A tube has to clear these as well as the faces.
   pub readonly panels: List<Patch>,
+  // From the bottom up, the position in the stack of the outline under each folded wall.
+  pub readonly folded_walls: List<Size>,
 }
   claim @vertices.size > 0 and @first_lid_face <= @faces.size
   // Only the lid comes after `first_lid_face`, so the floor and all the walls come before it.
@@ -34,7 +36,7 @@ pub fn Cavity.new(stack: [Section], bearing: Base = as_drawn) -> Cavity {
   }
 
   var vertices = List<Vector>(), faces = triangulate(stack[0].outline.corners)
-  var twelve_volumes: i128 = 0, panels = List<Patch>()
+  var twelve_volumes: i128 = 0, panels = List<Patch>(), folded_walls = List<Size>()
   for at, wall in join_all(stack, bearing) {
     base = vertices.size
     for face in wall.mesh.faces { faces.push([base + face[0], base + face[1], base + face[2]]) }
@@ -44,6 +46,7 @@ pub fn Cavity.new(stack: [Section], bearing: Base = as_drawn) -> Cavity {
     vertices.extend(wall.mesh.vertices[..own])
     twelve_volumes += wall.twelve_volumes
     panels.extend(wall.panels)
+    if wall.is_folded { folded_walls.push(at) }
   }
 
   lid = stack[stack.size - 1]
@@ -62,7 +65,7 @@ pub fn Cavity.new(stack: [Section], bearing: Base = as_drawn) -> Cavity {
 
   // It's rounded down to a nanoliter, which is a million cubic micrometers.
   capacity_nanoliters = Int(twelve_volumes / 12_000_000)
-  Cavity { vertices, faces, first_lid_face, fans, capacity_nanoliters, panels }
+  Cavity { vertices, faces, first_lid_face, fans, capacity_nanoliters, panels, folded_walls }
 }
 
 pub fn Cavity.floor_height(self) -> F64 { @vertices[0].z }

@@ -441,3 +441,38 @@ test "a design with French spacing gets its report" {
 
     """
 }
+
+test "a folded wall gets a warning, and the exit status is still 0" with scenarios {
+  design = """
+    fill 2
+    tube 1.1
+    bend 10000
+    hold 0
+    outline 0
+      0 5; 30 5; 20 35; 10 10
+    outline 20
+      10 5; 25 10; 25 0; 35 30
+    """
+  stdout = """
+    Capacity   5.083 ml
+    Fill       2.000 ml
+    Fill line  6.33 mm, which is 13.67 mm below the top
+    Air space  3.083 ml, 60.7% of the capacity
+    Stranded   0.208 ml, 10.4% of the fill, on average over the holds
+    Warning    The wall between outlines 1 and 2 is folded, so its shape is a guess.
+
+    Dip tube
+      Length  19.4 mm, from the pump at (24.76, 14.52, 20.00)
+      Lean    none: the tube is straight
+      Mouth   (24.76, 14.52, 0.60)
+
+    Held upright: 0.208 ml stranded, 10.4% of the fill
+                    Pool    Level  Deepest point
+      Full      2.000 ml  6.33 mm  (0.00, 5.00, 0.00)  feeds the tube
+      Stranded  0.208 ml  0.60 mm  (0.00, 5.00, 0.00)  below the mouth
+
+    """
+  with_tool(() => {
+    expect run_command("-", input: design) == CommandResult { exit_code: 0, stdout }
+  })
+}

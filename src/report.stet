@@ -46,6 +46,11 @@ fn summary(design: Design, bottle: Bottle, proposal: Proposal) -> Text {
     ])
   }
 
+  for at in cavity.folded_walls {
+    wall = "The wall between outlines {at + 1} and {at + 2}"
+    rows.push(["Warning", "{wall} is folded, so its shape is a guess."])
+  }
+
   unicode.format_table(rows, [])
 }
 

@@ -1,6 +1,6 @@
 import random
 import ./plane { Point }
-import ./shapes { box, design_of, lumpy_stack, two_wells }
+import ./shapes { box, design_of, lumpy_stack, points, rectangle, stack, turned, two_wells }
 import ./tube { Bend }
 
 fn report_on(design: Design, tube: Tube, straight: Tube) -> Text {
@@ -89,4 +89,21 @@ test "as printed, the pools add up to the fill, and what's left to the amount st
 test "a name is printed with its French spaces" {
   (name, tube) = ("N°\u{a0}5\u{2009}bis\u{202f}!", Tube { length: 489 })
   expect report_on(Design { ..design_of(box()), name }, tube, tube).starts_with("{name}\n")
+}
+
+// The walls are flat, folded, folded, a step and twisted.
+test "each folded wall is named at the end of the summary, from the bottom up, and no other is" {
+  one = points([(0, 5), (30, 5), (20, 35), (10, 10)])
+  other = points([(10, 5), (25, 10), (25, 0), (35, 30)])
+  square = rectangle(40, 40)
+  var sections =
+    stack([(0, one), (9, one), (29, other), (49, one), (49, square), (60, turned(square, 20))])
+  sections[4].height += 50
+  text = report_on(design_of(sections), Tube { length: 20 }, Tube { length: 10 })
+  summary = text.cut_text("\n\n").0.lines()
+  expect summary[5].contains("The best straight tube")
+    and summary[6..] == [
+      "Warning    The wall between outlines 2 and 3 is folded, so its shape is a guess.",
+      "Warning    The wall between outlines 3 and 4 is folded, so its shape is a guess.",
+    ]
 }

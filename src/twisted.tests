@@ -16,8 +16,8 @@ import ./tracing { Flat }
 import ./tube { Tube }
 import ./wall { wall_between }
 
-// For each two outlines, the lines that join their corners.
-data Model { walls: List<List<Segment>> }
+// For each two outlines, the lines that join their corners. `folded` has positions in `walls`.
+data Model { walls: List<List<Segment>>, folded: List<Size> = [] }
 
 fn place(point: Point, height: Int) -> Vector {
   vec3(F64(point.x), F64(point.y), F64(height)) / 1000.0
@@ -65,20 +65,23 @@ fn Model.of_copies(sections: [Section]) -> Model {
 
 // Takes the first pairing on offer that makes a wall.
 fn Model.of_unrelated(sections: [Section]) -> Model {
-  var walls = List<List<Segment>>()
+  var walls = List<List<Segment>>(), folded = List<Size>()
   for below, upper in sections[1..] {
     lower = sections[below]
     lines = loft(lower.outline, upper.outline, pairing => {
       (panels, folds) =
         (lines_of(lower, upper, pairing.paired), lines_of(lower, upper, pairing.folded))
       if not cross(panels) or is_built(lower, upper, panels) { return some(panels) }
-      if cross(folds) { none } else { some(folds) }
+      if cross(folds) { return none }
+
+      folded.push(below)
+      some(folds)
     })
 
     walls.push(lines else panic("no wall"))
   }
 
-  Model { walls }
+  Model { walls, folded }
 }
 
 fn lines_of(lower: Section, upper: Section, rungs: [Rung]) -> List<Segment> {
@@ -318,4 +321,28 @@ test "a tube is only stopped by a facet, or within 0.03 mm of touching a true pa
     or cavity.faces[..cavity.first_lid_face].any(
       face => segment_to_triangle(tip, cavity.triangle(face)) < radius + 0.005
     )
+}
+
+// Three outlines whose corners lie anywhere, so that panels often cross, but seldom only touch.
+fn tangled_stack(seed: u32) -> List<Section> {
+  var rng = random.new(seed), levels = List<(Int, List<Point>)>()
+  while levels.size < 3 {
+    corners =
+      List.filled_by(rng.between(4, 7), _ => Point { x: rng.below(40_000), y: rng.below(40_000) })
+    if find_crossing(corners) is none { levels.push((20 * levels.size, corners)) }
+  }
+
+  stack(levels)
+}
+
+test "a wall is said to be folded just when the model has to fold it" {
+  var folds = 0
+  for seed in 0..500 {
+    sections = tangled_stack(u32(seed))
+    cavity = Cavity(sections) catch _ { continue }
+    expect cavity.folded_walls == Model.of_unrelated(sections).folded
+    folds += cavity.folded_walls.size
+  }
+
+  expect folds >= 100
 }

@@ -17,8 +17,13 @@ import ./tracing { Base, as_drawn }
 
 // The volume is exact, in twelfths of a cubic micrometer. The mesh's vertices begin with the lower
 // outline's corners, and end with the upper one's. `panels` has the twisted panels that its facets
-// stand for.
-pub data Wall { mesh: Mesh, twelve_volumes: i128, panels: List<Patch> = [] }
+// stand for. A wall that `is_folded` had some, which were each replaced by two triangles.
+pub data Wall {
+  mesh: Mesh,
+  twelve_volumes: i128,
+  panels: List<Patch> = [],
+  is_folded: Bool = false,
+}
 
 // It's none if the outlines can't be joined.
 pub fn wall_between(lower: Section, upper: Section, bearing: Base = as_drawn) -> Wall? {
@@ -29,8 +34,11 @@ pub fn wall_between(lower: Section, upper: Section, bearing: Base = as_drawn) ->
 
 // If twisted panels would cross, the wall is folded. Folding doesn't change a panel that's flat.
 fn build(lower: Section, upper: Section, pairing: Loft) -> Wall? {
-  Frame { lower, upper, rungs: pairing.paired }.twisted_wall()
-    else Frame { lower, upper, rungs: pairing.folded }.folded_wall()
+  paired = Frame { lower, upper, rungs: pairing.paired }
+  if paired.twisted_wall() is some(wall) { return wall }
+
+  flat = try Frame { lower, upper, rungs: pairing.folded }.folded_wall()
+  Wall { ..flat, is_folded: paired.most_twist() is not none }
 }
 
 // A ring of rungs in space. Heights on it are fractions, from 0 at the bottom to 1 at the top.

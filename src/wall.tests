@@ -58,7 +58,7 @@ test "where the panels themselves would cross, the wall is folded" {
   expect not has_simple_slices(panels.wall(List.filled_by(64, at => F64(at + 1) / 64.0)).mesh)
 
   wall = wall_of(sections)
-  expect wall == Frame { ..panels, rungs: pairing.folded }.wall([1.0])
+  expect wall == Wall { ..Frame { ..panels, rungs: pairing.folded }.wall([1.0]), is_folded: true }
   expect wall.mesh.faces.size == 8 and has_simple_slices(wall.mesh)
   expect wall.panels.is_empty()
   expect wall.twelve_volumes / 12_000_000 == 5_083_333
