@@ -1,7 +1,9 @@
 # Notes
 
 ## Open questions about the spec
-None.
+- **What if my bent tube's batch fits, but no straight tube's does?** That takes glass within about
+  twice the cut under the pump. To say that no tube fits would be untrue, so for now my tube is
+  reported, with no row for the best straight one. Without `use`, the design is refused.
 
 ## Settled by the owner
 - **A stack doesn't branch.** It has one outline at each height. So an upright bottle holds one pool,
@@ -28,9 +30,11 @@ None.
    sprayed and stranded.
 3. Each pool lies level, and perfume leaves a hollow only over its lip.
 4. A pool that the tube doesn't touch is stranded, all of it.
-5. The proposed tube stays inside the cavity: inside its facets, and inside the true twisted glass.
-6. The proposed tube bends no tighter than I allowed.
-7. The proposed tube never strands more than a plain straight one would.
+5. Every tube in a reported batch stays inside the cavity: inside its facets, and inside the true
+   twisted glass. That's at every length and turn allowed, and not only at the samples.
+6. A reported tube, whether proposed or mine, bends no tighter than I allowed.
+7. The proposed tube's worst is never more than that of a straight tube whose batch slides in. With no
+   cut or swing, a tube's worst is what it strands.
 8. A twisted bottle's capacity, fill line and air space are those of its twisted panels, whichever way
    it twists. Only a wall whose panels would cross is folded instead.
 9. A fill that's more than the cavity holds is refused.
@@ -40,6 +44,7 @@ None.
     holds.
 12. A report that rests on a folded wall says so, by the outlines' numbers.
 13. Perfume crosses a flat step only where its two outlines overlap, whatever the step's height.
+14. A proposed tube that I give back by `use` is accepted, with the same figures.
 
 ## Other rules that a user would notice
 - An outline that only touches itself counts as crossing itself. Every bad outline is named at once.
@@ -62,6 +67,12 @@ None.
 - The tube's end counts as rounded, so the mouth stays at least the tube's radius from the glass.
 - A tube leans by at most 90°, and its bend's radius is always more than its own radius.
 - A tube's measures are in steps of 0.1 mm and 0.1°, and it's checked as printed.
-- Of tubes that strand within 1% or 0.002 ml of the least found, the least lean found is proposed.
-- A bent tube has to save more than 0.1 mm of the straight one's length is worth.
+- Of tubes whose worst is within 1% or 0.002 ml of the least found, the least lean found is proposed.
+- A bent tube has to save more, at worst, than 0.1 mm of the straight one's length is worth.
+- The ranges of `cut`, `swing` and `use` apply to a number as it's written, before it's rounded. A
+  measure that's halfway between two tenths is rounded away from zero.
+- My tube's length, radius and start may be up to 1,000 km, since a proposed radius can be over 10 m.
+- When my tube is too close to the glass, the refusal names the batch's longest length, and the least
+  turn in tenths of a degree at which it is. If there's none, it names a finer turn, at which the tube
+  may only be within the extra gap that a swing asks for.
 - The same design always gets the same report.
