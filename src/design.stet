@@ -11,7 +11,11 @@ pub data Section { height: Micrometers, outline: Outline }
 // The bottle's top is tipped `tilt` degrees from upright, in the direction `toward`.
 pub data Hold { tilt: F64, toward: F64 = 0.0, weight: F64 = 1.0 }
 
-pub data Tubing { diameter: Thickness, min_bend_radius: Thickness }
+// In tenths of a millimeter.
+pub type Cut = Int where 0 <= it <= 50
+
+// A tube's batch is every tube that's up to `cut` shorter or longer.
+pub data Tubing { diameter: Thickness, min_bend_radius: Thickness, cut: Cut = 0 }
 
 pub data Design {
   name: Text?,
@@ -37,6 +41,7 @@ data Draft {
   fill_nanoliters: Int? = none,
   diameter: Thickness? = none,
   min_bend_radius: Thickness? = none,
+  cut: Cut? = none,
   pump: Point? = none,
   holds: List<Hold> = [],
   sketches: List<Sketch> = [],
@@ -59,6 +64,11 @@ fn thousandths(number: F64) -> Int {
 
 fn read_length(word: Str, what: Str, low: Int = -max_micrometers) -> Micrometers {
   thousandths(read_number(word, what, millimeters(low), millimeters(max_micrometers)))
+}
+
+// In tenths, rounded up.
+fn read_tolerance(word: Str, what: Str, most: F64) -> Int {
+  (read_number(word, what, 0.0, most) * 10.0).ceil().to_int() else panic("its range was checked")
 }
 
 fn read_point(words: [Str]) -> Point {
@@ -129,6 +139,7 @@ fn Draft.read_line(edit self, written: Str, line_number: Int) {
     "tube" => set_once(edit @diameter, read_length(only_value(words), "the diameter", 1), keyword)
     "bend" =>
       set_once(edit @min_bend_radius, read_length(only_value(words), "the radius", 1), keyword)
+    "cut" => set_once(edit @cut, read_tolerance(only_value(words), "the cut", 5.0), keyword)
     "pump" => set_once(edit @pump, read_point(words[1..]), keyword)
     "hold" => @holds.push(read_hold(words[1..]))
     "outline" => @sketches.push(Sketch {
@@ -137,7 +148,7 @@ fn Draft.read_line(edit self, written: Str, line_number: Int) {
     })
     _ if keyword[0] is '0'..='9' | '-' | '+' | '.' | ',' => @read_points(line)
     else => fail BadLine {
-      problem: "expected name, fill, tube, bend, pump, hold, outline or a point, but found \"{keyword}\"",
+      problem: "expected name, fill, tube, bend, cut, pump, hold, outline or a point, but found \"{keyword}\"",
     }
   }
 }
@@ -238,7 +249,7 @@ pub fn read_design(text: Str) -> Design {
   Design {
     name: draft.name,
     fill_nanoliters,
-    tubing: Tubing { diameter, min_bend_radius },
+    tubing: Tubing { diameter, min_bend_radius, cut: draft.cut else 0 },
     pump: draft.pump,
     holds: draft.holds,
     stack,

@@ -159,3 +159,23 @@ test "French spaces are kept within a name, and not around it" (seed: u32) {
   line = "{respaced(" name ", edit rng)}{name}{drawn_spaces(edit rng)}"
   expect read_design("{line}\n{settings}outline 0\n{square}\noutline 9\n{square}").name == name
 }
+
+fn design_with(lines: Str) -> Design {
+  read_design("{settings}{lines}\noutline 0\n{square}\noutline 9\n{square}")
+}
+
+test "the cut is 0 by default, and is rounded up to a tenth" {
+  (line, cut) = each(("", 0), ("cut 0", 0), ("cut 0.00001", 1), ("cut 0,25", 3), ("cut 4.901", 50))
+  expect design_with(line).tubing.cut == cut
+}
+
+test "a cut in whole tenths is kept as it is" {
+  cut = each(0..=50)
+  expect design_with("cut {cut / 10}.{cut % 10}").tubing.cut == cut
+}
+
+test "a bad cut is refused by its line" {
+  expect problems("cut 0\ncut 0") == ["line 2: cut is given twice"]
+  expect problems("cut 5.01") == ["line 1: the cut must be from 0 to 5, but is 5.01"]
+  expect problems(each("cut", "cut -0.01", "cut 1 mm", "cut nan"))[0].starts_with("line 1: ")
+}

@@ -36,12 +36,14 @@ fn cut(tube: Tube, length: Tenths) -> Tube {
   Tube { length, bend: Bend { ..bend, lean: min(bend.lean, most_lean) } }
 }
 
-// Cuts a tube just before it would touch the glass. It's none if nothing is left.
+// Cuts a tube just before any of its batch would touch the glass. It's none if nothing is left of
+// the shortest.
 pub fn fit(glass: Glass, mount: Mount, wanted: Tube) -> Tube? {
   var tube = cut(wanted, wanted.length)
   loop {
-    shorter = cut(tube, reach(glass, mount, tube))
-    if shorter.length == 0 { return none }
+    length = reach(glass, mount, mount.longest(tube)) - mount.tubing.cut
+    if length <= mount.tubing.cut { return none }
+    shorter = cut(tube, length)
 
     // A bend that has changed has other chords, which have to be traced again.
     if shorter.bend == tube.bend { return shorter }

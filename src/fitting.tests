@@ -16,7 +16,9 @@ test "a tube that's cut to fit passes the check, and a longer one wouldn't" (see
   var rng = random.new(seed)
   sections = each(lumpy_stack(seed), twisted_stack(seed))
   glass = Glass(Cavity(sections))
-  mount = Mount(design_of(sections))
+  var design = design_of(sections)
+  design.tubing.cut = each(0, rng.between(1, 50))
+  mount = Mount(design)
   bend = Bend {
     start: rng.below(300),
     radius: rng.between(100, 900),
@@ -29,7 +31,7 @@ test "a tube that's cut to fit passes the check, and a longer one wouldn't" (see
 
   // The cut leaves a tenth of a micrometer to spare, so the longer tube is a micrometer thicker
   // too.
-  var thicker = design_of(sections)
+  var thicker = copy design
   thicker.tubing.diameter += 1
   longer = Tube { ..tube, length: tube.length + 1 }
   if tube.bend == bend { expect not Mount(thicker).accepts(longer, glass.cavity) }

@@ -12,7 +12,11 @@ pub data Proposal { tube: Tube, straight: Tube }
 
 pub fn propose(bottle: Bottle, effort: Effort = Effort {}) -> Proposal {
   claim if succeeds {
-    bottle.mount.is_clear(bottle.mount.path(result.tube), bottle.glass.cavity)
+    result.tube.length > bottle.mount.tubing.cut
+      and bottle.mount.is_clear(
+        bottle.mount.path(bottle.mount.longest(result.tube)),
+        bottle.glass.cavity,
+      )
   }
 
   claim if succeeds and result.tube.bend is some(bend) {
@@ -37,13 +41,14 @@ pub fn propose(bottle: Bottle, effort: Effort = Effort {}) -> Proposal {
     }
   }
 
-  // A design is only refused if even the shortest tube doesn't fit.
-  claim if fails { not fits_straight(bottle, 1) }
+  // A design is only refused if even the shortest batch doesn't fit.
+  claim if fails { not fits_straight(bottle, bottle.mount.tubing.cut + 1) }
 
   ample = ample_length(bottle.glass, bottle.mount)
   longest = longest_straight(bottle, ample)
-  if longest == 0 {
-    fail refusal("no tube fits: the glass is too close to the pump for this diameter")
+  if longest <= bottle.mount.tubing.cut {
+    measures = if bottle.mount.tubing.cut > 0 { "diameter and cut" } else { "diameter" }
+    fail refusal("no tube fits: the glass is too close to the pump for this {measures}")
   }
 
   straight = best_straight(bottle, longest)
@@ -59,14 +64,17 @@ pub fn propose(bottle: Bottle, effort: Effort = Effort {}) -> Proposal {
 }
 
 pub fn fits_straight(bottle: Bottle, length: Tenths) -> Bool {
-  claim result == (length > 0 and bottle.mount.stays_inside(Tube { length }, bottle.glass.cavity))
+  claim result
+    == (length > bottle.mount.tubing.cut
+      and bottle.mount.stays_inside(bottle.mount.longest(Tube { length }), bottle.glass.cavity))
 
   bottle.mount.accepts(Tube { length }, bottle.glass.cavity)
 }
 
-// A straight tube fits at every length on the way to this one.
+// A straight tube's batch fits at every length on the way to this one.
 pub spec fn slides_in(bottle: Bottle, length: Tenths) -> Bool {
-  length > 0 and every part in 1..=length { fits_straight(bottle, part) }
+  cut = bottle.mount.tubing.cut
+  length > cut and every part in cut + 1..=length { fits_straight(bottle, part) }
 }
 
 // Whether the straight tube of this length does better than another tube.
@@ -74,11 +82,13 @@ pub spec fn strands_less(bottle: Bottle, length: Tenths, other: Tube) -> Bool {
   bottle.mean_stranded(Tube { length }) < bottle.mean_stranded(other)
 }
 
-// Cutting to fit leaves a little to spare, so the check itself may let a tube go further.
+// Cutting to fit leaves a little to spare, so the check itself may let a tube go further. If no
+// batch fits, this is the length of the cut.
 fn longest_straight(bottle: Bottle, ample: Tenths) -> Tenths {
-  claim not fits_straight(bottle, result + 1)
+  claim result >= bottle.mount.tubing.cut and not fits_straight(bottle, result + 1)
 
-  var length = fit(bottle.glass, bottle.mount, Tube { length: ample })?.length else 0
+  var length =
+    fit(bottle.glass, bottle.mount, Tube { length: ample })?.length else bottle.mount.tubing.cut
   while fits_straight(bottle, length + 1) { length += 1 }
   length
 }
@@ -88,7 +98,8 @@ fn longest_straight(bottle: Bottle, ample: Tenths) -> Tenths {
 fn is_worth_bending(bottle: Bottle, bent: Tube, straight: Tube, longest: Int) -> Bool {
   with_bent = bottle.mean_stranded(bent)
   with_straight = bottle.mean_stranded(straight)
-  next_length = if straight.length > 1 { straight.length - 1 } else { min(2, longest) }
+  is_shortest = straight.length == bottle.mount.tubing.cut + 1
+  next_length = if is_shortest { min(straight.length + 1, longest) } else { straight.length - 1 }
   with_next = bottle.mean_stranded(Tube { length: next_length })
   with_bent < with_straight and with_straight - with_bent > with_next - with_straight
 }
@@ -114,14 +125,17 @@ fn score(bottle: Bottle, tube: Tube) -> Score {
 }
 
 fn best_straight(bottle: Bottle, longest: Int) -> Tube {
-  require longest > 0
+  require longest > bottle.mount.tubing.cut
 
   claim result.bend is none
-  claim every length in 1..=longest { not strands_less(bottle, length, result) }
+  claim every length in bottle.mount.tubing.cut + 1..=longest {
+    not strands_less(bottle, length, result)
+  }
 
-  scores = parallel.filled_by(longest, at => score(bottle, Tube { length: at + 1 }))
-  prove every length in 1..=longest {
-    identical(scores[length - 1].0, bottle.mean_stranded(Tube { length }))
+  first = bottle.mount.tubing.cut + 1
+  scores = parallel.filled_by(longest - first + 1, at => score(bottle, Tube { length: first + at }))
+  prove every length in first..=longest {
+    identical(scores[length - first].0, bottle.mean_stranded(Tube { length }))
   }
 
   var best = 0
@@ -131,7 +145,7 @@ fn best_straight(bottle: Bottle, longest: Int) -> Tube {
     if next < scores[best] { best = at }
   }
 
-  Tube { length: best + 1 }
+  Tube { length: first + best }
 }
 
 // The search for a bent tube. Lengths are in tenths of a millimeter.

@@ -110,3 +110,21 @@ test "a long search in which all tubes tie still ends with a tube" {
   effort = Effort { sectors: 1, samples: 50, generations: 600 }
   expect propose(Bottle(design), effort).tube == Tube { length: 1 }
 }
+
+test "a tube is proposed short enough for the longest of its batch" {
+  var design = design_of(box(), 30)
+  design.tubing.cut = 5
+  expect propose(Bottle(design), brief).straight == Tube { length: 484 }
+}
+
+// Tubes of up to 2.9 mm fit, and the shortest batch runs from 0.1 mm to twice the cut more.
+test "no tube is proposed if no straight tube's batch fits" {
+  var design = design_of(stack([(0, rectangle(40, 40)), (4, rectangle(40, 40))]))
+  design.tubing.cut = 14
+  expect propose(Bottle(design), brief).straight == Tube { length: 15 }
+
+  design.tubing.cut = 15
+  expect propose(Bottle(design), brief) fails Refusal {
+    problems: ["no tube fits: the glass is too close to the pump for this diameter and cut"],
+  }
+}

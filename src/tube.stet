@@ -163,13 +163,24 @@ pub fn Mount.stays_inside(self, tube: Tube, cavity: Cavity) -> Bool {
   true
 }
 
+// The longest tube of a batch runs straight on. Each of the others is a part of it.
+pub fn Mount.longest(self, tube: Tube) -> Tube {
+  claim result.length == tube.length + @tubing.cut and result.bend == tube.bend
+
+  Tube { ..tube, length: tube.length + @tubing.cut }
+}
+
+// Whether the tube can be made, and its whole batch fits.
 pub fn Mount.accepts(self, tube: Tube, cavity: Cavity) -> Bool {
-  claim if result { tube.length > 0 and @is_clear(@path(tube), cavity) }
+  claim if result {
+    tube.length > @tubing.cut and @is_clear(@path(@longest(tube)), cavity)
+  }
+
   claim if result and tube.bend is some(bend) { bend.radius * 100 >= @tubing.min_bend_radius }
 
   if tube.bend is some(bend) {
     if bend.radius < @tightest_radius() or bend.end() > from_tenths(tube.length) { return false }
   }
 
-  tube.length > 0 and @stays_inside(tube, cavity)
+  tube.length > @tubing.cut and @stays_inside(@longest(tube), cavity)
 }

@@ -60,3 +60,22 @@ test "the pump is at the center of the top outline, which has to be inside it" {
     problems: ["the pump at (15, 13.571) isn't inside outline 2: place it with a line pump X Y"],
   }
 }
+
+fn mount_in_box(cut: Int) -> Mount {
+  var design = design_of(box())
+  design.tubing.cut = cut
+  Mount(design)
+}
+
+test "a batch fits if its shortest tube is 0.1 mm long, and its longest clears the floor" {
+  (mount, cavity) = (mount_in_box(cut: 5), Cavity(box()))
+  expect mount.accepts(Tube { length: each(6, 484) }, cavity)
+  expect not mount.accepts(Tube { length: each(0, 5, 485) }, cavity)
+}
+
+// The bend ends 10 from the axis and 9 short of the wall's clearance, after 15.708 of tube.
+test "a long tube runs straight on, and a short one may end within its bend" {
+  (mount, cavity) = (mount_in_box(cut: 50), Cavity(box()))
+  expect mount.accepts(bent(each(158, 197), start: 0, radius: 100, lean: 900), cavity)
+  expect not mount.accepts(bent(each(157, 198), start: 0, radius: 100, lean: 900), cavity)
+}
