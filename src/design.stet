@@ -14,8 +14,11 @@ pub data Hold { tilt: F64, toward: F64 = 0.0, weight: F64 = 1.0 }
 // In tenths of a millimeter.
 pub type Cut = Int where 0 <= it <= 50
 
-// A tube's batch is every tube that's up to `cut` shorter or longer.
-pub data Tubing { diameter: Thickness, min_bend_radius: Thickness, cut: Cut = 0 }
+// In tenths of a degree.
+pub type Swing = Int where 0 <= it <= 1800
+
+// A tube's batch is every tube that's up to `cut` shorter or longer, and turned by up to `swing`.
+pub data Tubing { diameter: Thickness, min_bend_radius: Thickness, cut: Cut = 0, swing: Swing = 0 }
 
 pub data Design {
   name: Text?,

@@ -11,14 +11,7 @@ import ./tube { Bend, Tenths, Tube }
 pub data Proposal { tube: Tube, straight: Tube }
 
 pub fn propose(bottle: Bottle, effort: Effort = Effort {}) -> Proposal {
-  claim if succeeds {
-    result.tube.length > bottle.mount.tubing.cut
-      and bottle.mount.is_clear(
-        bottle.mount.path(bottle.mount.longest(result.tube)),
-        bottle.glass.cavity,
-      )
-  }
-
+  claim if succeeds { bottle.mount.batch_fits(result.tube, bottle.glass.cavity) }
   claim if succeeds and result.tube.bend is some(bend) {
     bend.radius * 100 >= bottle.mount.tubing.min_bend_radius
   }

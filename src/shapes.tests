@@ -140,5 +140,11 @@ pub fn design_of(
 // A box that's 40 by 20, and 50 high.
 pub fn box() -> List<Section> { stack([(0, rectangle(40, 20)), (50, rectangle(40, 20))]) }
 
+// A box that's 80 square and 50 high. A thin fin reaches in from the wall at +x, as far as (24, 2).
+pub fn finned_box() -> List<Section> {
+  corners = points([(-40, -40), (40, -40), (40, 3), (24, 2), (40, 4), (40, 40), (-40, 40)])
+  stack([(0, corners), (50, corners)])
+}
+
 // A horseshoe that's 10 high. Tipped 90° toward +y, its arms point down, and each holds 2 ml.
 pub fn two_wells() -> List<Section> { stack([(0, horseshoe()), (10, horseshoe())]) }

@@ -5,6 +5,7 @@ import ./design { Design, Tubing, refusal }
 import ./patch { Patch }
 import ./plane { millimeters }
 import ./space { Segment, Triangle, Vector, segment_to_triangle, vector }
+import ./sweep { Obstacle, Steps, Sweep, steps_per_tenth }
 
 // Tenths of a millimeter or of a degree. A tube is held in the units that the report prints, so the
 // tube that's checked is the tube that's made.
@@ -18,6 +19,12 @@ pub type Direction = Int where 0 <= it < 3600
 pub data Bend { start: Tenths, radius: Tenths, lean: Lean, toward: Direction }
 
 pub data Tube { length: Tenths, bend: Bend? = none }
+
+// The tube in a pump that's turned by so many tenths of a degree.
+pub fn Tube.turned(self, turn: Int) -> Tube {
+  bend = @bend else return self
+  Tube { ..self, bend: Bend { ..bend, toward: (bend.toward + turn).floor_mod(3600) } }
+}
 
 pub fn from_tenths(tenths: Int) -> F64 { F64(tenths) / 10.0 }
 
@@ -170,17 +177,80 @@ pub fn Mount.longest(self, tube: Tube) -> Tube {
   Tube { ..tube, length: tube.length + @tubing.cut }
 }
 
-// Whether the tube can be made, and its whole batch fits.
-pub fn Mount.accepts(self, tube: Tube, cavity: Cavity) -> Bool {
-  claim if result {
-    tube.length > @tubing.cut and @is_clear(@path(@longest(tube)), cavity)
+// Whether the pump's swing moves this tube.
+pub fn Mount.swings(self, tube: Tube) -> Bool { @tubing.swing > 0 and tube.bend is not none }
+
+fn Mount.sweep(self, from: Vector, to: Vector) -> Sweep {
+  Sweep { pump: @pump, chord: Segment { from, to }, gap: @clearance() }
+}
+
+spec fn Mount.swings_past(self, path: [Vector], obstacle: Obstacle) -> Bool {
+  every at in 1..path.size {
+    @sweep(path[at - 1], path[at])
+      .clears(obstacle, -@tubing.swing * steps_per_tenth, @tubing.swing * steps_per_tenth)
+  }
+}
+
+// As `is_clear`, at every turn of the pump.
+pub spec fn Mount.swings_clear(self, path: [Vector], cavity: Cavity) -> Bool {
+  every face in cavity.faces {
+    cavity.is_in_lid(face) or @swings_past(path, :face(cavity.triangle(face)))
+  } and every panel in cavity.panels { @swings_past(path, :panel(panel)) }
+}
+
+fn Mount.turn_toward(self, path: [Vector], obstacle: Obstacle) -> Steps? {
+  require @tubing.swing > 0
+
+  claim if result is none { @swings_past(path, obstacle) }
+
+  most = @tubing.swing * steps_per_tenth
+  for at in 1..path.size {
+    if @sweep(path[at - 1], path[at]).crowded_turn(obstacle, -most, most) is some(turn) {
+      return turn
+    }
   }
 
+  none
+}
+
+// A turn of the pump at which the tube is too close to the glass.
+pub fn Mount.crowded_turn(self, tube: Tube, cavity: Cavity) -> Steps? {
+  claim if result is none { @is_clear(@path(tube), cavity) }
+  claim if result is none and @swings(tube) { @swings_clear(@path(tube), cavity) }
+  claim if not @swings(tube) { (result is none) == @stays_inside(tube, cavity) }
+
+  if not @stays_inside(tube, cavity) { return 0 }
+  if not @swings(tube) { return none }
+
+  path = @path(tube)
+  for face in cavity.faces[..cavity.first_lid_face] {
+    if @turn_toward(path, :face(cavity.triangle(face))) is some(turn) { return turn }
+  }
+
+  for panel in cavity.panels {
+    if @turn_toward(path, :panel(panel)) is some(turn) { return turn }
+  }
+
+  none
+}
+
+// No tube of the batch is under 0.1 mm long, and every chord of the longest is clear at every turn.
+pub spec fn Mount.batch_fits(self, tube: Tube, cavity: Cavity) -> Bool {
+  tube.length > @tubing.cut
+    and @is_clear(@path(@longest(tube)), cavity)
+    and if @tubing.swing > 0 and tube.bend is not none {
+      @swings_clear(@path(@longest(tube)), cavity)
+    }
+}
+
+// Whether the tube can be made, and its whole batch fits.
+pub fn Mount.accepts(self, tube: Tube, cavity: Cavity) -> Bool {
+  claim if result { @batch_fits(tube, cavity) }
   claim if result and tube.bend is some(bend) { bend.radius * 100 >= @tubing.min_bend_radius }
 
   if tube.bend is some(bend) {
     if bend.radius < @tightest_radius() or bend.end() > from_tenths(tube.length) { return false }
   }
 
-  tube.length > @tubing.cut and @stays_inside(@longest(tube), cavity)
+  tube.length > @tubing.cut and @crowded_turn(@longest(tube), cavity) is none
 }

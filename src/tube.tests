@@ -1,5 +1,9 @@
+import random
 import ./design { Refusal, Section }
-import ./shapes { box, design_of, horseshoe, rectangle, stack }
+import ./plane { Point }
+import ./shapes {
+  box, design_of, finned_box, horseshoe, lumpy_stack, rectangle, stack, twisted_stack,
+}
 
 fn fits(sections: [Section], tube: Tube) -> Bool {
   Mount(design_of(sections)).accepts(tube, Cavity(sections))
@@ -78,4 +82,46 @@ test "a long tube runs straight on, and a short one may end within its bend" {
   (mount, cavity) = (mount_in_box(cut: 50), Cavity(box()))
   expect mount.accepts(bent(each(158, 197), start: 0, radius: 100, lean: 900), cavity)
   expect not mount.accepts(bent(each(157, 198), start: 0, radius: 100, lean: 900), cavity)
+}
+
+fn swinging(sections: [Section], swing: Int) -> Mount {
+  var design = design_of(sections)
+  design.tubing.swing = swing
+  Mount(design)
+}
+
+test "a tube can't swing through a fin, though it's clear on both sides" {
+  (tube, cavity) = (bent(500, start: 0, radius: 200, lean: 450), Cavity(finned_box()))
+  expect fits(finned_box(), tube.turned(each(-100, 0, 100)))
+  expect swinging(finned_box(), 20).accepts(tube, cavity)
+  expect not swinging(finned_box(), each(30, 100, 1800)).accepts(tube, cavity)
+}
+
+test "a swing asks nothing more of a straight tube" {
+  var design = design_of(box())
+  design.tubing = Tubing { ..design.tubing, diameter: 1190, swing: 1800 }
+  expect Mount(design).accepts(Tube { length: 494 }, Cavity(box()))
+}
+
+// The model tries a single tube at every tenth of a degree.
+test "a swing is refused if any turn is, and names a turn that's within 0.02 mm" (seed: u32) {
+  var rng = random.stream(seed, 1)
+  sections = each(lumpy_stack(seed), twisted_stack(seed))
+  var design = design_of(sections)
+  design.pump = Point { x: rng.between(-2000, 2000), y: rng.between(-2000, 2000) }
+  design.tubing.swing = rng.between(1, 150)
+  (mount, cavity, swing) = (Mount(design), Cavity(sections), design.tubing.swing)
+
+  // It's cut to about the length at which it starts to touch.
+  var tube = bent(1, rng.below(100), radius: 10, rng.between(200, 900), rng.below(3600))
+  while mount.stays_inside(Tube { ..tube, length: tube.length + 10 }, cavity) { tube.length += 10 }
+
+  if mount.crowded_turn(tube, cavity) is some(turn) {
+    // This tube is thicker by that, and by how far it can move as the turn is rounded.
+    design.tubing.diameter += 2 * (20 + tube.length.ceil_div(11))
+    tenths = (turn + steps_per_tenth / 2).floor_div(steps_per_tenth)
+    expect tenths.abs() <= swing and not Mount(design).stays_inside(tube.turned(tenths), cavity)
+  } else {
+    expect every turn in -swing..=swing { mount.stays_inside(tube.turned(turn), cavity) }
+  }
 }
