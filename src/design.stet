@@ -45,6 +45,7 @@ data Draft {
   diameter: Thickness? = none,
   min_bend_radius: Thickness? = none,
   cut: Cut? = none,
+  swing: Swing? = none,
   pump: Point? = none,
   holds: List<Hold> = [],
   sketches: List<Sketch> = [],
@@ -143,6 +144,7 @@ fn Draft.read_line(edit self, written: Str, line_number: Int) {
     "bend" =>
       set_once(edit @min_bend_radius, read_length(only_value(words), "the radius", 1), keyword)
     "cut" => set_once(edit @cut, read_tolerance(only_value(words), "the cut", 5.0), keyword)
+    "swing" => set_once(edit @swing, read_tolerance(only_value(words), "the swing", 180.0), keyword)
     "pump" => set_once(edit @pump, read_point(words[1..]), keyword)
     "hold" => @holds.push(read_hold(words[1..]))
     "outline" => @sketches.push(Sketch {
@@ -151,7 +153,7 @@ fn Draft.read_line(edit self, written: Str, line_number: Int) {
     })
     _ if keyword[0] is '0'..='9' | '-' | '+' | '.' | ',' => @read_points(line)
     else => fail BadLine {
-      problem: "expected name, fill, tube, bend, cut, pump, hold, outline or a point, but found \"{keyword}\"",
+      problem: "expected name, fill, tube, bend, cut, swing, pump, hold, outline or a point, but found \"{keyword}\"",
     }
   }
 }
@@ -252,7 +254,7 @@ pub fn read_design(text: Str) -> Design {
   Design {
     name: draft.name,
     fill_nanoliters,
-    tubing: Tubing { diameter, min_bend_radius, cut: draft.cut else 0 },
+    tubing: Tubing { diameter, min_bend_radius, cut: draft.cut else 0, swing: draft.swing else 0 },
     pump: draft.pump,
     holds: draft.holds,
     stack,

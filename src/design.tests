@@ -179,3 +179,14 @@ test "a bad cut is refused by its line" {
   expect problems("cut 5.01") == ["line 1: the cut must be from 0 to 5, but is 5.01"]
   expect problems(each("cut", "cut -0.01", "cut 1 mm", "cut nan"))[0].starts_with("line 1: ")
 }
+
+test "the swing is 0 by default, and is rounded up to a tenth" {
+  (line, swing) = each(("", 0), ("swing 0.01", 1), ("swing 15,3", 153), ("swing 180", 1800))
+  expect design_with(line).tubing.swing == swing
+}
+
+test "a bad swing is refused by its line" {
+  expect problems("swing 5\nswing 5") == ["line 2: swing is given twice"]
+  expect problems("swing 180.01") == ["line 1: the swing must be from 0 to 180, but is 180.01"]
+  expect problems(each("swing", "swing -1", "swing 15°"))[0].starts_with("line 1: ")
+}

@@ -1,15 +1,24 @@
 import random
 import ./cavity { Cavity }
-import ./shapes { box, design_of, lumpy_stack, rectangle, stack, twisted_stack }
+import ./design { Design }
+import ./plane { Point }
+import ./shapes {
+  banded_stack, box, design_of, finned_box, lumpy_stack, rectangle, stack, stepped_stack,
+  twisted_stack,
+}
+
+fn fitted(design: Design, wanted: Tube) -> Tube? {
+  (glass, mount) = (Glass(Cavity(design.stack)), Mount(design))
+  fit(glass, Ribs(glass.cavity, mount), mount, wanted)
+}
 
 test "a straight tube is cut just short of the floor" {
-  expect fit(Glass(Cavity(box())), Mount(design_of(box())), Tube { length: 999 })
-    == Tube { length: 489 }
+  expect fitted(design_of(box()), Tube { length: 999 }) == Tube { length: 489 }
 }
 
 test "nothing fits a neck that's no wider than the tube" {
   sections = stack([(0, rectangle(20, 20)), (50, rectangle(2, 2))])
-  expect fit(Glass(Cavity(sections)), Mount(design_of(sections)), Tube { length: 999 }) is none
+  expect fitted(design_of(sections), Tube { length: 999 }) is none
 }
 
 test "a tube that's cut to fit passes the check, and a longer one wouldn't" (seed: u32) {
@@ -26,7 +35,7 @@ test "a tube that's cut to fit passes the check, and a longer one wouldn't" (see
     toward: rng.below(3600),
   }
 
-  tube = fit(glass, mount, Tube { length: ample_length(glass, mount), bend }) else panic("no tube")
+  tube = fitted(design, Tube { length: ample_length(glass, mount), bend }) else panic("no tube")
   expect mount.accepts(tube, glass.cavity)
 
   // The cut leaves a tenth of a micrometer to spare, so the longer tube is a micrometer thicker
@@ -35,4 +44,41 @@ test "a tube that's cut to fit passes the check, and a longer one wouldn't" (see
   thicker.tubing.diameter += 1
   longer = Tube { ..tube, length: tube.length + 1 }
   if tube.bend == bend { expect not Mount(thicker).accepts(longer, glass.cavity) }
+}
+
+// The fin's tip is 24.08 from the axis. The bend ends 5.86 out after 15.71, and runs on at 45°.
+test "a swinging tube is cut short of a fin that it would pass through" {
+  var design = design_of(finned_box())
+  wanted = Tube { length: 500, bend: Bend { start: 0, radius: 200, lean: 450, toward: 0 } }
+  design.tubing.swing = 20
+  expect fitted(design, wanted) == wanted
+
+  design.tubing.swing = each(50, 100, 1800)
+  expect fitted(design, wanted)?.length == 400
+}
+
+test "a swinging tube that's cut to fit passes the check, with under 0.05 mm to spare" (seed: u32) {
+  var rng = random.stream(seed, 1)
+  var design =
+    design_of(each(lumpy_stack(seed), twisted_stack(seed), stepped_stack(seed), banded_stack(seed)))
+  if rng.chance(0.5) {
+    design.pump = Point { x: rng.between(-900, 0), y: rng.between(-900, 900) }
+  }
+
+  design.tubing.cut = rng.below(10)
+  design.tubing.swing = [rng.between(1, 200), rng.between(1, 1800), 1800][rng.below(3)]
+  (cavity, mount) = (Cavity(design.stack), Mount(design))
+  bend = Bend {
+    start: rng.below(150),
+    radius: rng.between(100, 400),
+    lean: rng.between(1, 900),
+    toward: rng.below(3600),
+  }
+
+  tube = fitted(design, Tube { length: 2000, bend }) else return
+  expect mount.accepts(tube, cavity)
+
+  design.tubing.diameter += 80
+  longer = Tube { ..tube, length: tube.length + 1 }
+  if tube.bend == bend { expect not Mount(design).accepts(longer, cavity) }
 }

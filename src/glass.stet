@@ -95,6 +95,16 @@ fn Pane.distance_to_touch(self, ball: Ball, limit: F64) -> F64 {
   least
 }
 
+// How far the ball moves before it touches a segment. It's infinite if it never does.
+pub fn distance_to_segment(ball: Ball, segment: Segment) -> F64 {
+  to_ends = min(
+    time_to_close(ball.from - segment.from, ball.direction, ball.radius),
+    time_to_close(ball.from - segment.to, ball.direction, ball.radius),
+  )
+
+  min(to_ends, distance_to_side(ball, segment))
+}
+
 // Leaves out the side's two ends.
 fn distance_to_side(ball: Ball, side: Segment) -> F64 {
   length = (side.to - side.from).length()

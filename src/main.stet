@@ -18,7 +18,7 @@ import ./search { propose }
 // bend TIGHTEST_RADIUS
 // hold TILT [toward DIRECTION] [weight WEIGHT], for each way that it's held
 // outline HEIGHT, then its corners on lines such as X Y; X Y; X Y, from the bottom up
-// cut MM, pump X Y and name TEXT, which are optional
+// cut MM, swing DEGREES, pump X Y and name TEXT, which are optional
 data Options {
   design: cli.FileOrDash,  // the design file, or - for standard input
 }

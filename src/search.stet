@@ -4,7 +4,8 @@ import parallel
 import random
 import ./bottle { Bottle }
 import ./design { refusal }
-import ./fitting { ample_length, fit, round_down }
+import ./fitting { ample_length, fit, reach, round_down }
+import ./ribs { Ribs }
 import ./tube { Bend, Tenths, Tube }
 
 // The tube to use, and the best straight one to compare it with. They may be the same.
@@ -45,7 +46,8 @@ pub fn propose(bottle: Bottle, effort: Effort = Effort {}) -> Proposal {
   }
 
   straight = best_straight(bottle, longest)
-  bent = best_bent(Search { bottle, effort, ample, deepest_start: longest }) else straight
+  ribs = Ribs(bottle.glass.cavity, bottle.mount)
+  bent = best_bent(Search { bottle, ribs, effort, ample, deepest_start: longest }) else straight
 
   tube = if is_worth_bending(bottle, bent, straight, longest) { bent } else { straight }
   if not bottle.mount.accepts(tube, bottle.glass.cavity)
@@ -80,8 +82,8 @@ pub spec fn strands_less(bottle: Bottle, length: Tenths, other: Tube) -> Bool {
 fn longest_straight(bottle: Bottle, ample: Tenths) -> Tenths {
   claim result >= bottle.mount.tubing.cut and not fits_straight(bottle, result + 1)
 
-  var length =
-    fit(bottle.glass, bottle.mount, Tube { length: ample })?.length else bottle.mount.tubing.cut
+  cut = bottle.mount.tubing.cut
+  var length = max(reach(bottle.glass, bottle.mount, Tube { length: ample }) - cut, cut)
   while fits_straight(bottle, length + 1) { length += 1 }
   length
 }
@@ -144,6 +146,7 @@ fn best_straight(bottle: Bottle, longest: Int) -> Tube {
 // The search for a bent tube. Lengths are in tenths of a millimeter.
 data Search {
   bottle: read Bottle,
+  ribs: read Ribs,
   effort: Effort,
   ample: Int,
   deepest_start: Int,
@@ -173,9 +176,9 @@ fn Search.trial(self, genes: Genes) -> Trial? {
     radius: tightest + round_down(F64(2 * @ample) * unit(genes[3]).powi(3)),
   }
 
-  var tube = try fit(glass, mount, Tube { length: @ample, bend })
+  var tube = try fit(glass, @ribs, mount, Tube { length: @ample, bend })
   length = round_down(F64(tube.length) * unit(genes[4]))
-  if length < tube.length { tube = try fit(glass, mount, Tube { ..tube, length }) }
+  if length < tube.length { tube = try fit(glass, @ribs, mount, Tube { ..tube, length }) }
   Trial { genes, tube, score: @score(tube) }
 }
 

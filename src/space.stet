@@ -21,6 +21,8 @@ pub fn Bounds.join(self, other: Bounds) -> Bounds {
 
 pub fn Bounds.center(self) -> Vector { (@low + @high) / 2.0 }
 
+pub fn Segment.bounds(self) -> Bounds { Bounds { low: @from.min(@to), high: @from.max(@to) } }
+
 pub fn Triangle.bounds(self) -> Bounds {
   Bounds { low: @a.min(@b).min(@c), high: @a.max(@b).max(@c) }
 }
@@ -52,7 +54,7 @@ pub fn Triangle.weights(self, point: Vector) -> [F64; 3] {
 
 pub fn Segment.at(self, fraction: F64) -> Vector { @from + (@to - @from) * fraction }
 
-fn point_to_segment(point: Vector, segment: Segment) -> F64 {
+pub fn point_to_segment(point: Vector, segment: Segment) -> F64 {
   span = segment.to - segment.from
   ahead = (point - segment.from).dot(span)
   if ahead <= 0.0 { return (point - segment.from).length() }
