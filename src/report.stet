@@ -6,7 +6,8 @@ import ./design { Design, Hold }
 import ./liquid { Pool }
 import ./search { Proposal }
 import ./space { Vector }
-import ./tube { Mount, Tenths, Tube }
+import ./tube { Mount, Tube, tenths }
+import ./worst { worst, worst_sample }
 
 pub fn report(design: Design, bottle: Bottle, proposal: Proposal) -> Text {
   var parts = List<Text>()
@@ -38,8 +39,13 @@ fn summary(design: Design, bottle: Bottle, proposal: Proposal) -> Text {
       "{milliliters(stranded)}, {percent(stranded, fill)} of the fill, on average over the holds",
     ],
   ]
+  varies = design.tubing.cut > 0 or design.tubing.swing > 0
+  if varies {
+    rows.push(["At worst", describe_worst(bottle, proposal.tube, fill)])
+  }
+
   if proposal.tube != proposal.straight {
-    straight = milliliters(bottle.mean_stranded(proposal.straight))
+    straight = milliliters(worst(bottle, proposal.straight)) + if varies { " at worst" } else { "" }
     rows.push([
       "",
       "The best straight tube, {tenths(proposal.straight.length)} mm long, would strand {straight}.",
@@ -52,6 +58,12 @@ fn summary(design: Design, bottle: Bottle, proposal: Proposal) -> Text {
   }
 
   unicode.format_table(rows, [])
+}
+
+fn describe_worst(bottle: Bottle, tube: Tube, fill: F64) -> Text {
+  (most, sample) = (worst(bottle, tube), worst_sample(bottle, tube))
+  which = "{tenths(sample.length)} mm long and turned by {tenths(sample.turn)}°"
+  "{milliliters(most)}, {percent(most, fill)} of the fill, with the tube {which}"
 }
 
 fn describe_tube(mount: Mount, tube: Tube) -> Text {
@@ -109,8 +121,6 @@ fn describe_hold(hold: Hold) -> Text {
 }
 
 fn indented(lines: Str) -> Text { lines.lines().map(line => "  {line}\n").join("") }
-
-fn tenths(count: Tenths) -> Text { "{count / 10}.{count % 10}" }
 
 fn percent(part: F64, whole: F64) -> Text { "{(100.0 * part / whole).to_fixed(1)}%" }
 

@@ -107,3 +107,16 @@ test "each folded wall is named at the end of the summary, from the bottom up, a
       "Warning    The wall between outlines 3 and 4 is folded, so its shape is a guess.",
     ]
 }
+
+// The box lies on a side of 2,000 mm². The mouth is 12.99 from the axis, so 0.5° lifts it by 0.113.
+test "with a cut or a swing, the worst follows what's stranded, and the straight tube's is given" {
+  var design = design_of(box(), 30, [Hold { tilt: 90.0, toward: 90.0 }])
+  design.tubing.swing = 5
+  bent = Tube { length: 237, bend: Bend { start: 50, radius: 100, lean: 900, toward: 0 } }
+  expect report_on(design, bent, Tube { length: 489 }).contains("""
+    Stranded   20.000 ml, 66.7% of the fill, on average over the holds
+    At worst   20.227 ml, 67.4% of the fill, with the tube 23.7 mm long and turned by -0.5°
+               The best straight tube, 48.9 mm long, would strand 20.000 ml at worst.
+
+    """)
+}

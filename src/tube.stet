@@ -26,7 +26,11 @@ pub fn Tube.turned(self, turn: Int) -> Tube {
   Tube { ..self, bend: Bend { ..bend, toward: (bend.toward + turn).floor_mod(3600) } }
 }
 
-pub fn from_tenths(tenths: Int) -> F64 { F64(tenths) / 10.0 }
+pub fn from_tenths(count: Int) -> F64 { F64(count) / 10.0 }
+
+pub fn tenths(count: Int) -> Text {
+  "{if count < 0 { "-" } else { "" }}{count.abs() / 10}.{count.abs() % 10}"
+}
 
 fn Bend.angle(self) -> F64 { from_tenths(@lean).to_radians() }
 

@@ -119,8 +119,8 @@ test "a swing is refused if any turn is, and names a turn that's within 0.02 mm"
   if mount.crowded_turn(tube, cavity) is some(turn) {
     // This tube is thicker by that, and by how far it can move as the turn is rounded.
     design.tubing.diameter += 2 * (20 + tube.length.ceil_div(11))
-    tenths = (turn + steps_per_tenth / 2).floor_div(steps_per_tenth)
-    expect tenths.abs() <= swing and not Mount(design).stays_inside(tube.turned(tenths), cavity)
+    rounded = (turn + steps_per_tenth / 2).floor_div(steps_per_tenth)
+    expect rounded.abs() <= swing and not Mount(design).stays_inside(tube.turned(rounded), cavity)
   } else {
     expect every turn in -swing..=swing { mount.stays_inside(tube.turned(turn), cavity) }
   }
