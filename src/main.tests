@@ -476,3 +476,75 @@ test "a folded wall gets a warning, and the exit status is still 0" with scenari
     expect run_command("-", input: design) == CommandResult { exit_code: 0, stdout }
   })
 }
+
+const flask = """
+  outline 0
+    -20 -12; 20 -12; 20 12; -20 12
+  outline 50
+    -20 -12; 20 -12; 20 12; -20 12
+  """
+
+test "a cut is rounded up, and the tube is proposed that much shorter" {
+  set_time_limit(120s)
+  design = """
+    fill 40
+    tube 1.6
+    bend 10000
+    cut 0,25
+    pump 0 0
+    hold 0
+    {flask}
+    """
+  expect study(design) == """
+    Capacity   48.000 ml
+    Fill       40.000 ml
+    Fill line  41.67 mm, which is 8.33 mm below the top
+    Air space  8.000 ml, 16.7% of the capacity
+    Stranded   1.152 ml, 2.9% of the fill, on average over the holds
+    At worst   1.440 ml, 3.6% of the fill, with the tube 48.5 mm long and turned by 0.0°
+
+    Dip tube
+      Length  48.8 mm, from the pump at (0.00, 0.00, 50.00)
+      Lean    none: the tube is straight
+      Mouth   (0.00, 0.00, 1.20)
+
+    Held upright: 1.152 ml stranded, 2.9% of the fill
+                     Pool     Level  Deepest point
+      Full      40.000 ml  41.67 mm  (-20.00, -12.00, 0.00)  feeds the tube
+      Stranded   1.152 ml   1.20 mm  (-20.00, -12.00, 0.00)  below the mouth
+
+    """
+}
+
+test "upside down, the longest tube of the shortest batch is the worst" {
+  set_time_limit(120s)
+  design = """
+    fill 40
+    tube 1.6
+    bend 10000
+    cut 1
+    swing 180
+    pump 0 0
+    hold 180
+    {flask}
+    """
+  expect study(design) == """
+    Capacity   48.000 ml
+    Fill       40.000 ml
+    Fill line  41.67 mm, which is 8.33 mm below the top
+    Air space  8.000 ml, 16.7% of the capacity
+    Stranded   1.056 ml, 2.6% of the fill, on average over the holds
+    At worst   2.016 ml, 5.0% of the fill, with the tube 2.1 mm long and turned by 0.0°
+
+    Dip tube
+      Length  1.1 mm, from the pump at (0.00, 0.00, 50.00)
+      Lean    none: the tube is straight
+      Mouth   (0.00, 0.00, 48.90)
+
+    Held at 180° toward 0°: 1.056 ml stranded, 2.6% of the fill
+                     Pool     Level  Deepest point
+      Full      40.000 ml  41.67 mm  (-20.00, -12.00, 50.00)  feeds the tube
+      Stranded   1.056 ml   1.10 mm  (-20.00, -12.00, 50.00)  below the mouth
+
+    """
+}

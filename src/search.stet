@@ -1,5 +1,6 @@
-// Searches for the tube that strands the least. Every straight tube is tried. Bent ones are sampled
-// all around the pump, and the best in each sector are then improved by differential evolution.
+// Searches for the tube whose batch strands the least at worst. Every straight tube is tried. Bent
+// ones are sampled all around the pump, and the best in each sector are then improved by
+// differential evolution.
 import parallel
 import random
 import ./bottle { Bottle }
@@ -7,6 +8,7 @@ import ./design { refusal }
 import ./fitting { ample_length, fit, reach, round_down }
 import ./ribs { Ribs }
 import ./tube { Bend, Tenths, Tube }
+import ./worst { worst }
 
 // The tube to use, and the best straight one to compare it with. They may be the same.
 pub data Proposal { tube: Tube, straight: Tube }
@@ -18,10 +20,10 @@ pub fn propose(bottle: Bottle, effort: Effort = Effort {}) -> Proposal {
   }
 
   claim if succeeds and result.tube != result.straight {
-    bottle.mean_stranded(result.tube) < bottle.mean_stranded(result.straight)
+    worst(bottle, result.tube) < worst(bottle, result.straight)
   }
 
-  // That one is straight, and fits. No straight tube that slides in strands less than either.
+  // That one is straight, and fits. No straight tube that slides in has a lower worst than either.
   claim if succeeds {
     result.straight.bend is none and fits_straight(bottle, result.straight.length)
   }
@@ -74,7 +76,7 @@ pub spec fn slides_in(bottle: Bottle, length: Tenths) -> Bool {
 
 // Whether the straight tube of this length does better than another tube.
 pub spec fn strands_less(bottle: Bottle, length: Tenths, other: Tube) -> Bool {
-  bottle.mean_stranded(Tube { length }) < bottle.mean_stranded(other)
+  worst(bottle, Tube { length }) < worst(bottle, other)
 }
 
 // Cutting to fit leaves a little to spare, so the check itself may let a tube go further. If no
@@ -91,11 +93,11 @@ fn longest_straight(bottle: Bottle, ample: Tenths) -> Tenths {
 // A bent tube can often creep closer to the floor just because lengths are rounded. So it has to
 // save more than a tenth of a millimeter of the straight one is worth.
 fn is_worth_bending(bottle: Bottle, bent: Tube, straight: Tube, longest: Int) -> Bool {
-  with_bent = bottle.mean_stranded(bent)
-  with_straight = bottle.mean_stranded(straight)
+  with_bent = worst(bottle, bent)
+  with_straight = worst(bottle, straight)
   is_shortest = straight.length == bottle.mount.tubing.cut + 1
   next_length = if is_shortest { min(straight.length + 1, longest) } else { straight.length - 1 }
-  with_next = bottle.mean_stranded(Tube { length: next_length })
+  with_next = worst(bottle, Tube { length: next_length })
   with_bent < with_straight and with_straight - with_bent > with_next - with_straight
 }
 
@@ -104,7 +106,7 @@ fn is_worth_bending(bottle: Bottle, bent: Tube, straight: Tube, longest: Int) ->
 type Score = (F64, F64)
 
 fn score(bottle: Bottle, tube: Tube) -> Score {
-  claim identical(result.0, bottle.mean_stranded(tube))
+  claim identical(result.0, worst(bottle, tube))
 
   mouth = bottle.mount.mouth(tube)
   var nearest = F64.infinity()
@@ -116,7 +118,7 @@ fn score(bottle: Bottle, tube: Tube) -> Score {
     }
   }
 
-  (bottle.mean_stranded(tube), nearest)
+  (worst(bottle, tube), nearest)
 }
 
 fn best_straight(bottle: Bottle, longest: Int) -> Tube {
@@ -130,7 +132,7 @@ fn best_straight(bottle: Bottle, longest: Int) -> Tube {
   first = bottle.mount.tubing.cut + 1
   scores = parallel.filled_by(longest - first + 1, at => score(bottle, Tube { length: first + at }))
   prove every length in first..=longest {
-    identical(scores[length - first].0, bottle.mean_stranded(Tube { length }))
+    identical(scores[length - first].0, worst(bottle, Tube { length }))
   }
 
   var best = 0
@@ -150,7 +152,7 @@ data Search {
   effort: Effort,
   ample: Int,
   deepest_start: Int,
-  // Among tubes that strand no more than this, the one that leans least is best.
+  // Among tubes that strand no more than this at worst, the one that leans least is best.
   good_enough: F64 = 0.0,
 }
 
@@ -201,7 +203,7 @@ fn nearly_as_little(stranded: F64) -> F64 { stranded + max(0.01 * stranded, 2000
 // least lean that strands nearly as little as the best tube of the first.
 fn best_bent(search: Search) -> Tube? {
   best = try search.run()
-  gentler = Search { ..search, good_enough: nearly_as_little(search.bottle.mean_stranded(best)) }
+  gentler = Search { ..search, good_enough: nearly_as_little(worst(search.bottle, best)) }
   [best, gentler.run() else best].min_by(tube => gentler.score(tube))
 }
 

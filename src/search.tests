@@ -1,5 +1,7 @@
 import ./design { Design, Hold, Refusal, Tubing }
-import ./shapes { box, design_of, lumpy_stack, rectangle, stack, stepped_stack, twisted_stack }
+import ./shapes {
+  box, design_of, finned_box, lumpy_stack, rectangle, stack, stepped_stack, twisted_stack,
+}
 import ./space { Segment, Triangle, Vector, segment_to_triangle }
 
 const brief = Effort { sectors: 4, samples: 100, generations: 40 }
@@ -126,5 +128,73 @@ test "no tube is proposed if no straight tube's batch fits" {
   design.tubing.cut = 15
   expect propose(Bottle(design), brief) fails Refusal {
     problems: ["no tube fits: the glass is too close to the pump for this diameter and cut"],
+  }
+}
+
+test "upside down, the best batch is the one whose shortest tube is 0.1 mm long" {
+  var design = design_of(box(), 30, [Hold { tilt: 180.0 }])
+  design.tubing = Tubing { ..design.tubing, cut: 10, swing: each(0, 1800) }
+  expect propose(Bottle(design), brief).tube == Tube { length: 11 }
+}
+
+// At a swing of 10°, a mouth that's 19 from the axis comes 0.29 back from the wall. It's then 1.62
+// over the edge, and leaves a wedge whose section is 2.6.
+test "a tube is bent for a small swing, and straight if the pump may face any way" {
+  var design = design_of(box(), 30, [Hold { tilt: 45.0 }])
+  design.tubing.swing = 100
+  bottle = Bottle(design)
+  tube = propose(bottle, Effort { ..brief, generations: 120 }).tube
+  expect 52_000.0 <= worst(bottle, tube) <= 58_000.0
+
+  design.tubing.swing = 1800
+  expect propose(Bottle(design), brief).tube == Tube { length: 489 }
+}
+
+test "no straight tube's batch has a lower worst than the one proposed" (seed: u32) {
+  var rng = random.stream(seed, 1)
+  holds = List.filled_by(2, _ => Hold { tilt: F64(rng.below(181)), toward: F64(rng.below(360)) })
+  var design = Design { ..design_of(lumpy_stack(seed), holds: holds), fill_nanoliters: 500_000 }
+  cut = rng.below(51)
+  design.tubing = Tubing { ..design.tubing, cut, swing: rng.below(600) }
+  bottle = Bottle(design)
+  proposal = propose(bottle, Effort { sectors: 2, samples: 10, generations: 1 })
+  amounts = List
+    .filled_by(600, at => Tube { length: at + 1 })
+    .filter(tube => bottle.mount.stays_inside(tube, bottle.glass.cavity))
+    .map(tube => bottle.mean_stranded(tube))
+  worsts = List.filled_by(amounts.size - 2 * cut, at => {
+    max(amounts[at], max(amounts[at + cut], amounts[at + 2 * cut]))
+  })
+
+  expect worsts.min() == worst(bottle, proposal.straight)
+  expect worst(bottle, proposal.tube) <= worst(bottle, proposal.straight)
+}
+
+// This turns the bend itself, by any angle, and uses neither the chords nor the clearance.
+test "every tube of the proposed batch is inside, and its radius from the glass" (seed: u32) {
+  var rng = random.stream(seed, 1)
+  hold = Hold { tilt: F64(rng.between(20, 140)), toward: F64(rng.below(360)) }
+  sections = each(lumpy_stack(seed), twisted_stack(seed), stepped_stack(seed), finned_box())
+  var design = Design { ..design_of(sections, holds: [hold]), fill_nanoliters: 500_000 }
+  (diameter, cut, swing) = (rng.between(1, 3000), rng.below(20), rng.between(1, 600))
+  design.tubing = Tubing { diameter, min_bend_radius: rng.between(1, 20_000), cut, swing }
+  bottle = Bottle(design)
+  tube = propose(bottle, Effort { sectors: 2, samples: 20, generations: 2 }).tube
+  faces = bottle.glass.cavity.faces.map(face => bottle.glass.cavity.triangle(face))
+  walls = faces.filter(face => face.bounds().low.z < bottle.mount.pump.z)
+  for _ in 0..500 {
+    // Many are at the longest tube's mouth, or at an end of the swing.
+    along = F64(tube.length + cut) / 10.0 * min(0.01 + 2.0 * rng.float(), 1.0)
+    turn = (F64(swing) / 10.0 * (2.2 * rng.float() - 1.1).clamp(-1.0, 1.0)).to_radians()
+    stated = bottle.mount.point(tube, along)
+    point = Vector {
+      x: stated.x * turn.cos() - stated.y * turn.sin(),
+      y: stated.x * turn.sin() + stated.y * turn.cos(),
+      z: stated.z,
+    }
+
+    expect faces.sum(face => solid_angle(face, point)) > 12.0
+    gaps = walls.map(face => segment_to_triangle(Segment { from: point, to: point }, face))
+    expect gaps.all(gap => gap * 2000.0 >= F64(diameter))
   }
 }
