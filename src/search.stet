@@ -8,7 +8,7 @@ import ./design { refusal }
 import ./fitting { ample_length, fit, reach, round_down }
 import ./ribs { Ribs }
 import ./tube { Bend, Tenths, Tube }
-import ./worst { worst }
+import ./worst { worst, worst_up_to }
 
 // The tube to use, and the best straight one to compare it with. They may be the same.
 pub data Proposal { tube: Tube, straight: Tube }
@@ -108,6 +108,11 @@ type Score = (F64, F64)
 fn score(bottle: Bottle, tube: Tube) -> Score {
   claim identical(result.0, worst(bottle, tube))
 
+  (worst(bottle, tube), remoteness(bottle, tube))
+}
+
+// The square of the distance from the mouth to the nearest pool.
+fn remoteness(bottle: Bottle, tube: Tube) -> F64 {
   mouth = bottle.mount.mouth(tube)
   var nearest = F64.infinity()
   for pose in bottle.poses {
@@ -118,7 +123,7 @@ fn score(bottle: Bottle, tube: Tube) -> Score {
     }
   }
 
-  (worst(bottle, tube), nearest)
+  nearest
 }
 
 fn best_straight(bottle: Bottle, longest: Int) -> Tube {
@@ -168,7 +173,8 @@ type Gene = F64 where -max_gene <= it <= max_gene
 
 data Trial { genes: Genes, tube: Tube, score: Score }
 
-fn Search.trial(self, genes: Genes) -> Trial? {
+// It's none if no tube fits, or if it scores worse than a rival that it has to match.
+fn Search.trial(self, genes: Genes, rival: Score) -> Trial? {
   (glass, mount) = (@bottle.glass, @bottle.mount)
   tightest = mount.tightest_radius()
   bend = Bend {
@@ -181,12 +187,24 @@ fn Search.trial(self, genes: Genes) -> Trial? {
   var tube = try fit(glass, @ribs, mount, Tube { length: @ample, bend })
   length = round_down(F64(tube.length) * unit(genes[4]))
   if length < tube.length { tube = try fit(glass, @ribs, mount, Tube { ..tube, length }) }
-  Trial { genes, tube, score: @score(tube) }
+
+  // However little it strands, it can't score better than this.
+  if (@good_enough, lean_of(tube)) > rival { return none }
+
+  found = @score(tube, try worst_up_to(@bottle, tube, rival.0))
+  if found <= rival { Trial { genes, tube, score: found } } else { none }
 }
 
-fn Search.score(self, tube: Tube) -> Score {
-  plain = score(@bottle, tube)
-  if plain.0 <= @good_enough { (@good_enough, F64(tube.bend?.lean else 0)) } else { plain }
+const unrivaled: Score = (F64.infinity(), F64.infinity())
+
+fn lean_of(tube: Tube) -> F64 { F64(tube.bend?.lean else 0) }
+
+fn Search.score(self, tube: Tube, at_worst: F64) -> Score {
+  if at_worst <= @good_enough {
+    (@good_enough, lean_of(tube))
+  } else {
+    (at_worst, remoteness(@bottle, tube))
+  }
 }
 
 fn unit(gene: F64) -> F64 { gene.clamp(0.0, 1.0) }
@@ -204,7 +222,7 @@ fn nearly_as_little(stranded: F64) -> F64 { stranded + max(0.01 * stranded, 2000
 fn best_bent(search: Search) -> Tube? {
   best = try search.run()
   gentler = Search { ..search, good_enough: nearly_as_little(worst(search.bottle, best)) }
-  [best, gentler.run() else best].min_by(tube => gentler.score(tube))
+  [best, gentler.run() else best].min_by(tube => gentler.score(tube, worst(search.bottle, tube)))
 }
 
 fn Search.run(self) -> Tube? {
@@ -224,15 +242,14 @@ fn Search.best_in(self, sector: Size) -> Trial? {
       2.0 * rng.float() - 1.0,
       3.0 * rng.float(),
     ]
-    if @trial(genes) is some(trial) { trials.push(trial) }
+    trial = @trial(genes, trials.get(population - 1)?.score else unrivaled) else continue
+    trials.insert(trials.partition_point(other => other.score <= trial.score), trial)
+    trials.truncate(population)
   }
 
-  trials.sort_by(trial => trial.score)
-  trials.truncate(population)
   for _ in 0..@effort.generations {
     for at in 0..trials.size {
-      child = @trial(offspring(trials, at, edit rng)) else continue
-      if child.score <= trials[at].score { trials[at] = child }
+      trials[at] = @trial(offspring(trials, at, edit rng), trials[at].score) else continue
     }
   }
 

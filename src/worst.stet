@@ -38,9 +38,15 @@ pub fn stranded_by(bottle: Bottle, stated: Tube, sample: Sample) -> F64 {
 
 // In nanoliters, averaged over the holds.
 pub fn worst(bottle: Bottle, stated: Tube) -> F64 {
+  worst_up_to(bottle, stated, F64.infinity()) else panic("no amount is over infinity")
+}
+
+// It's none as soon as a sample strands more than `ceiling`, which spares the search most of them.
+pub fn worst_up_to(bottle: Bottle, stated: Tube, ceiling: F64) -> F64? {
   var most = 0.0
   for sample in samples(bottle.mount.tubing, stated) {
     stranded = stranded_by(bottle, stated, sample)
+    if stranded > ceiling { return none }
     if stranded > most { most = stranded }
   }
 

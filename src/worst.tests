@@ -76,4 +76,6 @@ test "the worst is that of a model which sifts every turn" (seed: u32) {
   }
 
   expect amounts.max() == worst(bottle, stated)
+  expect amounts.max() == worst_up_to(bottle, stated, worst(bottle, stated))
+  expect worst_up_to(bottle, stated, worst(bottle, stated) - 0.001) is none
 }
