@@ -174,7 +174,7 @@ type Gene = F64 where -max_gene <= it <= max_gene
 data Trial { genes: Genes, tube: Tube, score: Score }
 
 // It's none if no tube fits, or if it scores worse than a rival that it has to match.
-fn Search.trial(self, genes: Genes, rival: Score) -> Trial? {
+fn Search.trial(self, genes: Genes, rival: Trial?) -> Trial? {
   (glass, mount) = (@bottle.glass, @bottle.mount)
   tightest = mount.tightest_radius()
   bend = Bend {
@@ -188,14 +188,15 @@ fn Search.trial(self, genes: Genes, rival: Score) -> Trial? {
   length = round_down(F64(tube.length) * unit(genes[4]))
   if length < tube.length { tube = try fit(glass, @ribs, mount, Tube { ..tube, length }) }
 
+  if rival is some(same) and same.tube == tube { return Trial { ..same, genes } }
+
   // However little it strands, it can't score better than this.
-  if (@good_enough, lean_of(tube)) > rival { return none }
+  to_match = rival?.score else (F64.infinity(), F64.infinity())
+  if (@good_enough, lean_of(tube)) > to_match { return none }
 
-  found = @score(tube, try worst_up_to(@bottle, tube, rival.0))
-  if found <= rival { Trial { genes, tube, score: found } } else { none }
+  found = @score(tube, try worst_up_to(@bottle, tube, to_match.0))
+  if found <= to_match { Trial { genes, tube, score: found } } else { none }
 }
-
-const unrivaled: Score = (F64.infinity(), F64.infinity())
 
 fn lean_of(tube: Tube) -> F64 { F64(tube.bend?.lean else 0) }
 
@@ -242,14 +243,14 @@ fn Search.best_in(self, sector: Size) -> Trial? {
       2.0 * rng.float() - 1.0,
       3.0 * rng.float(),
     ]
-    trial = @trial(genes, trials.get(population - 1)?.score else unrivaled) else continue
+    trial = @trial(genes, trials.get(population - 1)) else continue
     trials.insert(trials.partition_point(other => other.score <= trial.score), trial)
     trials.truncate(population)
   }
 
   for _ in 0..@effort.generations {
     for at in 0..trials.size {
-      trials[at] = @trial(offspring(trials, at, edit rng), trials[at].score) else continue
+      trials[at] = @trial(offspring(trials, at, edit rng), trials[at]) else continue
     }
   }
 
