@@ -60,6 +60,17 @@ pub fn propose(bottle: Bottle, effort: Effort = Effort {}) -> Proposal {
   Proposal { tube, straight }
 }
 
+// The straight tube that `propose` compares with. It's none if no straight tube's batch fits.
+pub fn best_straight_if_any(bottle: Bottle) -> Tube? {
+  longest = longest_straight(bottle, ample_length(bottle.glass, bottle.mount))
+  if longest <= bottle.mount.tubing.cut { return none }
+
+  straight = best_straight(bottle, longest)
+  if not fits_straight(bottle, straight.length) { panic("the search made a tube that doesn't fit") }
+
+  straight
+}
+
 pub fn fits_straight(bottle: Bottle, length: Tenths) -> Bool {
   claim result
     == (length > bottle.mount.tubing.cut

@@ -247,14 +247,23 @@ pub spec fn Mount.batch_fits(self, tube: Tube, cavity: Cavity) -> Bool {
     }
 }
 
-// Whether the tube can be made, and its whole batch fits.
+pub type Objection = too_tight | unfinished_bend | too_short | too_close(Steps)
+
+// The first reason why a tube can't be made, or its batch doesn't fit.
+pub fn Mount.objection(self, tube: Tube, cavity: Cavity) -> Objection? {
+  if tube.bend is some(bend) {
+    if bend.radius < @tightest_radius() { return :too_tight }
+    if bend.end() > from_tenths(tube.length) { return :unfinished_bend }
+  }
+
+  if tube.length <= @tubing.cut { return :too_short }
+
+  :too_close(try @crowded_turn(@longest(tube), cavity))
+}
+
 pub fn Mount.accepts(self, tube: Tube, cavity: Cavity) -> Bool {
   claim if result { @batch_fits(tube, cavity) }
   claim if result and tube.bend is some(bend) { bend.radius * 100 >= @tubing.min_bend_radius }
 
-  if tube.bend is some(bend) {
-    if bend.radius < @tightest_radius() or bend.end() > from_tenths(tube.length) { return false }
-  }
-
-  tube.length > @tubing.cut and @crowded_turn(@longest(tube), cavity) is none
+  @objection(tube, cavity) is none
 }
