@@ -2,6 +2,7 @@
 import unicode
 import ./outline { Flaw, Outline, crosses_itself, tidy }
 import ./plane { Micrometers, Point, max_micrometers, millimeters }
+import ./tube { Bend, Tube }
 
 pub type Thickness = Int where 1 <= it <= max_micrometers
 
@@ -27,6 +28,7 @@ pub data Design {
   pump: Point?,
   holds: List<Hold>,
   stack: List<Section>,
+  own_tube: Tube? = none,
 }
 
 // Why a design can't be used, with a sentence for each problem.
@@ -47,6 +49,7 @@ data Draft {
   cut: Cut? = none,
   swing: Swing? = none,
   pump: Point? = none,
+  own_tube: Tube? = none,
   holds: List<Hold> = [],
   sketches: List<Sketch> = [],
 }
@@ -93,6 +96,33 @@ fn read_hold(words: [Str]) -> Hold {
     tilt: read_number(tilt, "the tilt", 0.0, 180.0),
     toward: read_number(toward, "the direction", -360.0, 360.0),
     weight: read_number(weight, "the weight", 0.000001, 1e12),
+  }
+}
+
+// A proposed tube's measures can be well over 10 m, and it has to be possible to give one back.
+// This limit only keeps the arithmetic sound.
+const max_tube_measure = 1e9
+
+// In tenths, rounded to the nearest.
+fn read_measure(word: Str, what: Str, low: F64, high: F64 = max_tube_measure) -> Int {
+  (read_number(word, what, low, high) * 10.0).round().to_int() else panic("its range was checked")
+}
+
+fn read_tube(words: [Str]) -> Tube {
+  match words {
+    [length] => Tube { length: read_measure(length, "the length", 0.1) }
+    [length, "lean", lean, "toward", toward, "radius", radius, "start", start] => Tube {
+      length: read_measure(length, "the length", 0.1),
+      bend: Bend {
+        lean: read_measure(lean, "the lean", 0.1, 90.0),
+        toward: read_measure(toward, "the direction", -360.0, 360.0).floor_mod(3600),
+        radius: read_measure(radius, "the radius", 0.1),
+        start: read_measure(start, "the start", 0.0),
+      },
+    }
+    else => fail BadLine {
+      problem: "expected use LENGTH [lean LEAN toward DIRECTION radius RADIUS start START]",
+    }
   }
 }
 
@@ -145,6 +175,7 @@ fn Draft.read_line(edit self, written: Str, line_number: Int) {
       set_once(edit @min_bend_radius, read_length(only_value(words), "the radius", 1), keyword)
     "cut" => set_once(edit @cut, read_tolerance(only_value(words), "the cut", 5.0), keyword)
     "swing" => set_once(edit @swing, read_tolerance(only_value(words), "the swing", 180.0), keyword)
+    "use" => set_once(edit @own_tube, read_tube(words[1..]), keyword)
     "pump" => set_once(edit @pump, read_point(words[1..]), keyword)
     "hold" => @holds.push(read_hold(words[1..]))
     "outline" => @sketches.push(Sketch {
@@ -153,7 +184,7 @@ fn Draft.read_line(edit self, written: Str, line_number: Int) {
     })
     _ if keyword[0] is '0'..='9' | '-' | '+' | '.' | ',' => @read_points(line)
     else => fail BadLine {
-      problem: "expected name, fill, tube, bend, cut, swing, pump, hold, outline or a point, but found \"{keyword}\"",
+      problem: "expected name, fill, tube, bend, cut, swing, use, pump, hold, outline or a point, but found \"{keyword}\"",
     }
   }
 }
@@ -258,5 +289,6 @@ pub fn read_design(text: Str) -> Design {
     pump: draft.pump,
     holds: draft.holds,
     stack,
+    own_tube: draft.own_tube,
   }
 }

@@ -1,5 +1,6 @@
 import random
 import ./shapes { points }
+import ./tube { Direction, Lean, tenths }
 
 const settings = "fill 30\ntube 1.6\nbend 25\nhold 0\n"
 const square = "0 0; 9 0; 9 9; 0 9"
@@ -189,4 +190,49 @@ test "a bad swing is refused by its line" {
   expect problems("swing 5\nswing 5") == ["line 2: swing is given twice"]
   expect problems("swing 180.01") == ["line 1: the swing must be from 0 to 180, but is 180.01"]
   expect problems(each("swing", "swing -1", "swing 15°"))[0].starts_with("line 1: ")
+}
+
+test "a tube's measures are rounded to the nearest tenth, and its direction is from 0 to 359.9" {
+  expect design_with("").own_tube is none
+  expect design_with("use {each("47", "46,95", "47.049")}").own_tube == Tube { length: 470 }
+
+  (written, toward) =
+    each(("-5", 3550), ("360", 0), ("-360", 0), ("359.96", 0), ("-0.04", 0), ("-0.05", 3599))
+  expect design_with("use 50 lean 70,26 toward {written} radius 12.04 start 0").own_tube
+    == Tube { length: 500, bend: Bend { start: 0, radius: 120, lean: 703, toward } }
+}
+
+type Measure = Int where 1 <= it <= 10_000_000
+
+test "a tube is read back as it's printed" (
+  length: Measure,
+  radius: Measure,
+  start: Measure,
+  lean: Lean,
+  toward: Direction,
+) {
+  bend =
+    "lean {tenths(lean)} toward {tenths(toward)} radius {tenths(radius)} start {tenths(start - 1)}"
+  expect design_with("use {tenths(length)} {bend}").own_tube
+    == Tube { length, bend: Bend { start: start - 1, radius, lean, toward } }
+}
+
+test "a bad tube is refused by its line" {
+  expect problems("use 5\nuse 5") == ["line 2: use is given twice"]
+
+  words = each(
+    "",
+    "0.09",
+    "1e300",
+    "50 lean 70",
+    "50 toward 5 lean 70 radius 12 start 35",
+    "0 lean 70 toward 5 radius 12 start 35",
+    "50 lean 0 toward 5 radius 12 start 35",
+    "50 lean 90.1 toward 5 radius 12 start 35",
+    "50 lean 70 toward -360.1 radius 12 start 35",
+    "50 lean 70 toward 361 radius 12 start 35",
+    "50 lean 70 toward 5 radius 0 start 35",
+    "50 lean 70 toward 5 radius 12 start -0.1",
+  )
+  expect problems("use {words}")[0].starts_with("line 1: ")
 }

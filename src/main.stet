@@ -6,9 +6,9 @@ import cli
 import io
 import system
 import ./bottle { Bottle }
+import ./choice { choose }
 import ./design { read_design }
 import ./report { report }
-import ./search { propose }
 
 // Finds where perfume settles in a tilted bottle, and the dip tube that strands the least.
 //
@@ -18,7 +18,10 @@ import ./search { propose }
 // bend TIGHTEST_RADIUS
 // hold TILT [toward DIRECTION] [weight WEIGHT], for each way that it's held
 // outline HEIGHT, then its corners on lines such as X Y; X Y; X Y, from the bottom up
-// cut MM, swing DEGREES, pump X Y and name TEXT, which are optional
+// These are optional:
+// pump X Y and name TEXT
+// cut LENGTH and swing ANGLE, for how far a tube's length and turn may be out
+// use LENGTH [lean LEAN toward DIRECTION radius RADIUS start START], to judge your own tube
 data Options {
   design: cli.FileOrDash,  // the design file, or - for standard input
 }
@@ -27,15 +30,15 @@ Options is cli.Cli { design as "DESIGN" }
 
 fn study(text: Str) -> Text {
   // What's proved of a design, its bottle and its tube holds for the ones that are reported.
-  claim before report(given, built, proposed) {
+  claim before report(given, built, chosen) {
     identical(given, read_design(text))
       and identical(built, Bottle(given))
-      and proposed == propose(built)
+      and chosen == choose(built, given.own_tube)
   }
 
   design = read_design(text)
   bottle = Bottle(design)
-  report(design, bottle, propose(bottle))
+  report(design, bottle, choose(bottle, design.own_tube))
 }
 
 fn main() -> u8 {

@@ -2,27 +2,28 @@
 import printf
 import unicode
 import ./bottle { Bottle, Pose, milliliters }
+import ./choice { Choice }
 import ./design { Design, Hold }
 import ./liquid { Pool }
-import ./search { Proposal }
 import ./space { Vector }
 import ./tube { Mount, Tube, tenths }
 import ./worst { worst, worst_sample }
 
-pub fn report(design: Design, bottle: Bottle, proposal: Proposal) -> Text {
+pub fn report(design: Design, bottle: Bottle, choice: Choice) -> Text {
   var parts = List<Text>()
   if design.name is some(name) { parts.push("{printf.replace_control_chars(name)}\n") }
-  parts.push(summary(design, bottle, proposal))
-  parts.push(describe_tube(bottle.mount, proposal.tube))
-  for pose in bottle.poses { parts.push(describe_pose(bottle, pose, proposal.tube)) }
+  parts.push(summary(design, bottle, choice))
+  heading = if design.own_tube is none { "Dip tube" } else { "Dip tube, as given" }
+  parts.push("{heading}\n{describe_tube(bottle.mount, choice.tube)}")
+  for pose in bottle.poses { parts.push(describe_pose(bottle, pose, choice.tube)) }
   parts.join("\n")
 }
 
-fn summary(design: Design, bottle: Bottle, proposal: Proposal) -> Text {
+fn summary(design: Design, bottle: Bottle, choice: Choice) -> Text {
   cavity = bottle.glass.cavity
   (capacity, fill) = (F64(cavity.capacity_nanoliters), F64(design.fill_nanoliters))
   line = bottle.fill_line()
-  stranded = bottle.mean_stranded(proposal.tube)
+  stranded = bottle.mean_stranded(choice.tube)
   var rows: List<List<Text>> = [
     ["Capacity", milliliters(capacity)],
     ["Fill", milliliters(fill)],
@@ -41,14 +42,14 @@ fn summary(design: Design, bottle: Bottle, proposal: Proposal) -> Text {
   ]
   varies = design.tubing.cut > 0 or design.tubing.swing > 0
   if varies {
-    rows.push(["At worst", describe_worst(bottle, proposal.tube, fill)])
+    rows.push(["At worst", describe_worst(bottle, choice.tube, fill)])
   }
 
-  if proposal.tube != proposal.straight {
-    straight = milliliters(worst(bottle, proposal.straight)) + if varies { " at worst" } else { "" }
+  if choice.straight is some(straight) and straight != choice.tube {
+    amount = milliliters(worst(bottle, straight)) + if varies { " at worst" } else { "" }
     rows.push([
       "",
-      "The best straight tube, {tenths(proposal.straight.length)} mm long, would strand {straight}.",
+      "The best straight tube, {tenths(straight.length)} mm long, would strand {amount}.",
     ])
   }
 
@@ -81,7 +82,7 @@ fn describe_tube(mount: Mount, tube: Tube) -> Text {
   }
 
   rows.push(["Mouth", place(mount.mouth(tube))])
-  "Dip tube\n{indented(unicode.format_table(rows, []))}"
+  indented(unicode.format_table(rows, []))
 }
 
 // Lists the pools twice: when the bottle is full, and when the tube has begun to draw air.

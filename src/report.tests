@@ -4,7 +4,7 @@ import ./shapes { box, design_of, lumpy_stack, points, rectangle, stack, turned,
 import ./tube { Bend }
 
 fn report_on(design: Design, tube: Tube, straight: Tube) -> Text {
-  report(design, Bottle(design), Proposal { tube, straight })
+  report(design, Bottle(design), Choice { tube, straight })
 }
 
 test "an upright box, with a straight tube" {
