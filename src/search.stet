@@ -37,6 +37,12 @@ pub fn propose(bottle: Bottle, effort: Effort = Effort {}) -> Proposal {
     }
   }
 
+  // The same check passes it if it's given back, and it's compared with the same straight tube.
+  claim if succeeds {
+    bottle.mount.accepts(result.tube, bottle.glass.cavity)
+      and result.straight == best_straight_if_any(bottle)
+  }
+
   // A design is only refused if even the shortest batch doesn't fit.
   claim if fails { not fits_straight(bottle, bottle.mount.tubing.cut + 1) }
 
@@ -62,6 +68,17 @@ pub fn propose(bottle: Bottle, effort: Effort = Effort {}) -> Proposal {
 
 // The straight tube that `propose` compares with. It's none if no straight tube's batch fits.
 pub fn best_straight_if_any(bottle: Bottle) -> Tube? {
+  claim if result is some(straight) {
+    straight.bend is none and fits_straight(bottle, straight.length)
+  }
+
+  claim if result is none { not fits_straight(bottle, bottle.mount.tubing.cut + 1) }
+  claim every length: Tenths {
+    if slides_in(bottle, length) {
+      result is some(straight) and not strands_less(bottle, length, straight)
+    }
+  }
+
   longest = longest_straight(bottle, ample_length(bottle.glass, bottle.mount))
   if longest <= bottle.mount.tubing.cut { return none }
 
