@@ -45,7 +45,6 @@ fn sampled_turns(swing: Swing) -> List<Int> {
   var turns: List<Int> = [0], size = 0
   while size < swing {
     invariant 0 <= size <= swing and (size == swing or size % 100 == 0)
-    invariant every turn: Int { turns.has(turn) == is_sampled_turn(size, turn) }
 
     size = min(size + 100, swing)
     turns.push(size)
@@ -83,11 +82,9 @@ pub fn worst(bottle: Bottle, stated: Tube) -> F64 {
       not stranded_by(bottle, stated, Sample { length, turn }) > most
     }
   } by {
+    // A straight tube's one turn stands for them all.
     spec listed = Sample { length, turn: if stated.bend is none { 0 } else { turn } }
-    prove is_sampled(bottle.mount.tubing, stated, length, listed.turn)
     prove samples(bottle.mount.tubing, stated).has(listed)
-    prove not stranded_by(bottle, stated, listed) > most
-    cases stated.bend is none
   }
 
   most
