@@ -55,7 +55,8 @@ pub fn propose(bottle: Bottle, effort: Effort = Effort {}) -> Proposal {
 
   straight = best_straight(bottle, longest)
   ribs = Ribs(bottle.glass.cavity, bottle.mount)
-  bent = best_bent(Search { bottle, ribs, effort, ample, deepest_start: longest }) else straight
+  deepest_start = longest + bottle.mount.tubing.cut
+  bent = best_bent(Search { bottle, ribs, effort, ample, deepest_start }) else straight
 
   tube = if is_worth_bending(bottle, bent, straight, longest) { bent } else { straight }
   if not bottle.mount.accepts(tube, bottle.glass.cavity)

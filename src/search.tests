@@ -198,3 +198,18 @@ test "every tube of the proposed batch is inside, and its radius from the glass"
     expect gaps.all(gap => gap * 2000.0 >= F64(diameter))
   }
 }
+
+// The neck only lets a tube bend in its last 5 mm, where a straight one's batch doesn't reach.
+test "a bend may start below the end of the longest straight tube that's stated" {
+  flat = stack([
+    (0, rectangle(60, 20)),
+    (4, rectangle(60, 20)),
+    (5, rectangle(3, 3)),
+    (30, rectangle(3, 3)),
+  ])
+  var design = design_of(flat, 4, [Hold { tilt: 80.0 }])
+  design.tubing = Tubing { diameter: 2000, min_bend_radius: 2000, cut: 50 }
+  proposal = propose(Bottle(design), Effort { ..brief, samples: 1000 })
+  expect proposal.straight == Tube { length: 239 }
+  expect proposal.tube.bend is some(bend) and bend.start > 239 and bend.lean > 800
+}
