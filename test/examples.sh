@@ -17,3 +17,21 @@ expect_text coeur 'cut off from the tube'
 # The same design gets the same tube, from a file or from a pipe.
 cat "$examples/coeur.txt" | "$PROGRAM" - > again
 diff coeur again
+
+for example in carre coeur; do
+  # The widest swing takes under 10 seconds.
+  { cat "$examples/$example.txt"; printf 'cut 0.5\nswing 180\n'; } > design
+  timeout 10 "$PROGRAM" design > widest
+  expect_text widest 'At worst'
+
+  # A bent proposal that's given back gets the same report, but for its heading.
+  { cat "$examples/$example.txt"; printf 'cut 0.5\nswing 15\n'; } > design
+  "$PROGRAM" design > proposed
+  awk '
+    $1 == "Length" { size = $2 }
+    $1 == "Lean" { lean = $2; toward = $4 }
+    $1 == "Bend" { print "use", size, "lean", lean, "toward", toward, "radius", $3, "start", $6 }
+  ' proposed | sed 's/°//g' >> design
+  "$PROGRAM" design > given
+  sed 's/^Dip tube$/Dip tube, as given/' proposed | diff - given
+done

@@ -35,38 +35,42 @@ for z in range(HEIGHT + 1):
         angle = 2 * math.pi * corner / CORNERS
         lines.append(f"{radius(z) * math.cos(angle):.3f} {radius(z) * math.sin(angle):.3f}")
 
-report = subprocess.run(
-    [os.environ["PROGRAM"], "-"], input="\n".join(lines), encoding="utf-8", stdout=subprocess.PIPE, check=True
-).stdout
-print(report)
+
+def check(design, cut):
+    report = subprocess.run(
+        [os.environ["PROGRAM"], "-"], input=design, encoding="utf-8", stdout=subprocess.PIPE, check=True
+    ).stdout
+    print(report)
+
+    def number_after(label):
+        return float(re.search(label + r" +([\d.]+)", report).group(1))
+
+    assert abs(number_after("Capacity") - volume_under(HEIGHT)) < 0.002
+    assert abs(number_after("Air space") - (volume_under(HEIGHT) - FILL)) < 0.002
+    assert abs(volume_under(number_after("Fill line")) - FILL) < 0.01
+
+    length, start, bend = number_after("Length"), number_after("starting"), number_after("radius")
+    lean = math.radians(number_after("Lean"))
+    assert bend >= TIGHTEST
+
+    # Walk down the longest tube. The gourd is round, so the direction of the lean doesn't matter.
+    wall = [(radius(z), z) for z in range(HEIGHT + 1)]
+    wall = [
+        (r0 + (r1 - r0) * k / 20, z0 + k / 20) for (r0, z0), (r1, _) in zip(wall, wall[1:]) for k in range(20)
+    ]
+    out, z, step = 0, HEIGHT, 0.1
+    for at in range(round((length + cut) / step)):
+        angle = min(max((at + 0.5) * step - start, 0) / bend, lean)
+        out, z = out + step * math.sin(angle), z - step * math.cos(angle)
+        assert z >= DIAMETER / 2 and out < radius(z)
+        assert min(math.dist((out, z), point) for point in wall) >= DIAMETER / 2, (out, z)
+
+    # At 100° the bulbs hold about 27 ml up to the waist, so there are two pools, and the tube is in one.
+    last_hold = report[report.index("Held at 100°"):]
+    pools = [float(volume) for volume in re.findall(r"Full +([\d.]+) ml", last_hold)]
+    assert len(pools) == 2 and abs(sum(pools) - FILL) < 0.002
+    assert re.search(r"Full .* cut off from the tube", last_hold)
 
 
-def number_after(label):
-    return float(re.search(label + r" +([\d.]+)", report).group(1))
-
-
-assert abs(number_after("Capacity") - volume_under(HEIGHT)) < 0.002
-assert abs(number_after("Air space") - (volume_under(HEIGHT) - FILL)) < 0.002
-assert abs(volume_under(number_after("Fill line")) - FILL) < 0.01
-
-length, start, bend = number_after("Length"), number_after("starting"), number_after("radius")
-lean = math.radians(number_after("Lean"))
-assert bend >= TIGHTEST
-
-# Walk down the tube. The gourd is round, so the direction of the lean doesn't matter.
-wall = [(radius(z), z) for z in range(HEIGHT + 1)]
-wall = [
-    (r0 + (r1 - r0) * k / 20, z0 + k / 20) for (r0, z0), (r1, _) in zip(wall, wall[1:]) for k in range(20)
-]
-out, z, step = 0, HEIGHT, 0.1
-for at in range(round(length / step)):
-    angle = min(max((at + 0.5) * step - start, 0) / bend, lean)
-    out, z = out + step * math.sin(angle), z - step * math.cos(angle)
-    assert z >= DIAMETER / 2 and out < radius(z)
-    assert min(math.dist((out, z), point) for point in wall) >= DIAMETER / 2, (out, z)
-
-# At 100° the bulbs hold about 27 ml up to the waist, so there are two pools, and the tube is in one.
-last_hold = report[report.index("Held at 100°"):]
-pools = [float(volume) for volume in re.findall(r"Full +([\d.]+) ml", last_hold)]
-assert len(pools) == 2 and abs(sum(pools) - FILL) < 0.002
-assert re.search(r"Full .* cut off from the tube", last_hold)
+check("\n".join(lines), cut=0)
+check("\n".join(lines + ["cut 0.5", "swing 5"]), cut=0.5)
