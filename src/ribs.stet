@@ -5,7 +5,6 @@
 // shadows do. The shadow of the glass within a swing is bounded by those of the swing's two ends,
 // and of some ribs: the faces' sides, and the lines along which the glass looks straight at the
 // axis.
-import arrays
 import vectors { vec3 }
 import ./box_tree { Ball, BoxTree }
 import ./cavity { Cavity }
@@ -108,12 +107,14 @@ pub data Wedge { normals: [Vector; 2] }
 
 // The directions that a tube swings through, in two halves so that neither is over 180°.
 pub fn wedges(toward: Direction, swing: Int) -> [Wedge; 2] {
-  ahead = arrays.map([-swing, 0, swing], turn => {
-    angle = from_tenths(toward + turn).to_radians()
-    vec3(-angle.sin(), angle.cos(), 0.0)
-  })
+  (first, middle, last) = (left_of(toward - swing), left_of(toward), left_of(toward + swing))
+  [Wedge { normals: [first, -middle] }, Wedge { normals: [middle, -last] }]
+}
 
-  [Wedge { normals: [ahead[0], -ahead[1]] }, Wedge { normals: [ahead[1], -ahead[2]] }]
+// A quarter turn on from a direction, which is in tenths of a degree.
+fn left_of(direction: Int) -> Vector {
+  angle = from_tenths(direction).to_radians()
+  vec3(-angle.sin(), angle.cos(), 0.0)
 }
 
 // The part of a rib that's within the wedge.
