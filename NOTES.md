@@ -1,9 +1,7 @@
 # Notes
 
 ## Open questions about the spec
-- **What if my bent tube's batch fits, but no straight tube's does?** That takes glass within about
-  twice the cut under the pump. To say that no tube fits would be untrue, so for now my tube is
-  reported, with no row for the best straight one. Without `use`, the design is refused.
+None.
 
 ## Settled by the owner
 - **A stack doesn't branch.** It has one outline at each height. So an upright bottle holds one pool,
@@ -22,6 +20,8 @@
 - **A symmetric bottle needn't get a symmetric wall.**
 - **A stream that meets a ridge head on all goes one way.**
 - **Perfume runs along an overhang,** and doesn't fall from it.
+- **If my bent tube's batch fits and no straight one's does, mine is reported,** with no row for the
+  best straight one. Without `use`, the design is refused.
 
 ## Rules that must always hold
 1. An outline that crosses itself is refused by its number in the stack, and one that doesn't is
@@ -31,7 +31,8 @@
 3. Each pool lies level, and perfume leaves a hollow only over its lip.
 4. A pool that the tube doesn't touch is stranded, all of it.
 5. Every tube in a reported batch stays inside the cavity: inside its facets, and inside the true
-   twisted glass. That's at every length and turn allowed, and not only at the samples.
+   twisted glass. That's at every length and turn allowed, and not only at the samples. It goes
+   for the batch of a length to order too.
 6. A reported tube, whether proposed or mine, bends no tighter than I allowed.
 7. The proposed tube's worst is never more than that of a straight tube whose batch slides in. With no
    cut or swing, a tube's worst is what it strands.
@@ -45,6 +46,8 @@
 12. A report that rests on a folded wall says so, by the outlines' numbers.
 13. Perfume crosses a flat step only where its two outlines overlap, whatever the step's height.
 14. A proposed tube that I give back by `use` is accepted, with the same figures.
+15. A length to order is always one of the supplier's.
+16. But for the Order row, a design gets the same report with a `step` as without one.
 
 ## Other rules that a user would notice
 - An outline that only touches itself counts as crossing itself. Every bad outline is named at once.
@@ -75,4 +78,8 @@
 - When my tube is too close to the glass, the refusal names the batch's longest length, and the least
   turn in tenths of a degree at which it is. If there's none, it names a finer turn, at which the tube
   may only be within the extra gap that a swing asks for.
+- The length to order is the nearest of the supplier's whose batch fits, and the shorter of two that are
+  as near. So a nearer one is passed over if it would be too close to the glass, or if its shortest tube
+  would be under 0.1 mm. If none fits, there's none to order.
+- A length to order may end within the bend, or before it, though `use` would refuse that length.
 - The same design always gets the same report.
