@@ -18,6 +18,9 @@ pub type Cut = Int where 0 <= it <= 50
 // In tenths of a degree.
 pub type Swing = Int where 0 <= it <= 1800
 
+// The supplier cuts tubes to multiples of this, in tenths of a millimeter.
+pub type LengthStep = Int where 1 <= it <= 100
+
 // A tube's batch is every tube that's up to `cut` shorter or longer, and turned by up to `swing`.
 pub data Tubing { diameter: Thickness, min_bend_radius: Thickness, cut: Cut = 0, swing: Swing = 0 }
 
