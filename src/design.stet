@@ -2,7 +2,7 @@
 import unicode
 import ./outline { Flaw, Outline, crosses_itself, tidy }
 import ./plane { Micrometers, Point, max_micrometers, millimeters }
-import ./tube { Bend, Tube }
+import ./tube { Bend, Tube, from_tenths }
 
 pub type Thickness = Int where 1 <= it <= max_micrometers
 
@@ -32,6 +32,7 @@ pub data Design {
   holds: List<Hold>,
   stack: List<Section>,
   own_tube: Tube? = none,
+  length_step: LengthStep? = none,
 }
 
 // Why a design can't be used, with a sentence for each problem.
@@ -53,6 +54,7 @@ data Draft {
   swing: Swing? = none,
   pump: Point? = none,
   own_tube: Tube? = none,
+  length_step: LengthStep? = none,
   holds: List<Hold> = [],
   sketches: List<Sketch> = [],
 }
@@ -79,6 +81,17 @@ fn read_length(word: Str, what: Str, low: Int = -max_micrometers) -> Micrometers
 // In tenths, rounded up.
 fn read_tolerance(word: Str, what: Str, most: F64) -> Int {
   (read_number(word, what, 0.0, most) * 10.0).ceil().to_int() else panic("its range was checked")
+}
+
+// It isn't rounded, since the multiples of another step wouldn't be the supplier's lengths.
+fn read_length_step(word: Str) -> LengthStep {
+  number = read_number(word, "the step", 0.1, 10.0)
+  count = (number * 10.0).round().to_int() else panic("its range was checked")
+  if from_tenths(count) != number {
+    fail BadLine { problem: "the step must be a whole number of tenths, but is {word}" }
+  }
+
+  count
 }
 
 fn read_point(words: [Str]) -> Point {
@@ -179,6 +192,7 @@ fn Draft.read_line(edit self, written: Str, line_number: Int) {
     "cut" => set_once(edit @cut, read_tolerance(only_value(words), "the cut", 5.0), keyword)
     "swing" => set_once(edit @swing, read_tolerance(only_value(words), "the swing", 180.0), keyword)
     "use" => set_once(edit @own_tube, read_tube(words[1..]), keyword)
+    "step" => set_once(edit @length_step, read_length_step(only_value(words)), keyword)
     "pump" => set_once(edit @pump, read_point(words[1..]), keyword)
     "hold" => @holds.push(read_hold(words[1..]))
     "outline" => @sketches.push(Sketch {
@@ -187,7 +201,7 @@ fn Draft.read_line(edit self, written: Str, line_number: Int) {
     })
     _ if keyword[0] is '0'..='9' | '-' | '+' | '.' | ',' => @read_points(line)
     else => fail BadLine {
-      problem: "expected name, fill, tube, bend, cut, swing, use, pump, hold, outline or a point, but found \"{keyword}\"",
+      problem: "expected name, fill, tube, bend, cut, swing, use, step, pump, hold, outline or a point, but found \"{keyword}\"",
     }
   }
 }
@@ -293,5 +307,6 @@ pub fn read_design(text: Str) -> Design {
     holds: draft.holds,
     stack,
     own_tube: draft.own_tube,
+    length_step: draft.length_step,
   }
 }

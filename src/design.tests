@@ -236,3 +236,27 @@ test "a bad tube is refused by its line" {
   )
   expect problems("use {words}")[0].starts_with("line 1: ")
 }
+
+test "there's no step by default, and one in whole tenths is kept as it is" {
+  expect design_with("").length_step is none
+
+  step = each(1..=100)
+  expect design_with("step {tenths(step)}").length_step == step
+}
+
+test "a step may have a decimal comma, or trailing zeros" {
+  expect design_with("step {each("2,5", "2.500")}").length_step == 25
+}
+
+test "a bad step is refused by its line" {
+  expect problems("step 1\nstep 1") == ["line 2: step is given twice"]
+  expect problems("step 10.1") == ["line 1: the step must be from 0.1 to 10, but is 10.1"]
+  expect problems(each("step", "step 0", "step 0.09", "step -1", "step 1 mm", "step nan"))[0]
+    .starts_with("line 1: ")
+}
+
+test "a step between two tenths is refused, and not rounded" {
+  word = each("1.5875", "0,25", "2.5001", "9.999999999")
+  expect problems("step {word}")
+    == ["line 1: the step must be a whole number of tenths, but is {word}"]
+}

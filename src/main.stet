@@ -22,6 +22,7 @@ import ./report { report }
 // pump X Y and name TEXT
 // cut LENGTH and swing ANGLE, for how far a tube's length and turn may be out
 // use LENGTH [lean LEAN toward DIRECTION radius RADIUS start START], to judge your own tube
+// step LENGTH, to be told which length to order if tubes only come in multiples of it
 data Options {
   design: cli.FileOrDash,  // the design file, or - for standard input
 }

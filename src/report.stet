@@ -3,10 +3,11 @@ import printf
 import unicode
 import ./bottle { Bottle, Pose, milliliters }
 import ./choice { Choice }
-import ./design { Design, Hold }
+import ./design { Design, Hold, LengthStep }
 import ./liquid { Pool }
+import ./order { tube_to_order }
 import ./space { Vector }
-import ./tube { Mount, Tube, tenths }
+import ./tube { Tube, tenths }
 import ./worst { worst, worst_sample }
 
 pub fn report(design: Design, bottle: Bottle, choice: Choice) -> Text {
@@ -14,7 +15,7 @@ pub fn report(design: Design, bottle: Bottle, choice: Choice) -> Text {
   if design.name is some(name) { parts.push("{printf.replace_control_chars(name)}\n") }
   parts.push(summary(design, bottle, choice))
   heading = if design.own_tube is none { "Dip tube" } else { "Dip tube, as given" }
-  parts.push("{heading}\n{describe_tube(bottle.mount, choice.tube)}")
+  parts.push("{heading}\n{describe_tube(bottle, choice.tube, design.length_step)}")
   for pose in bottle.poses { parts.push(describe_pose(bottle, pose, choice.tube)) }
   parts.join("\n")
 }
@@ -40,13 +41,12 @@ fn summary(design: Design, bottle: Bottle, choice: Choice) -> Text {
       "{milliliters(stranded)}, {percent(stranded, fill)} of the fill, on average over the holds",
     ],
   ]
-  varies = design.tubing.cut > 0 or design.tubing.swing > 0
-  if varies {
+  if varies(bottle) {
     rows.push(["At worst", describe_worst(bottle, choice.tube, fill)])
   }
 
   if choice.straight is some(straight) and straight != choice.tube {
-    amount = milliliters(worst(bottle, straight)) + if varies { " at worst" } else { "" }
+    amount = amount_stranded(bottle, straight)
     rows.push([
       "",
       "The best straight tube, {tenths(straight.length)} mm long, would strand {amount}.",
@@ -61,13 +61,21 @@ fn summary(design: Design, bottle: Bottle, choice: Choice) -> Text {
   unicode.format_table(rows, [])
 }
 
+fn varies(bottle: Bottle) -> Bool { bottle.mount.tubing.cut > 0 or bottle.mount.tubing.swing > 0 }
+
+// With no cut or swing, a tube's worst is just what it strands.
+fn amount_stranded(bottle: Bottle, tube: Tube) -> Text {
+  milliliters(worst(bottle, tube)) + if varies(bottle) { " at worst" } else { "" }
+}
+
 fn describe_worst(bottle: Bottle, tube: Tube, fill: F64) -> Text {
   (most, sample) = (worst(bottle, tube), worst_sample(bottle, tube))
   which = "{tenths(sample.length)} mm long and turned by {tenths(sample.turn)}°"
   "{milliliters(most)}, {percent(most, fill)} of the fill, with the tube {which}"
 }
 
-fn describe_tube(mount: Mount, tube: Tube) -> Text {
+fn describe_tube(bottle: Bottle, tube: Tube, length_step: LengthStep?) -> Text {
+  mount = bottle.mount
   var rows: List<List<Text>> = [
     ["Length", "{tenths(tube.length)} mm, from the pump at {place(mount.pump)}"],
   ]
@@ -82,7 +90,13 @@ fn describe_tube(mount: Mount, tube: Tube) -> Text {
   }
 
   rows.push(["Mouth", place(mount.mouth(tube))])
+  if length_step is some(step) { rows.push(["Order", describe_order(bottle, tube, step)]) }
   indented(unicode.format_table(rows, []))
+}
+
+fn describe_order(bottle: Bottle, reported: Tube, step: LengthStep) -> Text {
+  ordered = tube_to_order(bottle, reported, step) else return "none"
+  "{tenths(ordered.length)} mm, which would strand {amount_stranded(bottle, ordered)}"
 }
 
 // Lists the pools twice: when the bottle is full, and when the tube has begun to draw air.

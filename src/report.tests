@@ -1,4 +1,5 @@
 import random
+import ./design { Tubing }
 import ./plane { Point }
 import ./shapes { box, design_of, lumpy_stack, points, rectangle, stack, turned, two_wells }
 import ./tube { Bend }
@@ -119,4 +120,33 @@ test "with a cut or a swing, the worst follows what's stranded, and the straight
                The best straight tube, 48.9 mm long, would strand 20.000 ml at worst.
 
     """)
+}
+
+test "but for the Order row after Mouth, a step leaves the report as it is" (
+  seed: u32,
+  step: LengthStep,
+) {
+  var rng = random.stream(seed, 1)
+  hold = Hold { tilt: F64(rng.below(181)), toward: F64(rng.below(360)) }
+  var design = Design { ..design_of(lumpy_stack(seed), holds: [hold]), fill_nanoliters: 500_000 }
+  design.tubing.cut = rng.below(2) * rng.below(51)
+  design.tubing.swing = rng.below(2) * rng.below(300)
+
+  // It stays within 2 of the axis.
+  bend = Bend { start: 0, radius: 200, lean: rng.between(1, 70), toward: rng.below(3600) }
+  straight = Tube { length: rng.between(51, 80) }
+  tube = each(straight, Tube { ..straight, bend })
+  text = report_on(Design { ..design, length_step: step }, tube, straight)
+  var lines = text.lines()
+  mouth = lines.find_where(line => line.starts_with("  Mouth")) else panic("no Mouth row")
+  expect lines.remove(mouth + 1).starts_with("  Order   ")
+  expect lines == report_on(design, tube, straight).lines()
+}
+
+test "with only a cut or only a swing, the length to order is given at its worst" {
+  (cut, swing, amount) = each((5, 0, "4.400"), (0, 5, "4.000"))
+  var design = Design { ..design_of(box(), 30), length_step: 25 }
+  design.tubing = Tubing { ..design.tubing, cut, swing }
+  expect report_on(design, Tube { length: 440 }, Tube { length: 440 })
+    .contains("  Order   45.0 mm, which would strand {amount} ml at worst\n")
 }
