@@ -34,4 +34,10 @@ for example in carre coeur; do
   ' proposed | sed 's/°//g' >> design
   "$PROGRAM" design > given
   sed 's/^Dip tube$/Dip tube, as given/' proposed | diff - given
+
+  # A step adds the Order row, and changes nothing else.
+  { cat "$examples/$example.txt"; printf 'cut 0.5\nswing 15\nstep 2.5\n'; } > design
+  "$PROGRAM" design > stepped
+  grep -qE '^  Order   [0-9]*(0\.0|2\.5|5\.0|7\.5) mm, .* ml at worst$' stepped
+  grep -v '^  Order ' stepped | diff proposed -
 done

@@ -36,7 +36,7 @@ for z in range(HEIGHT + 1):
         lines.append(f"{radius(z) * math.cos(angle):.3f} {radius(z) * math.sin(angle):.3f}")
 
 
-def check(design, cut):
+def check(design, cut, length_step=None):
     report = subprocess.run(
         [os.environ["PROGRAM"], "-"], input=design, encoding="utf-8", stdout=subprocess.PIPE, check=True
     ).stdout
@@ -52,6 +52,12 @@ def check(design, cut):
     length, start, bend = number_after("Length"), number_after("starting"), number_after("radius")
     lean = math.radians(number_after("Lean"))
     assert bend >= TIGHTEST
+
+    # The tube to order follows the same path, so the walk covers whichever is longer.
+    if length_step:
+        ordered = number_after("Order")
+        assert ordered % length_step == 0 and abs(ordered - length) < length_step
+        length = max(length, ordered)
 
     # Walk down the longest tube. The gourd is round, so the direction of the lean doesn't matter.
     wall = [(radius(z), z) for z in range(HEIGHT + 1)]
@@ -73,4 +79,4 @@ def check(design, cut):
 
 
 check("\n".join(lines), cut=0)
-check("\n".join(lines + ["cut 0.5", "swing 5"]), cut=0.5)
+check("\n".join(lines + ["cut 0.5", "swing 5", "step 2.5"]), cut=0.5, length_step=2.5)
