@@ -1,6 +1,6 @@
 // Decides which tube is reported: the designer's own if there is one, or else the search's.
 import ./bottle { Bottle }
-import ./design { refusal }
+import ./design { Design, refusal }
 import ./fitting { reach }
 import ./search { best_straight_if_any, propose }
 import ./sweep { Steps, degrees }
@@ -47,6 +47,14 @@ pub fn choose(bottle: Bottle, own: Tube?) -> Choice {
 pub proof fn given_back(bottle: Bottle) {
   claim if choose(bottle, none) returns proposed {
     choose(bottle, proposed.tube) returns judged and judged == proposed
+  }
+}
+
+// A step changes neither the bottle, nor which tubes are reported.
+pub proof fn step_is_ignored(design: Design) {
+  claim if Bottle(design) returns stepped
+      and Bottle(Design { ..design, length_step: none }) returns plain {
+    identical(stepped, plain)
   }
 }
 

@@ -95,6 +95,13 @@ fn describe_tube(bottle: Bottle, tube: Tube, length_step: LengthStep?) -> Text {
 }
 
 fn describe_order(bottle: Bottle, reported: Tube, step: LengthStep) -> Text {
+  // The row names the length that was picked, and no other.
+  claim if tube_to_order(bottle, reported, step) is some(picked) {
+    result.starts_with("{tenths(picked.length)} mm, ")
+  } else {
+    result == "none"
+  }
+
   ordered = tube_to_order(bottle, reported, step) else return "none"
   "{tenths(ordered.length)} mm, which would strand {amount_stranded(bottle, ordered)}"
 }
