@@ -1,5 +1,128 @@
 # Reviews
 
+## 2027-01-09, at 8d41fad
+
+This looked where the review below didn't. Three bugs were found: two wrong capacities, and a wrong label.
+The bug in the review below is still open.
+
+### Bug 1: a narrow groove that fades out takes away more than the whole groove would
+
+    fill 36
+    tube 1.6
+    bend 20
+    hold 0
+    outline 0
+      -20 -10; 20 -10; 20 10; 1 10; 1 -5; -1 -5; -1 10; -20 10
+    outline 50
+      -20 -10; 20 -10; 20 10; -20 10
+
+**The right answer** is a report with a capacity between 38.5 and 40 ml. It's a box of 40 ml, with a groove
+2 mm wide that's gone by the top. Cut all the way up, the groove takes only 1.5 ml. README.md doesn't fix
+the exact figure, but with `1 10; -1 10` added to the upper outline, which keeps its shape, it's 39.250 ml.
+
+**The program** exits with 1: "the fill doesn't fit: the cavity holds 34.500 ml", which is 12% less. With
+`fill 30` it gives that capacity with no warning, and a fill line of 44.14 mm, against 38.39.
+
+It isn't rare. Of 18 square or V-shaped grooves in the middle of that side, 2 to 14 mm wide and 3 to 15 deep,
+12 held less than if they ran the whole way up.
+
+### Bug 2: pulling one corner far out swells the wall beside it
+
+    fill 65
+    tube 1.6
+    bend 20
+    hold 0
+    outline 0
+      20 0; 17 10; 10 17; 0 20; -10 17; -17 10; -20 0; -17 -10; -10 -17; 0 -20; 10 -17; 17 -10
+    outline 50
+      40 0; 17 10; 10 17; 0 20; -10 17; -17 10; -20 0; -17 -10; -10 -17; 0 -20; 10 -17; 17 -10
+
+**The right answer** is to refuse the fill, since the cavity holds 63.900 ml. Corners are paired by where
+they lie, and eleven of the twelve are exactly over their partners. So the area grows evenly from 1,178 to
+1,378 mm². The program agrees once the outline halfway up is added, with that corner at `30 0`.
+
+**The program** accepts 65 ml, and reports a capacity of 65.417 ml with no warning. For 30 ml its fill line
+is 23.90 mm, not 24.45. It's right with the corner as far out as `35 0`, and wrong from `36 0`.
+
+With a circle of 48 corners and radius 20, and the same corner at `40 0`, it gives 65.604 ml for 63.959.
+That's more than the 65.264 ml that it gives if the point runs the whole way down. Of 600 round or boxy
+outlines with one corner moved, 110 were over 1% out.
+
+### Bug 3: an upright bottle's one pool is called "cut off from the tube" when it's right under the mouth
+
+    fill 1
+    tube 1.6
+    bend 20
+    hold 0
+    use 10
+    outline 0
+      -30 -10; -10 -30; 20 -10; -10 30
+    outline 20
+      -30 -10; -10 -30; 20 -10; -10 30
+    outline 20.1
+      -30 -20; 10 -20; 30 10; 30 30; 10 30
+    outline 50
+      -30 -20; 10 -20; 30 10; 30 30; 10 30
+
+**The right answer** is "below the mouth". An upright bottle has no separate hollows, and the same report's
+best straight tube goes straight down to the floor.
+
+**The program** ends both of the pool's rows with "cut off from the tube", which blames the glass for a tube
+that's only too short. With `use 35` it says "below the mouth". The amounts are right. It happened in 25 of
+480 drawn stacks, and in some a mirror image gets the other label.
+
+### Known gaps that could hurt a user, for the owner to decide
+These are the four that the review below didn't try. README.md or NOTES.md names each.
+- **The proposed tube can aim at a pool that only forms because perfume clings to an overhang.** Here
+  0.923 ml spills over the waist from 124° on, and runs along the ledge into the groove at (40, 33). The
+  tube is bent to reach that, and is said to strand 0.613 ml. If the stream fell instead, it would clear the
+  groove by 5 mm or more and end at the lid, and that tube would strand all 1.5 ml. There's no warning.
+
+      fill 1.5
+      tube 1.6
+      bend 3
+      pump 15 0
+      hold 150
+      outline 0
+        -5 -10; 15 -10; 15 0; 15 10; -5 10
+      outline 20
+        -5 -10; 15 -10; 15 0; 15 10; -5 10
+      outline 20.1
+        -5 -10; 3 -10; 5 0; 3 10; -5 10
+      outline 25
+        -5 -10; 3 -10; 5 0; 3 10; -5 10
+      outline 25.1
+        -5 -10; 40 -10; 40 0; 40 10; -5 10
+      outline 33
+        -5 -10; 40 -10; 40 0; 40 10; -5 10
+      outline 33.1
+        -5 -10; 25 -10; 25 0; 25 10; -5 10
+      outline 60
+        -5 -10; 25 -10; 25 0; 25 10; -5 10
+
+- **The air space leaves out the tube.** examples/carre.txt with `fill 56.5` is given 0.038 ml of air, and a
+  tube whose outside takes up 0.150 ml. Only NOTES.md says so, and not README.md.
+- **Air passes any waist.** An hourglass whose waist is 0.1 mm wide drains all 10 ml through it at 180°.
+- **A lopsided wall** did little harm in the one bottle tried. A square under a diamond, held at 100° toward
+  30° and toward -30°, got levels of 17.00 and 17.04 mm.
+
+### What else was tried, and held
+- About 2,500 stacks drawn on a grid, so that edges and corners coincide, with flat steps, and mostly held at
+  multiples of 45°. And about 850 twisted ones with cuts, swings, steps, and tubes that barely pass the top
+  outline. About 2,600 in all got a report, and the rest were refused. None panicked. The slowest took 20
+  seconds, with a tube 49 mm wide.
+- 1,437 of the grid stacks, mirrored and shifted, and tipped 0.0001° less. The pools agreed to 0.05 ml, but
+  for one stream that met a ridge head on, and six pools that divide at exactly 90°.
+- 2,828 of them, partly filled, against tipping in steps of 1/32°. No pool was out by over 0.06 ml.
+- 40 narrow horns, each built around a known bent tube. The proposal always came within 0.03 ml of that tube.
+- README.md's times for 100 outlines of 200 corners. Round, fluted, spiral, quilted, ringed and noisy stacks
+  took 4 to 8 seconds for five holds, and 11 with a swing of 15°. A flat step of 2,000 corners took 4.
+- Twisted hearts with sharp cusps, and twisted slits down to 0.01 mm. None was folded or slow.
+- Rectangles, rounded rectangles, ovals and D shapes, joined to each other and to circles. None was refused,
+  or held under 94% of its convex hull.
+- A design through a link, a pipe and an odd file name, with CRLF, a folder as the design, and a full disk.
+  Every tenth of `cut` and `swing`, and every half tenth of a measure, by the same arithmetic outside it.
+
 ## 2027-01-08, at 8d36dfc
 
 One bug was found. None was found in `step`, `cut`, `swing` or `use`.
