@@ -965,3 +965,32 @@ test "with no length to order, the row says so, and the exit status is still 0" 
     expect run.stdout.contains("  Mouth   (5.00, 5.00, 2.00)\n  Order   none\n\n")
   })
 }
+
+test "where only a bent tube fits, the refusal is of straight ones, and says what to try"
+    with scenarios {
+  design = """
+    fill 10
+    tube 1.6
+    bend 3
+    cut 5
+    hold 0
+    pump 0 0
+    outline 0
+      6 -15; 40 -15; 40 15; 6 15
+    outline 30
+      6 -15; 40 -15; 40 15; 6 15
+    outline 30.001
+      -5 -15; 40 -15; 40 15; -5 15
+    outline 40
+      -5 -15; 40 -15; 40 15; -5 15
+    """
+  reason = "the glass is too close to the pump for this diameter and cut"
+  with_tool(() => {
+    expect run_command("-", input: design) == CommandResult {
+      exit_code: 1,
+      stderr: "lastdrops: no straight tube fits: {reason}. You can try a bent one with `use`\n",
+    }
+  })
+
+  expect study("{design}\nuse 44 lean 38.7 toward 0 radius 3.3 start 0").contains("as given")
+}
