@@ -50,7 +50,8 @@ pub fn propose(bottle: Bottle, effort: Effort = Effort {}) -> Proposal {
   longest = longest_straight(bottle, ample)
   if longest <= bottle.mount.tubing.cut {
     measures = if bottle.mount.tubing.cut > 0 { "diameter and cut" } else { "diameter" }
-    fail refusal("no tube fits: the glass is too close to the pump for this {measures}")
+    reason = "the glass is too close to the pump for this {measures}"
+    fail refusal("no straight tube fits: {reason}. You can try a bent one with `use`")
   }
 
   straight = best_straight(bottle, longest)

@@ -127,7 +127,9 @@ test "no tube is proposed if no straight tube's batch fits" {
 
   design.tubing.cut = 15
   expect propose(Bottle(design), brief) fails Refusal {
-    problems: ["no tube fits: the glass is too close to the pump for this diameter and cut"],
+    problems: [
+      "no straight tube fits: the glass is too close to the pump for this diameter and cut. You can try a bent one with `use`",
+    ],
   }
 }
 
