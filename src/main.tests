@@ -994,3 +994,40 @@ test "where only a bent tube fits, the refusal is of straight ones, and says wha
 
   expect study("{design}\nuse 44 lean 38.7 toward 0 radius 3.3 start 0").contains("as given")
 }
+
+test "an upright pool under a flat step is below the mouth of a tube that's too short" {
+  design = """
+    fill 1
+    tube 1.6
+    bend 20
+    hold 0
+    use 10
+    outline 0
+      -30 -10; -10 -30; 20 -10; -10 30
+    outline 20
+      -30 -10; -10 -30; 20 -10; -10 30
+    outline 20.1
+      -30 -20; 10 -20; 30 10; 30 30; 10 30
+    outline 50
+      -30 -20; 10 -20; 30 10; 30 30; 10 30
+    """
+  expect study(design) == """
+    Capacity   80.967 ml
+    Fill       1.000 ml
+    Fill line  0.67 mm, which is 49.33 mm below the top
+    Air space  79.967 ml, 98.8% of the capacity
+    Stranded   1.000 ml, 100.0% of the fill, on average over the holds
+               The best straight tube, 49.1 mm long, would strand 1.000 ml.
+
+    Dip tube, as given
+      Length  10.0 mm, from the pump at (5.69, 2.75, 50.00)
+      Lean    none: the tube is straight
+      Mouth   (5.69, 2.75, 40.00)
+
+    Held upright: 1.000 ml stranded, 100.0% of the fill
+                    Pool    Level  Deepest point
+      Full      1.000 ml  0.67 mm  (-30.00, -10.00, 0.00)  below the mouth
+      Stranded  1.000 ml  0.67 mm  (-30.00, -10.00, 0.00)  below the mouth
+
+    """
+}
