@@ -1,7 +1,10 @@
 import random
 import ./design { Tubing }
 import ./plane { Point }
-import ./shapes { box, design_of, lumpy_stack, points, rectangle, stack, turned, two_wells }
+import ./shapes {
+  banded_stack, box, design_of, lumpy_stack, points, rectangle, stack, stepped_stack, turned,
+  two_wells,
+}
 import ./tube { Bend }
 
 fn report_on(design: Design, tube: Tube, straight: Tube) -> Text {
@@ -85,6 +88,24 @@ test "as printed, the pools add up to the fill, and what's left to the amount st
   expect totals.size == 2 and totals[0] == totals[1]
   expect (left.sum(amount_on) - totals[0]).abs() <= 0.00051 * F64(left.size + 1)
   expect untouched <= totals[0] + 0.00051 * F64(full.size + 1)
+}
+
+// Either way up, every level slice is in one piece, so the glass can't keep a pool from the mouth.
+test "upright or upside down, the one pool feeds the tube or is below its mouth" (seed: u32) {
+  var rng = random.stream(seed, 1)
+  sections = each(stepped_stack(seed), lumpy_stack(seed), banded_stack(seed))
+  hold = Hold { tilt: each(0.0, 180.0), toward: F64(rng.below(360)) }
+  design = Design {
+    ..design_of(sections, holds: [hold]),
+    fill_nanoliters: rng.between(1, 500) * 1000,
+  }
+
+  bottle = Bottle(design)
+  for length in 5..sections[sections.size - 1].height / 100 by 30 {
+    rows = describe_pose(bottle, bottle.poses[0], Tube { length }).lines()[2..]
+    expect rows.count(row => row.starts_with("  Full")) == 1
+    expect rows.all(row => row.ends_with("feeds the tube") or row.ends_with("below the mouth"))
+  }
 }
 
 test "a name is printed with its French spaces" {
