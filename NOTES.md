@@ -48,6 +48,7 @@ None.
 14. A proposed tube that I give back by `use` is accepted, with the same figures.
 15. A length to order is always one of the supplier's.
 16. But for the Order row, a design gets the same report with a `step` as without one.
+17. An upright bottle's pool is never said to be cut off from the tube.
 
 ## Other rules that a user would notice
 - An outline that only touches itself counts as crossing itself. Every bad outline is named at once.
@@ -67,6 +68,8 @@ None.
   above. Over two lips of the same height, it all goes one way.
 - Air passes freely, nothing clings to the glass, and the tube neither displaces nor holds perfume.
 - Spraying stops when the level falls to the center of the mouth.
+- A pool that doesn't feed the tube is "below the mouth" if the mouth is in its hollow, or over that hollow
+  and no other. Otherwise it's "cut off from the tube". A level ledge holds nothing, so it isn't a hollow.
 - The tube's end counts as rounded, so the mouth stays at least the tube's radius from the glass.
 - A tube leans by at most 90°, and its bend's radius is always more than its own radius.
 - A tube's measures are in steps of 0.1 mm and 0.1°, and it's checked as printed.

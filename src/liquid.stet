@@ -91,6 +91,26 @@ pub fn Liquid.pools(self) -> List<Size?> {
   pools
 }
 
+// The pool that covers a hollow, or else lies under it with no other hollow beside it. A level
+// ledge makes hollows that have no room, and those divide nothing.
+pub fn Liquid.pool_at_or_under(self, hollow: Size) -> Size? {
+  require hollow < @spills.size
+
+  // Each hollow's room with all that's under it, and the children that have any.
+  var rooms = List.filled(@spills.size, 0), basins = List.filled(@spills.size, List<Size>())
+  for at, spill in @spills {
+    over = spill else continue
+    rooms[at] += over.room
+    rooms[over.parent] += rooms[at]
+    if rooms[at] > 0 { basins[over.parent].push(at) }
+  }
+
+  pools = @pools()
+  var at = hollow
+  while pools[at] is none and basins[at] is [only] { at = only }
+  pools[at]
+}
+
 // The tube's mouth is in this hollow, which has room for `below` under the mouth.
 pub data Intake { hollow: Size, below: Nanoliters }
 

@@ -29,6 +29,18 @@ test "hollows under one surface are one pool" {
   expect poured(0, 36).pools() == [3, 3, 2, 3, none]
 }
 
+test "a dry hollow is over a pool only if what's beside the pool has no room" {
+  room = each(0, 1)
+  var liquid = Liquid.empty([
+    Spill { room: 10, parent: 2, neighbor: 1, landing: 1 },
+    Spill { room, parent: 2, neighbor: 0, landing: 0 },
+    none,
+  ])
+  liquid.pour(0, 5)
+  expect liquid.pool_at_or_under(0) == 0 and liquid.pool_at_or_under(1) is none
+  expect (liquid.pool_at_or_under(2) == 0) == (room == 0)
+}
+
 type Dip = Int where 0 <= it <= 2
 type Splash = Int where 0 <= it <= 50
 

@@ -114,7 +114,7 @@ fn describe_pose(bottle: Bottle, pose: Pose, tube: Tube) -> Text {
   left = pose.settled.after_spraying(bottle.glass, mouth)
   var rows: List<List<Text>> = [["", "Pool", "Level", "Deepest point"]]
   for (stage, liquid) in [("Full", full), ("Stranded", left)] {
-    under_mouth = liquid.pools()[intake.hollow]
+    under_mouth = liquid.pool_at_or_under(intake.hollow)
     for pool in liquid.account(intake).sorted_by(pool => -pool.volume) {
       rows.push([
         stage,
