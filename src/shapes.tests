@@ -3,8 +3,8 @@ import random
 import vectors { vec3 }
 import ./cavity { Cavity }
 import ./design { Design, Hold, Section, Tubing }
-import ./outline { Outline }
-import ./plane { Point }
+import ./outline { Outline, edge }
+import ./plane { Edge, Point }
 import ./space { Vector }
 
 pub fn points(pairs: [(Int, Int)]) -> List<Point> {
@@ -111,6 +111,67 @@ pub fn twisted_stack(seed: u32) -> List<Section> {
   for at in 0..rng.between(2, 4) {
     levels.push((at * 20, corners))
     corners = turned(corners, rng.between(-30, 30), 0.8 + 0.4 * rng.float())
+  }
+
+  stack(levels)
+}
+
+// A round or boxy outline whose corners are on whole millimeters.
+pub fn plain_outline(edit rng: random.Rng) -> List<Point> {
+  if rng.chance(0.3) { return rectangle(2 * rng.between(10, 30), 2 * rng.between(10, 30)) }
+  star(List.filled(rng.between(5, 12), rng.between(20, 30)), rng.below(360))
+    .map(it => Point { x: it.x / 1000 * 1000, y: it.y / 1000 * 1000 })
+}
+
+// A point that's some twentieths of the way along a side, and some twentieths of its length inward.
+pub fn beside(side: Edge, along: Int, inward: Int = 0) -> Point {
+  (x, y) = ((side.to.x - side.from.x) / 20, (side.to.y - side.from.y) / 20)
+  Point { x: side.from.x + x * along - y * inward, y: side.from.y + y * along + x * inward }
+}
+
+// The same shape, with up to 19 more corners on some of its sides.
+pub fn subdivided(corners: [Point], edit rng: random.Rng) -> List<Point> {
+  var more = List<Point>()
+  for at, corner in corners {
+    more.push(corner)
+    share = if rng.chance(0.5) { 0.0 } else { rng.float() }
+    for along in 1..20 {
+      if rng.chance(share) { more.push(beside(edge(corners, at), along)) }
+    }
+  }
+
+  more
+}
+
+// Pulls some corners out, and gives some sides a groove, a rib or an extra corner.
+fn reworked(plain: [Point], edit rng: random.Rng) -> List<Point> {
+  corners = plain.map(it => if rng.chance(0.1) { Point { x: 2 * it.x, y: 2 * it.y } } else { it })
+  var more = List<Point>()
+  for at, corner in corners {
+    (side, start, end) = (edge(corners, at), rng.between(5, 9), rng.between(11, 15))
+    depth = [-6, -2, 1, 3][rng.below(4)]
+    shape: List<(Int, Int)> = match rng.below(8) {
+      0 => [(start, 0), (start, depth), (end, depth), (end, 0)]
+      1 => [(start, 0), (10, depth), (end, 0)]
+      2 => [(start, 0)]
+      else => []
+    }
+
+    more.push(corner)
+    more.extend(shape.map(((along, inward)) => beside(side, along, inward)))
+  }
+
+  more
+}
+
+// A stack 20 to 60 high, whose outlines are each the same one reworked, so that they share sides.
+pub fn reworked_stack(seed: u32) -> List<Section> {
+  var rng = random.new(seed), levels = List<(Int, List<Point>)>()
+  (plain, count) = (plain_outline(edit rng), rng.between(2, 4))
+  while levels.size < count {
+    corners = reworked(plain, edit rng)
+    outline = Outline(corners) catch _ { continue }
+    if outline.surrounds(Point { x: 0, y: 0 }) { levels.push((20 * levels.size, corners)) }
   }
 
   stack(levels)
