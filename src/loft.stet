@@ -4,7 +4,7 @@ import vectors { vec2 }
 import ./likeness { find_copy }
 import ./outline { Outline, find_crossing }
 import ./plane { Point, turn }
-import ./ring { Rung, View }
+import ./ring { Ends, Rung, View }
 import ./tracing { Base, Flat, Trace, Tracing, as_drawn }
 
 // `paired` has a rung for each two corners that belong together. `folded` also has one across each
@@ -172,16 +172,13 @@ pub fn middle_slice(lower: [Point], upper: [Point], rungs: [Rung]) -> List<Point
   })
 }
 
-// A rung, by its two ends.
-data Ends { low: Point, high: Point }
-
 // Whether every level slice of a folded wall is a polygon that doesn't cross itself. It's enough
 // that the middle slice doesn't, and that no rung runs into a triangle on the way up or down from
 // there.
 pub fn is_sound(lower: [Point], upper: [Point], rungs: [Rung]) -> Bool {
   if find_crossing(middle_slice(lower, upper, rungs)) is not none { return false }
 
-  ends = rungs.map(rung => Ends { low: lower[rung.lower], high: upper[rung.upper] })
+  ends = rungs.map(rung => rung.ends(lower, upper))
   for at, left in ends {
     right = ends[(at + 1) % ends.size]
     if ends.any(rung => runs_into(rung, left, right)) { return false }

@@ -1,5 +1,5 @@
 // One polygon of the stack.
-import ./plane { Edge, Point, share_a_point, turn }
+import ./plane { Edge, Micrometers, Point, share_a_point, turn }
 
 // The corners run counterclockwise from the leftmost one, however the designer listed them.
 pub type Outline { pub readonly corners: List<Point> }
@@ -94,6 +94,15 @@ pub fn Outline.surrounds(self, point: Point) -> Bool {
   }
 
   is_inside
+}
+
+// Whether each corner of either outline is no more than `distance` from the other's edges.
+pub fn Outline.is_within(self, distance: Micrometers, other: Outline) -> Bool {
+  @corners.all(it => other.passes(distance, it)) and other.corners.all(it => @passes(distance, it))
+}
+
+fn Outline.passes(self, distance: Micrometers, point: Point) -> Bool {
+  any at in 0..@corners.size { edge(@corners, at).is_within(distance, point) }
 }
 
 // The center of the enclosed area, to within a micrometer.

@@ -51,11 +51,19 @@ fn dot(a: Point, b: Point, c: Point) -> Int {
   (b.x - a.x) * (c.x - a.x) + (b.y - a.y) * (c.y - a.y)
 }
 
+// How far along this edge a point is, times the edge's length.
+pub fn Edge.along(self, point: Point) -> Int { dot(@from, @to, point) }
+
 // Whether the nearest point of this edge is no more than `distance` away.
 pub fn Edge.is_within(self, distance: Micrometers, point: Point) -> Bool {
   if dot(@from, @to, point) <= 0 { return dot(@from, point, point) <= distance * distance }
   if dot(@to, @from, point) <= 0 { return dot(@to, point, point) <= distance * distance }
 
+  @line_is_within(distance, point)
+}
+
+// The same for the whole line that this edge lies on.
+pub fn Edge.line_is_within(self, distance: Micrometers, point: Point) -> Bool {
   aside = i128(turn(@from, @to, point))
   aside * aside <= i128(distance * distance) * dot(@from, @to, @to)
 }

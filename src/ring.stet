@@ -1,9 +1,17 @@
 // Finds the tightest ring of rungs around two outlines.
+import ./plane { Point }
 import ./tracing { Flat, Trace, Tracing }
 
 // From one rung to the next, one end moves on to its outline's next corner, which makes a triangle,
 // or both do, which makes a panel.
 pub data Rung { lower: Size, upper: Size }
+
+// A rung, by its two ends.
+pub data Ends { low: Point, high: Point }
+
+pub fn Rung.ends(self, lower: [Point], upper: [Point]) -> Ends {
+  Ends { low: lower[@lower], high: upper[@upper] }
+}
 
 // A corner where it's `seen` for matching, and where it really is, at a small scale.
 data Corner { seen: Flat, real: Flat }

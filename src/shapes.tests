@@ -118,7 +118,10 @@ pub fn twisted_stack(seed: u32) -> List<Section> {
 
 // A round or boxy outline whose corners are on whole millimeters.
 pub fn plain_outline(edit rng: random.Rng) -> List<Point> {
-  if rng.chance(0.3) { return rectangle(2 * rng.between(10, 30), 2 * rng.between(10, 30)) }
+  if rng.chance(0.3) {
+    return rectangle(2 * rng.between(10, 30), 2 * rng.between(10, 30))
+  }
+
   star(List.filled(rng.between(5, 12), rng.between(20, 30)), rng.below(360))
     .map(it => Point { x: it.x / 1000 * 1000, y: it.y / 1000 * 1000 })
 }

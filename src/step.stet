@@ -7,7 +7,7 @@
 import vectors { vec3 }
 import ./design { Section }
 import ./mesh { Mesh }
-import ./outline { Outline, edge, twice_area }
+import ./outline { twice_area }
 import ./region { Region, Side, Spot, cut_edges, parts_per_micrometer }
 import ./wall { Wall }
 
@@ -19,15 +19,7 @@ const widest_slope = 1000
 pub fn is_flat_step(lower: Section, upper: Section) -> Bool {
   height = upper.height - lower.height
   height == 1
-    or (height <= highest_step
-      and (leaves(lower.outline, upper.outline) or leaves(upper.outline, lower.outline)))
-}
-
-// Whether some corner of one outline is far from all of the other's edges.
-fn leaves(one: Outline, other: Outline) -> Bool {
-  one.corners.any(corner => every at in 0..other.corners.size {
-    not edge(other.corners, at).is_within(widest_slope, corner)
-  })
+    or (height <= highest_step and not lower.outline.is_within(widest_slope, upper.outline))
 }
 
 // A vertex, whose level is in thirds of the step's height.

@@ -1,4 +1,5 @@
 import random
+import ./outline { Outline }
 import ./plane { Point }
 import ./shapes { lumpy_stack, points, rectangle }
 import ./space { Segment, Triangle, segment_to_triangle, vector }

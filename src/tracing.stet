@@ -41,8 +41,8 @@ pub fn bearing_of(design: Design) -> Base {
 // The longest edges, from either end.
 fn longest_bases(outline: Outline) -> List<Base> {
   sides = List.filled_by(outline.corners.size, at => edge(outline.corners, at))
-  longest = sides.map(side => along(side, side.to)).max()
-  sides.filter(side => along(side, side.to) == longest).flat_map(side => [
+  longest = sides.map(side => side.along(side.to)).max()
+  sides.filter(side => side.along(side.to) == longest).flat_map(side => [
     Base { side, is_mirrored: false },
     Base { side: Edge { from: side.to, to: side.from }, is_mirrored: true },
   ])
@@ -53,12 +53,6 @@ fn narrowed(bases: [Base], outline: Outline) -> List<Base> {
   first = bases.min_by(base => base.survey(outline)) else panic("there's a base")
   least = first.survey(outline)
   bases.filter(base => base.survey(outline) == least)
-}
-
-// How far along an edge a point is, times the edge's length.
-fn along(side: Edge, point: Point) -> Int {
-  (side.to.x - side.from.x) * (point.x - side.from.x)
-    + (side.to.y - side.from.y) * (point.y - side.from.y)
 }
 
 // Axes, whose x runs along an edge.
@@ -80,7 +74,7 @@ fn Base.direction(self, degrees: F64) -> Int {
 // A point's exact coordinates, times the base's length.
 fn Base.locate(self, point: Point) -> (Int, Int) {
   across = turn(@side.from, @side.to, point)
-  (along(@side, point), if @is_mirrored { -across } else { across })
+  (@side.along(point), if @is_mirrored { -across } else { across })
 }
 
 // The corners in the order that they're traced.
@@ -95,7 +89,7 @@ fn Base.survey(self, outline: Outline) -> List<(Int, Int)> {
 }
 
 fn Base.trace_of(self, outline: Outline) -> Trace {
-  length = F64(along(@side, @side.to)).sqrt()
+  length = F64(@side.along(@side.to)).sqrt()
   places = @survey(outline).map(((x, y)) => vec2(F64(x), F64(y)) / length)
   Trace { places, sources: @order(outline) }
 }
