@@ -5,6 +5,7 @@ import ./design { Refusal, Section }
 import ./mesh { Face }
 import ./patch { Patch }
 import ./plane { Point, turn }
+import ./seam { sew, splits_of }
 import ./space { Triangle, Vector, vector }
 import ./step { is_flat_step }
 import ./tracing { Base, as_drawn }
@@ -35,14 +36,18 @@ pub fn Cavity.new(stack: [Section], bearing: Base = as_drawn) -> Cavity {
     result.lid_height() == F64(stack[stack.size - 1].height) / 1000.0
   }
 
-  var vertices = List<Vector>(), faces = triangulate(stack[0].outline.corners)
+  var walls = join_all(stack, bearing)
+  splits = splits_of(walls)
+  for at, edit wall in walls { sew(edit wall, stack, splits, at) }
+
+  var vertices = List<Vector>(), faces = triangulate(stack[0].outline.corners_with(splits[0]))
   var twelve_volumes: i128 = 0, panels = List<Patch>(), folded_walls = List<Size>()
-  for at, wall in join_all(stack, bearing) {
+  for at, wall in walls {
     base = vertices.size
     for face in wall.mesh.faces { faces.push([base + face[0], base + face[1], base + face[2]]) }
 
     // A wall's upper corners come next, as the start of the wall above it or of the lid.
-    own = wall.mesh.vertices.size - stack[at + 1].outline.corners.size
+    own = wall.mesh.vertices.size - stack[at + 1].outline.with_splits(splits[at + 1]).size
     vertices.extend(wall.mesh.vertices[..own])
     twelve_volumes += wall.twelve_volumes
     panels.extend(wall.panels)
@@ -50,11 +55,10 @@ pub fn Cavity.new(stack: [Section], bearing: Base = as_drawn) -> Cavity {
   }
 
   lid = stack[stack.size - 1]
+  rim = lid.outline.corners_with(splits[stack.size - 1])
   (top, first_lid_face) = (vertices.size, faces.size)
-  vertices.append(lid.outline.corners.map(corner => vector(corner, lid.height)))
-  for face in triangulate(lid.outline.corners) {
-    faces.push([top + face[0], top + face[2], top + face[1]])
-  }
+  vertices.append(rim.map(corner => vector(corner, lid.height)))
+  for face in triangulate(rim) { faces.push([top + face[0], top + face[2], top + face[1]]) }
 
   var fans = List.filled(vertices.size, List<Face>())
   for face in faces {

@@ -1,7 +1,8 @@
 // One polygon of the stack.
 import ./plane { Edge, Micrometers, Point, share_a_point, turn }
 
-// The corners run counterclockwise from the leftmost one, however the designer listed them.
+// The corners run counterclockwise from the leftmost one, however the designer listed them. One
+// that's been split keeps its first corner.
 pub type Outline { pub readonly corners: List<Point> }
   claim @corners.size >= 3
   claim not crosses_itself(@corners)
@@ -103,6 +104,43 @@ pub fn Outline.is_within(self, distance: Micrometers, other: Outline) -> Bool {
 
 fn Outline.passes(self, distance: Micrometers, point: Point) -> Bool {
   any at in 0..@corners.size { edge(@corners, at).is_within(distance, point) }
+}
+
+// A point on the edge that leaves a corner, or within a few micrometers of it.
+pub data Split { edge: Size, point: Point }
+
+// Those on a wall's two outlines.
+pub data Splits { lower: List<Split> = [], upper: List<Split> = [] }
+
+// The corners and these points, in order from the same first corner, and with no repeats.
+pub fn Outline.with_splits(self, splits: [Split]) -> List<Split> {
+  claim result.size >= @corners.size
+
+  var inner = List.filled(@corners.size, List<Point>())
+  for split in splits { inner[split.edge].push_unique(split.point) }
+
+  var all = List<Split>()
+  for at, corner in @corners {
+    side = edge(@corners, at)
+    all.push(Split { edge: at, point: corner })
+    for point in inner[at].sorted_by(it => (side.along(it), turn(side.from, side.to, it))) {
+      if point != side.from and point != side.to { all.push(Split { edge: at, point }) }
+    }
+  }
+
+  all
+}
+
+pub fn Outline.corners_with(self, splits: [Split]) -> List<Point> {
+  claim result.size >= @corners.size
+
+  @with_splits(splits).map(it => it.point)
+}
+
+// Makes corners of these points. It's none if that would make it cross itself.
+pub fn Outline.split(self, splits: [Split]) -> Outline? {
+  corners = @corners_with(splits)
+  if find_crossing(corners) is none { Outline { corners } } else { none }
 }
 
 // The center of the enclosed area, to within a micrometer.

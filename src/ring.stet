@@ -65,6 +65,11 @@ pub fn View.tightest_ring(self) -> List<Rung> {
   })
 }
 
+// The items of a ring from one position on to another, counting both.
+pub fn around<T: Plain>(ring: [T], from: Size, to: Size) -> List<T> {
+  List.filled_by((to - from).floor_mod(ring.size) + 1, at => ring[(from + at) % ring.size])
+}
+
 // The cheapest of `left` and the walks that start between it and `right`. Two cheapest walks never
 // need to cross, so the one halfway leaves each half only its own side to search.
 fn View.cheapest_between(self, left: Walk, right: [Rung]) -> Walk {

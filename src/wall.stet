@@ -7,7 +7,7 @@
 import ./design { Section }
 import ./loft { Loft, is_sound, loft, middle_slice }
 import ./mesh { Mesh }
-import ./outline { find_crossing, twice_area }
+import ./outline { Splits, find_crossing, twice_area }
 import ./patch { Patch }
 import ./plane { Edge, Point, millimeters, turn }
 import ./ring { Rung }
@@ -18,11 +18,13 @@ import ./tracing { Base, as_drawn }
 // The volume is exact, in twelfths of a cubic micrometer. The mesh's vertices begin with the lower
 // outline's corners, and end with the upper one's. `panels` has the twisted panels that its facets
 // stand for. A wall that `is_folded` had some, which were each replaced by two triangles.
+// `splits` has the corners that it added to the outlines, which the mesh has among theirs.
 pub data Wall {
   mesh: Mesh,
   twelve_volumes: i128,
   panels: List<Patch> = [],
   is_folded: Bool = false,
+  splits: Splits = Splits {},
 }
 
 // It's none if the outlines can't be joined.
