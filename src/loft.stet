@@ -8,8 +8,8 @@ import ./ring { Ends, Rung, View }
 import ./tracing { Base, Flat, Trace, Tracing, as_drawn }
 
 // `paired` has a rung for each two corners that belong together. `folded` also has one across each
-// panel, which leaves only triangles.
-pub data Loft { paired: List<Rung>, folded: List<Rung> }
+// panel, which leaves only triangles. `is_copy` says that it joins a copy corner to corner.
+pub data Loft { paired: List<Rung>, folded: List<Rung>, is_copy: Bool = false }
 
 // Offers pairings to `build`, from the best down, and returns the first wall that it makes of one.
 pub fn loft<T: Owned>(
@@ -24,7 +24,7 @@ pub fn loft<T: Owned>(
   shapes = View(tracing, below, above)
   if find_copy(tracing.lower, tracing.upper) is some(shift) {
     ring = List.filled_by(below.size, at => Rung { lower: at, upper: (at + shift) % above.size })
-    if build(Loft(ring, shapes, tracing)) is some(wall) { return wall }
+    if build(Loft { ..Loft(ring, shapes, tracing), is_copy: true }) is some(wall) { return wall }
   }
 
   // Matching by shape suits outlines that grow or shift. Matching by place suits one that gains a
@@ -36,11 +36,45 @@ pub fn loft<T: Owned>(
   wrapped = Loft(wrap(tracing.lower.places, tracing.upper.places), shapes, tracing)
   if is_convex(lower.corners) and is_convex(upper.corners) { return build(wrapped) }
 
-  // Failing those, match them as if the upper one were turned, further and further either way.
+  askew(tracing, below, above, view => view.tightest_ring(), build) else build(wrapped)
+}
+
+// The same for pairings that have all of these rungs, which go once around both outlines.
+pub fn loft_through<T: Owned>(
+  lower: Outline,
+  upper: Outline,
+  pins: [Rung],
+  build: fn(Loft) -> T?,
+  bearing: Base = as_drawn,
+) -> T? {
+  tracing = Tracing(lower, upper, bearing)
+  axis = own_axis(tracing)
+  (below, above) = (by_shape(tracing.lower, axis), by_shape(tracing.upper, axis))
+  (shapes, places) = (View(tracing, below, above), by_place(tracing))
+  fixed = traced(pins, tracing)
+
+  // Matching by shape comes last, since a rib or a far corner shifts all the others.
+  for (view, is_centered) in [(places, true), (places, false), (shapes, false)] {
+    ring = view.ring_through(fixed, is_centered)
+    if build(Loft(ring, view, tracing)) is some(wall) { return wall }
+  }
+
+  askew(tracing, below, above, view => view.ring_through(fixed, false), build)
+}
+
+// Matches two shapes as if the upper one were turned, further and further either way.
+fn askew<T: Owned>(
+  tracing: Tracing,
+  below: [Flat],
+  above: [Flat],
+  ring_in: fn(View) -> List<Rung>,
+  build: fn(Loft) -> T?,
+) -> T? {
+  shapes = View(tracing, below, above)
   for degrees in 15..=90 by 15 {
     rings = [degrees, -degrees].map(way => {
       turned = above.map(place => place.rotate(unit(F64(way).to_radians())))
-      View(tracing, below, turned).tightest_ring()
+      ring_in(View(tracing, below, turned))
     })
 
     for ring in rings.sorted_by(it => shapes.cost(it + it[..1])) {
@@ -48,7 +82,7 @@ pub fn loft<T: Owned>(
     }
   }
 
-  build(wrapped)
+  none
 }
 
 fn Loft.new(ring: [Rung], view: View, tracing: Tracing) -> Loft {
@@ -60,6 +94,16 @@ fn untraced(ring: [Rung], tracing: Tracing) -> List<Rung> {
   rungs = ring.map(rung => Rung {
     lower: tracing.lower.sources[rung.lower],
     upper: tracing.upper.sources[rung.upper],
+  })
+
+  if tracing.is_mirrored { rungs.reversed() } else { rungs }
+}
+
+// Carries rungs the other way.
+fn traced(ring: [Rung], tracing: Tracing) -> List<Rung> {
+  rungs = ring.map(rung => Rung {
+    lower: tracing.lower.sources.find(rung.lower) else panic("every corner is traced"),
+    upper: tracing.upper.sources.find(rung.upper) else panic("every corner is traced"),
   })
 
   if tracing.is_mirrored { rungs.reversed() } else { rungs }

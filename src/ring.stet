@@ -1,4 +1,5 @@
 // Finds the tightest ring of rungs around two outlines.
+import vectors { vec2 }
 import ./plane { Point }
 import ./tracing { Flat, Trace, Tracing }
 
@@ -65,9 +66,44 @@ pub fn View.tightest_ring(self) -> List<Rung> {
   })
 }
 
+// The tightest ring that has these rungs, which go once around and may repeat. If `is_centered`,
+// the lower and upper corners between each two are first moved so that their means coincide.
+pub fn View.ring_through(self, pins: [Rung], is_centered: Bool) -> List<Rung> {
+  var ring = List<Rung>()
+  for at, from in pins {
+    to = pins[(at + 1) % pins.size]
+    part = View {
+      below: between(@below, from.lower, to.lower, is_centered),
+      above: between(@above, from.upper, to.upper, is_centered),
+    }
+
+    if part.below.size <= 2 and part.above.size <= 2 {
+      if from != to { ring.push(to) }
+      continue
+    }
+
+    walk =
+      part.cheapest_walk(List.filled(part.below.size, Span { from: 0, to: part.above.size - 1 }))
+    ring.extend(walk.rungs[1..].map(rung => Rung {
+      lower: (from.lower + rung.lower) % @below.size,
+      upper: (from.upper + rung.upper) % @above.size,
+    }))
+  }
+
+  ring
+}
+
 // The items of a ring from one position on to another, counting both.
 pub fn around<T: Plain>(ring: [T], from: Size, to: Size) -> List<T> {
   List.filled_by((to - from).floor_mod(ring.size) + 1, at => ring[(from + at) % ring.size])
+}
+
+fn between(all: [Corner], from: Size, to: Size, is_centered: Bool) -> List<Corner> {
+  part = around(all, from, to)
+  if not is_centered { return part }
+
+  mean = vec2(part.sum(it => it.seen.x), part.sum(it => it.seen.y)) / F64(part.size)
+  part.map(corner => Corner { ..corner, seen: corner.seen - mean })
 }
 
 // The cheapest of `left` and the walks that start between it and `right`. Two cheapest walks never

@@ -50,6 +50,10 @@ pub fn stack(levels: [(Int, List<Point>)]) -> List<Section> {
   levels.map(((height, corners)) => Section { height: height * 1000, outline: Outline(corners) })
 }
 
+pub fn turned_stack(sections: [Section], degrees: Int) -> List<Section> {
+  sections.map(it => Section { ..it, outline: Outline(turned(it.outline.corners, degrees)) })
+}
+
 pub fn prism(corners: [Point], height: Int) -> Cavity {
   Cavity(stack([(0, corners), (height, corners)]))
 }

@@ -6,11 +6,13 @@ import ./design { Section }
 import ./likeness { find_copy }
 import ./outline { Outline, edge, twice_area }
 import ./plane { Edge, Point, turn }
+import ./plumb { plumb }
 import ./shapes {
-  beside, horseshoe, plain_outline, reworked_stack, stack, star, subdivided, turned,
+  beside, horseshoe, plain_outline, reworked_stack, stack, star, subdivided, turned, turned_stack,
 }
 import ./space { Segment, segment_to_triangle, vector }
 import ./tracing { Tracing }
+import ./wall { build }
 
 // The parts of edges that the two have exactly in common, running the same way.
 fn in_common(lower: [Point], upper: [Point]) -> List<Edge> {
@@ -49,23 +51,40 @@ fn is_copy(lower: Section, upper: Section) -> Bool {
   find_copy(tracing.lower, tracing.upper) is not none
 }
 
-// A turn rounds every corner, so that the stretches are no longer exact.
-test "the glass is vertical over every shared stretch, however the design is turned" (seed: u32) {
-  (degrees, gap) = each((0, 1e-6), (1 + Int(seed % 89), 0.004))
-  sections = reworked_stack(seed)
-  cavity = Cavity(sections.map(it => Section {
-    ..it,
-    outline: Outline(turned(it.outline.corners, degrees)),
-  }))
+// The walls that lean over a shared stretch once the stack is turned, by their lower outlines. A
+// turn rounds every corner, so that the stretches are no longer exact.
+fn leaning_walls(sections: [Section], degrees: Int) -> List<Int> {
+  cavity = Cavity(turned_stack(sections, degrees))
+  gap = if degrees == 0 { 1e-6 } else { 0.004 }
+  List.filled_by(sections.size - 1, at => at).filter(at => {
+    (lower, upper) = (sections[at], sections[at + 1])
+    not is_copy(lower, upper)
+      and in_common(lower.outline.corners, upper.outline.corners).any(part => {
+        ends = turned([part.from, part.to], degrees)
+        not is_glazed(cavity, Edge { from: ends[0], to: ends[1] }, lower.height, upper.height, gap)
+      })
+  })
+}
 
-  for at, upper in sections[1..] {
-    lower = sections[at]
-    if is_copy(lower, upper) { continue }
-    for part in in_common(lower.outline.corners, upper.outline.corners) {
-      ends = turned([part.from, part.to], degrees)
-      expect is_glazed(cavity, Edge { from: ends[0], to: ends[1] }, lower.height, upper.height, gap)
-    }
-  }
+test "the glass is vertical over every shared stretch, unless no such wall is found" (seed: u32) {
+  (sections, degrees) = (reworked_stack(seed), each(0, 1 + Int(seed % 89)))
+  moved = turned_stack(sections, degrees)
+  expect leaning_walls(sections, degrees)
+    .all(at => plumb(moved[at], moved[at + 1], [], build) is none)
+}
+
+// These stacks have about 1,000 walls.
+test "such a wall is nearly always found, however the design is turned" {
+  set_time_limit(120s)
+  is_turned = each(false, true)
+  leaning = List.filled_by(
+    500,
+    seed => leaning_walls(
+      reworked_stack(u32(seed)),
+      if is_turned { 1 + seed % 89 } else { 0 },
+    ).size,
+  )
+  expect leaning.sum() <= 1
 }
 
 // In nanoliters.

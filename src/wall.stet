@@ -10,6 +10,7 @@ import ./mesh { Mesh }
 import ./outline { Splits, find_crossing, twice_area }
 import ./patch { Patch }
 import ./plane { Edge, Point, millimeters, turn }
+import ./plumb { is_plumb, plumb }
 import ./ring { Rung }
 import ./space { Segment, Vector, vector }
 import ./step { flat_step, is_flat_step }
@@ -31,11 +32,18 @@ pub data Wall {
 pub fn wall_between(lower: Section, upper: Section, bearing: Base = as_drawn) -> Wall? {
   if is_flat_step(lower, upper) { return flat_step(lower, upper) }
 
-  loft(lower.outline, upper.outline, pairing => build(lower, upper, pairing), bearing)
+  (low, high) = (lower.outline, upper.outline)
+  free = loft(low, high, it => build(lower, upper, it).map(wall => (wall, copy it)), bearing)
+  if free is some((wall, pairing)) and is_plumb(low, high, pairing, wall.is_folded) { return wall }
+
+  leaning = free.map(((_, pairing)) => copy pairing.paired) else []
+  (wall, splits) =
+    plumb(lower, upper, leaning, build, bearing) else return free.map(it => copy it.0)
+  Wall { ..wall, splits }
 }
 
 // If twisted panels would cross, the wall is folded. Folding doesn't change a panel that's flat.
-fn build(lower: Section, upper: Section, pairing: Loft) -> Wall? {
+pub fn build(lower: Section, upper: Section, pairing: Loft) -> Wall? {
   paired = Frame { lower, upper, rungs: pairing.paired }
   if paired.twisted_wall() is some(wall) { return wall }
 
