@@ -1,5 +1,6 @@
 import ./shapes {
-  banded_stack, horseshoe, lumpy_stack, points, prism, rectangle, stack, stepped_stack,
+  banded_stack, horseshoe, lumpy_stack, points, prism, rectangle, seamed_stack, stack,
+  stepped_stack,
 }
 
 test "a prism holds its area times its height" {
@@ -27,7 +28,8 @@ test "corners in the middle of straight sides are kept" {
 }
 
 test "the skin is closed: each edge is used once in each direction" (seed: u32) {
-  cavity = Cavity(each(lumpy_stack(seed), banded_stack(seed), stepped_stack(seed)))
+  cavity =
+    Cavity(each(lumpy_stack(seed), banded_stack(seed), stepped_stack(seed), seamed_stack(seed)))
   var edges = Set<(Size, Size)>()
   for face in cavity.faces {
     for k in 0..3 { edges.add((face[k], face[(k + 1) % 3])) }

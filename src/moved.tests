@@ -7,8 +7,8 @@ import ./glass { Glass }
 import ./outline { Outline }
 import ./plane { Point }
 import ./shapes {
-  blocky_stack, design_of, lumpy_stack, points, rectangle, stack, star, stepped_stack,
-  twisted_stack, two_wells,
+  blocky_stack, design_of, lumpy_stack, points, rectangle, reworked_stack, seamed_stack, stack,
+  star, stepped_stack, twisted_stack, two_wells,
 }
 import ./terrain { Terrain, up_at }
 import ./tube { Tube }
@@ -65,7 +65,13 @@ fn Move.design(self, design: Design) -> Design {
 
 test "a moved stack has the same capacity, or the same refusal" (seed: u32) {
   var rng = random.new(seed)
-  sections = each(lumpy_stack(seed), twisted_stack(seed), blocky_stack(seed))
+  sections = each(
+    lumpy_stack(seed),
+    twisted_stack(seed),
+    blocky_stack(seed),
+    reworked_stack(seed),
+    seamed_stack(seed),
+  )
   (here, there) = (stay.stack(sections), Move.drawn(edit rng).stack(sections))
   cavity = Cavity(here) catch refusal {
     expect Cavity(there) fails Refusal { problems: refusal.problems }
@@ -134,7 +140,13 @@ fn expect_same_figures(design: Design, move: Move) {
 
 test "a moved design has the same fill line and pools, and strands the same" (seed: u32) {
   var rng = random.stream(seed, 1)
-  sections = each(lumpy_stack(seed), twisted_stack(seed), winding_stack(seed), stepped_stack(seed))
+  sections = each(
+    lumpy_stack(seed),
+    twisted_stack(seed),
+    winding_stack(seed),
+    stepped_stack(seed),
+    reworked_stack(seed),
+  )
   hold = Hold { tilt: 180.0 * rng.float(), toward: 360.0 * rng.float() }
 
   // From a film on the floor to nearly full.

@@ -2,8 +2,8 @@ import random
 import ./design { Tubing }
 import ./plane { Point }
 import ./shapes {
-  banded_stack, box, design_of, lumpy_stack, points, rectangle, stack, stepped_stack, turned,
-  two_wells,
+  banded_stack, box, design_of, lumpy_stack, points, rectangle, reworked_stack, stack,
+  stepped_stack, turned, two_wells,
 }
 import ./tube { Bend }
 
@@ -93,7 +93,7 @@ test "as printed, the pools add up to the fill, and what's left to the amount st
 // Either way up, every level slice is in one piece, so the glass can't keep a pool from the mouth.
 test "upright or upside down, the one pool feeds the tube or is below its mouth" (seed: u32) {
   var rng = random.stream(seed, 1)
-  sections = each(stepped_stack(seed), lumpy_stack(seed), banded_stack(seed))
+  sections = each(stepped_stack(seed), lumpy_stack(seed), banded_stack(seed), reworked_stack(seed))
   hold = Hold { tilt: each(0.0, 180.0), toward: F64(rng.below(360)) }
   design = Design {
     ..design_of(sections, holds: [hold]),

@@ -184,6 +184,20 @@ pub fn reworked_stack(seed: u32) -> List<Section> {
   stack(levels)
 }
 
+// A reworked stack that's turned, so that the corners which its walls add are a little off their
+// edges. Over it is a flat step or a twisted wall, which has to meet those.
+pub fn seamed_stack(seed: u32) -> List<Section> {
+  var sections = turned_stack(reworked_stack(seed), Int(seed % 90))
+  top = copy sections[sections.size - 1]
+  rise = [1, 100, 20_000][seed % 3]
+  sections.push(Section {
+    height: top.height + rise,
+    outline: Outline(turned(top.outline.corners, 5)),
+  })
+
+  sections
+}
+
 // A point whose coordinates are all within `range` of zero.
 pub fn somewhere(edit rng: random.Rng, range: F64) -> Vector {
   (vec3(rng.float(), rng.float(), rng.float()) - 0.5) * (2.0 * range)

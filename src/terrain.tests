@@ -1,5 +1,7 @@
 import random
-import ./shapes { banded_stack, box, lumpy_stack, somewhere, stepped_stack, two_wells }
+import ./shapes {
+  banded_stack, box, lumpy_stack, seamed_stack, somewhere, stepped_stack, two_wells,
+}
 import ./space { Segment, segment_to_triangle }
 
 fn Terrain.rooms(self) -> List<Int> {
@@ -42,7 +44,9 @@ test "a mouth is in one well, or over both" {
 
 test "at any tilt, the hollows form one tree and add up to the capacity" (seed: u32) {
   var rng = random.new(seed)
-  glass = Glass(Cavity(each(lumpy_stack(seed), banded_stack(seed), stepped_stack(seed))))
+  glass = Glass(
+    Cavity(each(lumpy_stack(seed), banded_stack(seed), stepped_stack(seed), seamed_stack(seed)))
+  )
   terrain =
     Terrain(glass, up_at(each(0.0, 90.0, 180.0, 180.0 * rng.float()), F64(15 * rng.below(24))))
   expect terrain.spills.count(spill => spill is none) == 1
@@ -52,7 +56,9 @@ test "at any tilt, the hollows form one tree and add up to the capacity" (seed: 
 // Wanders about the cavity in straight lines that miss the glass.
 test "a point that can be seen from a higher one is in that one's hollow, or under it" (seed: u32) {
   var rng = random.new(seed), here = vec3(0.0, 0.0, 10.0)
-  glass = Glass(Cavity(each(lumpy_stack(seed), banded_stack(seed), stepped_stack(seed))))
+  glass = Glass(
+    Cavity(each(lumpy_stack(seed), banded_stack(seed), stepped_stack(seed), seamed_stack(seed)))
+  )
   cavity = glass.cavity
   terrain = Terrain(glass, up_at(180.0 * rng.float(), 360.0 * rng.float()))
   for _ in 0..40 {

@@ -5,16 +5,19 @@ import vectors { vec2, vec3 }
 import ./bottle { Bottle }
 import ./cavity { Cavity }
 import ./design { Design, Hold, Refusal, Section }
-import ./loft { loft }
+import ./loft { Loft, loft }
 import ./outline { find_crossing }
 import ./plane { Point }
+import ./plumb { is_plumb, plumb }
 import ./ring { Rung }
 import ./search { Effort, propose }
-import ./shapes { design_of, lumpy_stack, notched_block, stack, star, turned, twisted_stack }
+import ./shapes {
+  design_of, lumpy_stack, notched_block, reworked_stack, stack, star, turned, twisted_stack,
+}
 import ./space { Segment, Vector, segment_to_triangle }
 import ./tracing { Flat }
 import ./tube { Tube }
-import ./wall { wall_between }
+import ./wall { build, wall_between }
 
 // For each two outlines, the lines that join their corners. `folded` has positions in `walls`.
 data Model { walls: List<List<Segment>>, folded: List<Size> = [] }
@@ -63,25 +66,36 @@ fn Model.of_copies(sections: [Section]) -> Model {
   }
 }
 
-// Takes the first pairing on offer that makes a wall.
+// Takes the first pairing on offer that makes a wall. If that leans over a shared stretch, it takes
+// the first that doesn't.
 fn Model.of_unrelated(sections: [Section]) -> Model {
   var walls = List<List<Segment>>(), folded = List<Size>()
   for below, upper in sections[1..] {
     lower = sections[below]
-    lines = loft(lower.outline, upper.outline, pairing => {
-      (panels, folds) =
-        (lines_of(lower, upper, pairing.paired), lines_of(lower, upper, pairing.folded))
-      if not cross(panels) or is_built(lower, upper, panels) { return some(panels) }
-      if cross(folds) { return none }
+    var found = loft(lower.outline, upper.outline, it => join(lower, upper, it))
+    if not (found is some(free)
+        and is_plumb(lower.outline, upper.outline, free.pairing, free.is_folded)) {
+      leaning = found.map(it => copy it.pairing.paired) else []
+      if plumb(lower, upper, leaning, join) is some((upright, _)) { found = upright }
+    }
 
-      folded.push(below)
-      some(folds)
-    })
-
-    walls.push(lines else panic("no wall"))
+    taken = found else panic("no wall")
+    if taken.is_folded { folded.push(below) }
+    walls.push(taken.lines)
   }
 
   Model { walls, folded }
+}
+
+data Joined { pairing: Loft, lines: List<Segment>, is_folded: Bool = false }
+
+fn join(lower: Section, upper: Section, pairing: Loft) -> Joined? {
+  (panels, folds) = (lines_of(lower, upper, pairing.paired), lines_of(lower, upper, pairing.folded))
+  if not cross(panels) or is_built(lower, upper, pairing) {
+    return Joined { pairing, lines: panels }
+  }
+
+  if cross(folds) { none } else { Joined { pairing, lines: folds, is_folded: true } }
 }
 
 fn lines_of(lower: Section, upper: Section, rungs: [Rung]) -> List<Segment> {
@@ -90,15 +104,19 @@ fn lines_of(lower: Section, upper: Section, rungs: [Rung]) -> List<Segment> {
 
 fn cross(lines: [Segment]) -> Bool {
   any at, left in lines {
-    lines.any(line => pierces(line, left, lines[(at + 1) % lines.size]))
+    lines.any(line => pierces(line, left, lines[(at + 1) % lines.size]) or meets(line, left))
   }
 }
 
+// Whether two lines meet short of their ends, as they would where a groove turns into a rib.
+fn meets(one: Segment, other: Segment) -> Bool {
+  (low, high) = (one.from - other.from, one.to - other.to)
+  low.dot(high) < 0.0 and low.cross(high).length() < 1e-9
+}
+
 // Panels that cross may be folded, but needn't be if their facets miss each other.
-fn is_built(lower: Section, upper: Section, lines: [Segment]) -> Bool {
-  volume = Model { walls: [lines] }.volume_under(lines[0].to.z)
-  wall_between(lower, upper) is some(wall)
-    and (F64(wall.twelve_volumes) / 12e6 - volume).abs() < 0.01
+fn is_built(lower: Section, upper: Section, pairing: Loft) -> Bool {
+  build(lower, upper, pairing) is some(wall) and not wall.is_folded
 }
 
 // A regular outline, and above it the same with each corner pushed its own way by up to 3 mm.
@@ -118,13 +136,14 @@ fn dented(seed: u32) -> (List<Section>, Model) {
   (stack([(0, lower), (20, upper)]), Model { walls: [lines] })
 }
 
-type Kind = copies | dented | unrelated
+type Kind = copies | dented | unrelated | reworked
 
 fn drawn(kind: Kind, seed: u32) -> (List<Section>, Model) {
   match kind {
     :copies => (twisted_stack(seed), Model.of_copies(twisted_stack(seed)))
     :dented => dented(seed)
     :unrelated => (lumpy_stack(seed), Model.of_unrelated(lumpy_stack(seed)))
+    :reworked => (reworked_stack(seed), Model.of_unrelated(reworked_stack(seed)))
   }
 }
 

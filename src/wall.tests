@@ -1,4 +1,6 @@
-import ./shapes { banded_stack, blocky_stack, lumpy_stack, points, rectangle, stack, twisted_stack }
+import ./shapes {
+  banded_stack, blocky_stack, lumpy_stack, points, rectangle, seamed_stack, stack, twisted_stack,
+}
 
 fn wall_of(sections: [Section]) -> Wall {
   wall_between(sections[0], sections[1]) else panic("no wall")
@@ -65,7 +67,7 @@ test "where the panels themselves would cross, the wall is folded" {
 }
 
 test "a wall's facets never cross each other" (seed: u32) {
-  sections = each(lumpy_stack(seed), twisted_stack(seed))
+  sections = each(lumpy_stack(seed), twisted_stack(seed), seamed_stack(seed))
   expect has_simple_slices(wall_of(sections).mesh)
 }
 
