@@ -15,7 +15,8 @@ None.
 - **To touch a pool, the tube's mouth has to be in it.** A pool that the tube only passes through is
   stranded.
 - **The pairing doesn't depend on which way a design faces.** A copy of an outline that's turned by up
-  to 44.9° is joined to it corner to corner. Of a regular outline's fits, the least turn wins.
+  to 44.9° is joined to it corner to corner, unless the two coincide all round. Of a regular outline's
+  fits, the least turn wins.
 - **A coarsely rounded copy gets no warning,** though it may be paired as another shape.
 - **A symmetric bottle needn't get a symmetric wall.**
 - **A stream that meets a ridge head on all goes one way.**
@@ -49,6 +50,9 @@ None.
 15. A length to order is always one of the supplier's.
 16. But for the Order row, a design gets the same report with a `step` as without one.
 17. An upright bottle's pool is never said to be cut off from the tube.
+18. The wall is vertical along a stretch that neighboring outlines share, within README.md's limits.
+19. Two outlines of the same shape, one straight over the other, hold their area times their height,
+    however their sides are divided by corners.
 
 ## Other rules that a user would notice
 - An outline that only touches itself counts as crossing itself. Every bad outline is named at once.
@@ -59,6 +63,13 @@ None.
 - Corners of neighboring outlines are paired by where they lie, and not by their order in the file.
   Of two pairings that are about as good, the one that holds less is taken.
   Two outlines for which no sound wall is found are refused by their numbers.
+- Outlines are first paired with no regard to shared stretches, and that wall stays if it's vertical along
+  them all. Otherwise a stretch that ends partway along an edge gets a corner there, and what lies between
+  stretches is paired again. But a part that already joined two stretches without making them lean stays,
+  and a corner that's cut or rounded off in one outline is joined to the other's sharp corner.
+- A wall that's vertical along its shared stretches is taken even if it has to be folded.
+- A corner that's added for a stretch doesn't change how the next wall is paired. It may move that wall's
+  facets by up to 0.003 mm.
 - Only the pairing that's built counts for the warning on a folded wall. If one is given up for another
   that has no twisted panel, there's no warning. Nor does a refusal have any.
 - The bottle is tipped in steps of 1°, and of 1/64° where a pool divides or slides along a wall. That
