@@ -65,13 +65,7 @@ fn Move.design(self, design: Design) -> Design {
 
 test "a moved stack has the same capacity, or the same refusal" (seed: u32) {
   var rng = random.new(seed)
-  sections = each(
-    lumpy_stack(seed),
-    twisted_stack(seed),
-    blocky_stack(seed),
-    reworked_stack(seed),
-    seamed_stack(seed),
-  )
+  sections = each(lumpy_stack(seed), twisted_stack(seed), blocky_stack(seed))
   (here, there) = (stay.stack(sections), Move.drawn(edit rng).stack(sections))
   cavity = Cavity(here) catch refusal {
     expect Cavity(there) fails Refusal { problems: refusal.problems }
@@ -79,6 +73,13 @@ test "a moved stack has the same capacity, or the same refusal" (seed: u32) {
   }
 
   expect Cavity(there).capacity_nanoliters == cavity.capacity_nanoliters
+}
+
+test "a moved stack whose outlines share stretches has the same capacity" (seed: u32) {
+  var rng = random.new(seed)
+  sections = each(reworked_stack(seed), seamed_stack(seed))
+  (here, there) = (stay.stack(sections), Move.drawn(edit rng).stack(sections))
+  expect Cavity(there).capacity_nanoliters == Cavity(here).capacity_nanoliters
 }
 
 // One of the two has to be folded, so they hold different volumes.
