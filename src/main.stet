@@ -29,7 +29,7 @@ data Options {
 
 Options is cli.Cli { design as "DESIGN" }
 
-fn study(text: Str) -> Text {
+pub fn study(text: Str) -> Text {
   // What's proved of a design, its bottle and its tube holds for the ones that are reported.
   claim before report(given, built, chosen) {
     identical(given, read_design(text))
