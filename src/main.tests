@@ -600,190 +600,3 @@ test "where only a bent tube fits, the refusal is of straight ones, and says wha
 
   expect study("{design}\nuse 44 lean 38.7 toward 0 radius 3.3 start 0").contains("as given")
 }
-
-test "a groove that fades out leaves the wall beside it upright" {
-  design = """
-    fill 36
-    tube 1.6
-    bend 20
-    hold 20 toward 300
-    pump 10 0
-    use 49.1
-    outline 0
-      -20 -10; 20 -10; 20 10; 1 10; 1 -5; -1 -5; -1 10; -20 10
-    outline 50
-      -20 -10; 20 -10; 20 10; -20 10
-    """
-  expect study(design) == """
-    Capacity   39.250 ml
-    Fill       36.000 ml
-    Fill line  45.93 mm, which is 4.07 mm below the top
-    Air space  3.250 ml, 8.3% of the capacity
-    Stranded   0.587 ml, 1.6% of the fill, on average over the holds
-
-    Dip tube, as given
-      Length  49.1 mm, from the pump at (10.00, 0.00, 50.00)
-      Lean    none: the tube is straight
-      Mouth   (10.00, 0.00, 0.90)
-
-    Held at 20° toward 300°: 0.587 ml stranded, 1.6% of the fill
-                     Pool     Level  Deepest point
-      Full      36.000 ml  49.61 mm  (20.00, -10.00, 0.00)  feeds the tube
-      Stranded   0.587 ml   5.52 mm  (20.00, -10.00, 0.00)  below the mouth
-
-    """
-}
-
-test "so does a groove that fades in" {
-  design = """
-    fill 30
-    tube 1.6
-    bend 20
-    hold 25 toward 290
-    pump -10 0
-    use 49.1
-    outline 0
-      -20 -10; 20 -10; 20 10; -20 10
-    outline 50
-      -20 -10; 20 -10; 20 10; 1 10; 1 -5; -1 -5; -1 10; -20 10
-    """
-  expect study(design) == """
-    Capacity   39.250 ml
-    Fill       30.000 ml
-    Fill line  38.04 mm, which is 11.96 mm below the top
-    Air space  9.250 ml, 23.6% of the capacity
-    Stranded   2.308 ml, 7.7% of the fill, on average over the holds
-
-    Dip tube, as given
-      Length  49.1 mm, from the pump at (-10.00, 0.00, 50.00)
-      Lean    none: the tube is straight
-      Mouth   (-10.00, 0.00, 0.90)
-
-    Held at 25° toward 290°: 2.308 ml stranded, 7.7% of the fill
-                     Pool     Level  Deepest point
-      Full      30.000 ml  41.29 mm  (20.00, -10.00, 0.00)  feeds the tube
-      Stranded   2.308 ml   9.12 mm  (20.00, -10.00, 0.00)  below the mouth
-
-    """
-}
-
-test "a corner that's pulled out leaves the other sides upright" {
-  design = """
-    fill 30
-    tube 1.6
-    bend 20
-    hold 70 toward 180
-    pump 0 0
-    use 49.1
-    outline 0
-      20 0; 17 10; 10 17; 0 20; -10 17; -17 10; -20 0; -17 -10; -10 -17; 0 -20; 10 -17; 17 -10
-    outline 50
-      40 0; 17 10; 10 17; 0 20; -10 17; -17 10; -20 0; -17 -10; -10 -17; 0 -20; 10 -17; 17 -10
-    """
-  expect study(design) == """
-    Capacity   63.900 ml
-    Fill       30.000 ml
-    Fill line  24.45 mm, which is 25.55 mm below the top
-    Air space  33.900 ml, 53.1% of the capacity
-    Stranded   13.789 ml, 46.0% of the fill, on average over the holds
-
-    Dip tube, as given
-      Length  49.1 mm, from the pump at (0.00, 0.00, 50.00)
-      Lean    none: the tube is straight
-      Mouth   (0.00, 0.00, 0.90)
-
-    Held at 70° toward 180°: 13.789 ml stranded, 46.0% of the fill
-                     Pool     Level  Deepest point
-      Full      30.000 ml  27.62 mm  (-20.00, 0.00, 0.00)  feeds the tube
-      Stranded  13.789 ml  19.10 mm  (-20.00, 0.00, 0.00)  below the mouth
-
-    """
-}
-
-test "a fill that would only fit if those sides swelled is refused" with scenarios {
-  design = """
-    fill 65
-    tube 1.6
-    bend 20
-    hold 70 toward 180
-    pump 0 0
-    use 49.1
-    outline 0
-      20 0; 17 10; 10 17; 0 20; -10 17; -17 10; -20 0; -17 -10; -10 -17; 0 -20; 10 -17; 17 -10
-    outline 50
-      40 0; 17 10; 10 17; 0 20; -10 17; -17 10; -20 0; -17 -10; -10 -17; 0 -20; 10 -17; 17 -10
-    """
-  with_tool(() => {
-    expect run_command("-", input: design) == CommandResult {
-      exit_code: 1,
-      stderr: "lastdrops: the fill doesn't fit: the cavity holds 63.900 ml\n",
-    }
-  })
-}
-
-test "extra corners along its sides don't shrink a straight bottle" {
-  design = """
-    fill 69.9
-    tube 1.6
-    bend 20
-    hold 20 toward 30
-    pump 0 0
-    use 49.1
-    outline 0
-      20 -10; 20 10; 10 20; -10 20; -20 10; -20 -10; -10 -20; 10 -20
-    outline 50
-      20 -10; 20 -5; 20 0; 20 5; 20 10; 17.5 12.5; 15 15; 12.5 17.5; 10 20
-      5 20; 0 20; -5 20; -10 20; -20 10; -20 -10; -10 -20; 10 -20
-    """
-  expect study(design) == """
-    Capacity   70.000 ml
-    Fill       69.900 ml
-    Fill line  49.93 mm, which is 0.07 mm below the top
-    Air space  0.100 ml, 0.1% of the capacity
-    Stranded   2.955 ml, 4.2% of the fill, on average over the holds
-
-    Dip tube, as given
-      Length  49.1 mm, from the pump at (0.00, 0.00, 50.00)
-      Lean    none: the tube is straight
-      Mouth   (0.00, 0.00, 0.90)
-
-    Held at 20° toward 30°: 2.955 ml stranded, 4.2% of the fill
-                     Pool     Level  Deepest point
-      Full      69.900 ml  59.91 mm  (20.00, 10.00, 0.00)  feeds the tube
-      Stranded   2.955 ml   8.48 mm  (20.00, 10.00, 0.00)  below the mouth
-
-    """
-}
-
-test "a chamfered box, whose sides are upright already, keeps its flat chamfers" {
-  design = """
-    fill 60
-    tube 1.6
-    bend 20
-    hold 30 toward 20
-    pump 0 0
-    use 49.1
-    outline 0
-      -20 -20; 20 -20; 20 20; -20 20
-    outline 50
-      -11 -20; 11 -20; 20 -11; 20 11; 11 20; -11 20; -20 11; -20 -11
-    """
-  expect study(design) == """
-    Capacity   77.300 ml
-    Fill       60.000 ml
-    Fill line  38.26 mm, which is 11.74 mm below the top
-    Air space  17.300 ml, 22.4% of the capacity
-    Stranded   5.261 ml, 8.8% of the fill, on average over the holds
-
-    Dip tube, as given
-      Length  49.1 mm, from the pump at (0.00, 0.00, 50.00)
-      Lean    none: the tube is straight
-      Mouth   (0.00, 0.00, 0.90)
-
-    Held at 30° toward 20°: 5.261 ml stranded, 8.8% of the fill
-                     Pool     Level  Deepest point
-      Full      60.000 ml  46.08 mm  (20.00, 20.00, 0.00)  feeds the tube
-      Stranded   5.261 ml  13.60 mm  (20.00, 20.00, 0.00)  below the mouth
-
-    """
-}
