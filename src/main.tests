@@ -41,10 +41,36 @@ test "outlines that cross themselves are refused by number, and there's no repor
   })
 }
 
+test "a top outline that crosses itself is refused by its number and line" with scenarios {
+  design = """
+    fill 1
+    tube 1.6
+    bend 20
+    hold 0
+    outline 0
+      0 0; 20 0; 20 20; 0 20
+    outline 10
+      0 0; 20 0; 20 20; 0 20
+    outline 20
+      0 0; 20 20; 20 0; 0 20
+    """
+  edges = "the edge from (0, 0) to (20, 20) meets the edge from (20, 0) to (0, 20)"
+  expect run_on(design) == refused("outline 3 (line 9) crosses itself: {edges}")
+}
+
+test "a top outline whose center is outside it needs a pump line" with scenarios {
+  horseshoe = "0 0; 30 0; 30 30; 20 30; 20 10; 10 10; 10 30; 0 30"
+  design = "fill 1\ntube 1.6\nbend 20\nhold 0\noutline 0\n{horseshoe}\noutline 20\n{horseshoe}"
+  expect run_on(design)
+    == refused("the pump at (15, 13.571) isn't inside outline 2: place it with a line pump X Y")
+}
+
 test "a design that can't be read exits with 2" with scenarios {
   with_tool(() => {
-    expect run_command("gone.txt")
-      == CommandResult { exit_code: 2, stderr: "lastdrops: \"gone.txt\": no such file or folder\n" }
+    expect run_command("absent.txt") == CommandResult {
+      exit_code: 2,
+      stderr: "lastdrops: \"absent.txt\": no such file or folder\n",
+    }
 
     write_file("latin1.txt", concat(["name Carr", [0xe9]]))
     expect run_command("latin1.txt")
@@ -82,4 +108,49 @@ test "a design with French spacing gets its report" {
       Stranded   0.240 ml   0.60 mm  (-10.00, -10.00, 0.00)  below the mouth
 
     """
+}
+
+test "a file may have Windows line ends, decimal commas and a closed outline" with scenarios {
+  set_time_limit(120s)
+  design = """
+    # Un flacon
+    name Eau   d'été  # pour juin
+    fill 42,5
+    tube 1,6
+    bend 10000
+    step 2,5
+    hold 25 toward -60
+
+    outline -10
+      0 0; 0 30; 40 30
+      40 0; 0 0
+    outline 40
+      40 30; 0 30; 0 0; 40 0;
+
+    """
+  stdout = """
+    Eau d'été
+
+    Capacity   60.000 ml
+    Fill       42.500 ml
+    Fill line  25.42 mm, which is 14.58 mm below the top
+    Air space  17.500 ml, 29.2% of the capacity
+    Stranded   2.756 ml, 6.5% of the fill, on average over the holds
+
+    Dip tube
+      Length  49.1 mm, from the pump at (20.00, 15.00, 40.00)
+      Lean    none: the tube is straight
+      Mouth   (20.00, 15.00, -9.10)
+      Order   47.5 mm, which would strand 3.983 ml
+
+    Held at 25° toward -60°: 2.756 ml stranded, 6.5% of the fill
+                     Pool     Level  Deepest point
+      Full      42.500 ml  41.81 mm  (40.00, 0.00, -10.00)  feeds the tube
+      Stranded   2.756 ml  10.53 mm  (40.00, 0.00, -10.00)  below the mouth
+
+    """
+  with_tool(() => {
+    write_file("flacon.txt", design.replace("\n", "\r\n"))
+    expect run_command("flacon.txt") == CommandResult { exit_code: 0, stdout }
+  })
 }

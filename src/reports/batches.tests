@@ -219,3 +219,38 @@ test "where only a bent tube fits, the refusal is of straight ones, and says wha
 
   expect study("{design}\nuse 44 lean 38.7 toward 0 radius 3.3 start 0").contains("as given")
 }
+
+test "my bent tube is reported with no straight one, if none fits" {
+  design = """
+    fill 4.8
+    tube 2
+    bend 2
+    cut 1.5
+    use 12 lean 90 toward 30 radius 2 start 0
+    hold 40 toward 30
+    outline 0
+      -20 -20; 20 -20; 20 20; -20 20
+    outline 4
+      -20 -20; 20 -20; 20 20; -20 20
+    """
+  expect study(design) == """
+    Capacity   6.400 ml
+    Fill       4.800 ml
+    Fill line  3.00 mm, which is 1.00 mm below the top
+    Air space  1.600 ml, 25.0% of the capacity
+    Stranded   1.260 ml, 26.3% of the fill, on average over the holds
+    At worst   1.499 ml, 31.2% of the fill, with the tube 10.5 mm long and turned by 0.0°
+
+    Dip tube, as given
+      Length  12.0 mm, from the pump at (0.00, 0.00, 4.00)
+      Lean    90.0° toward 30.0°
+      Bend    radius 2.0 mm, starting 0.0 mm below the pump
+      Mouth   (9.40, 5.43, 2.00)
+
+    Held at 40° toward 30°: 1.260 ml stranded, 26.3% of the fill
+                    Pool     Level  Deepest point
+      Full      4.800 ml  24.72 mm  (20.00, 20.00, 0.00)  feeds the tube
+      Stranded  1.260 ml  12.11 mm  (20.00, 20.00, 0.00)  below the mouth
+
+    """
+}

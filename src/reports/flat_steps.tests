@@ -201,3 +201,42 @@ test "an upright pool under a flat step is below the mouth of a tube that's too 
 
     """
 }
+
+test "tipped past the horizontal, a shoulder keeps a pool from the tube" {
+  design = """
+    fill 2.8
+    tube 1.6
+    bend 20
+    use 5
+    hold 135 toward 20
+    outline 0
+      0 0; 20 0; 20 10; 0 10
+    outline 20
+      0 0; 20 0; 20 10; 0 10
+    outline 20.03
+      0 0; 10 0; 10 10; 0 10
+    outline 80
+      0 0; 10 0; 10 10; 0 10
+    """
+  expect study(design) == """
+    Capacity   10.001 ml
+    Fill       2.800 ml
+    Fill line  14.00 mm, which is 66.00 mm below the top
+    Air space  7.201 ml, 72.0% of the capacity
+    Stranded   0.821 ml, 29.3% of the fill, on average over the holds
+               The best straight tube, 0.1 mm long, would strand 0.447 ml.
+
+    Dip tube, as given
+      Length  5.0 mm, from the pump at (5.00, 5.00, 80.00)
+      Lean    none: the tube is straight
+      Mouth   (5.00, 5.00, 75.00)
+
+    Held at 135° toward 20°: 0.821 ml stranded, 29.3% of the fill
+                    Pool     Level  Deepest point
+      Full      2.480 ml  22.07 mm  (10.00, 10.00, 80.00)  feeds the tube
+      Full      0.320 ml  42.42 mm  (20.00, 10.00, 20.01)  cut off from the tube
+      Stranded  0.501 ml   8.07 mm  (10.00, 10.00, 80.00)  below the mouth
+      Stranded  0.320 ml  42.42 mm  (20.00, 10.00, 20.01)  cut off from the tube
+
+    """
+}

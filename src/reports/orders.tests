@@ -206,3 +206,37 @@ test "a step that isn't in whole tenths, or is given twice, is refused by its li
   )
   expect run_on(flask_with(["bend 10", "hold 0", lines])) == refused(problem)
 }
+
+test "there's no length to order if the supplier's shortest would touch the floor" {
+  design = """
+    fill 1.8
+    tube 1.6
+    bend 20
+    use 9.1
+    step 10
+    hold 15 toward 200
+    outline 0
+      0 0; 20 0; 20 12; 0 12
+    outline 10
+      0 0; 20 0; 20 12; 0 12
+    """
+  expect study(design) == """
+    Capacity   2.400 ml
+    Fill       1.800 ml
+    Fill line  7.50 mm, which is 2.50 mm below the top
+    Air space  0.600 ml, 25.0% of the capacity
+    Stranded   0.281 ml, 15.6% of the fill, on average over the holds
+
+    Dip tube, as given
+      Length  9.1 mm, from the pump at (10.00, 6.00, 10.00)
+      Lean    none: the tube is straight
+      Mouth   (10.00, 6.00, 0.90)
+      Order   none
+
+    Held at 15° toward 200°: 0.281 ml stranded, 15.6% of the fill
+                    Pool     Level  Deepest point
+      Full      1.800 ml  10.21 mm  (0.00, 0.00, 0.00)  feeds the tube
+      Stranded  0.281 ml   3.83 mm  (0.00, 0.00, 0.00)  below the mouth
+
+    """
+}

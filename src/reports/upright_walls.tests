@@ -137,3 +137,38 @@ test "a chamfered box, whose sides are upright already, keeps its flat chamfers"
 
     """
 }
+
+test "one groove may fade out under an outline, and another fade in over it" {
+  design = """
+    fill 40
+    tube 1.6
+    bend 20
+    pump 0 0
+    use 59.1
+    hold 20 toward 300
+    outline 0
+      -20 -10; 20 -10; 20 10; 11 10; 11 -2; 9 -2; 9 10; -20 10
+    outline 30
+      -20 -10; 20 -10; 20 10; -20 10
+    outline 60
+      -20 -10; 20 -10; 20 10; -9 10; -9 -2; -11 -2; -11 10; -20 10
+    """
+  expect study(design) == """
+    Capacity   47.280 ml
+    Fill       40.000 ml
+    Fill line  50.66 mm, which is 9.34 mm below the top
+    Air space  7.280 ml, 15.4% of the capacity
+    Stranded   1.283 ml, 3.2% of the fill, on average over the holds
+
+    Dip tube, as given
+      Length  59.1 mm, from the pump at (0.00, 0.00, 60.00)
+      Lean    none: the tube is straight
+      Mouth   (0.00, 0.00, 0.90)
+
+    Held at 20° toward 300°: 1.283 ml stranded, 3.2% of the fill
+                     Pool     Level  Deepest point
+      Full      40.000 ml  53.92 mm  (20.00, -10.00, 0.00)  feeds the tube
+      Stranded   1.283 ml   7.23 mm  (20.00, -10.00, 0.00)  below the mouth
+
+    """
+}
