@@ -1,7 +1,8 @@
 import random
 import ./design { Refusal }
 import ./plane { Point }
-import ./shapes { box, design_of, points, rectangle, stack, two_wells }
+import ./setups { design_of }
+import ./shapes { box, points, rectangle, stack, two_wells }
 
 test "a bottle may be filled to the brim, and no further" {
   expect Bottle(design_of(box(), 40, [Hold { tilt: 33.0 }])).poses.size == 1

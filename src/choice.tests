@@ -1,18 +1,8 @@
 import random
-import ./design { Design, Hold, Section, Tubing }
+import ./design { Hold, Tubing }
 import ./search { Effort }
-import ./shapes { box, design_of, finned_box, lumpy_stack, points, rectangle, stack, twisted_stack }
-import ./tube { Bend }
-
-fn batch_in(sections: [Section], cut: Int = 0, swing: Int = 0) -> Bottle {
-  var design = design_of(sections)
-  design.tubing = Tubing { ..design.tubing, cut, swing }
-  Bottle(design)
-}
-
-fn bent(length: Int, radius: Int, lean: Int, toward: Int = 0) -> Tube {
-  Tube { length, bend: Bend { start: 0, radius, lean, toward } }
-}
+import ./setups { batch_in, bent, design_of }
+import ./shapes { box, finned_box, lumpy_stack, points, rectangle, stack, twisted_stack }
 
 fn problem(bottle: Bottle, own: Tube) -> Text {
   _ = choose(bottle, own) catch e { return e.problems.join("\n") }

@@ -2,9 +2,9 @@ import random
 import ./cavity { Cavity }
 import ./design { Design }
 import ./plane { Point }
+import ./setups { bent, design_of }
 import ./shapes {
-  banded_stack, box, design_of, finned_box, lumpy_stack, rectangle, stack, stepped_stack,
-  twisted_stack,
+  banded_stack, box, finned_box, lumpy_stack, rectangle, stack, stepped_stack, twisted_stack,
 }
 
 fn fitted(design: Design, wanted: Tube) -> Tube? {
@@ -25,8 +25,7 @@ test "a tube that's cut to fit passes the check, and a longer one wouldn't" (see
   var rng = random.new(seed)
   sections = each(lumpy_stack(seed), twisted_stack(seed))
   glass = Glass(Cavity(sections))
-  var design = design_of(sections)
-  design.tubing.cut = each(0, rng.between(1, 50))
+  design = design_of(sections, cut: each(0, rng.between(1, 50)))
   mount = Mount(design)
   bend = Bend {
     start: rng.below(300),
@@ -48,13 +47,9 @@ test "a tube that's cut to fit passes the check, and a longer one wouldn't" (see
 
 // The fin's tip is 24.08 from the axis. The bend ends 5.86 out after 15.71, and runs on at 45°.
 test "a swinging tube is cut short of a fin that it would pass through" {
-  var design = design_of(finned_box())
-  wanted = Tube { length: 500, bend: Bend { start: 0, radius: 200, lean: 450, toward: 0 } }
-  design.tubing.swing = 20
-  expect fitted(design, wanted) == wanted
-
-  design.tubing.swing = each(50, 100, 1800)
-  expect fitted(design, wanted)?.length == 400
+  wanted = bent(500, radius: 200, lean: 450)
+  expect fitted(design_of(finned_box(), swing: 20), wanted) == wanted
+  expect fitted(design_of(finned_box(), swing: each(50, 100, 1800)), wanted)?.length == 400
 }
 
 test "a swinging tube that's cut to fit passes the check, with under 0.05 mm to spare" (seed: u32) {

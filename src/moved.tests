@@ -6,9 +6,10 @@ import ./design { Design, Hold, Refusal, Section }
 import ./glass { Glass }
 import ./outline { Outline }
 import ./plane { Point }
+import ./setups { design_of }
 import ./shapes {
-  blocky_stack, design_of, lumpy_stack, points, rectangle, reworked_stack, seamed_stack, stack,
-  star, stepped_stack, twisted_stack, two_wells,
+  blocky_stack, lumpy_stack, points, rectangle, reworked_stack, seamed_stack, stack, star,
+  stepped_stack, twisted_stack, two_wells,
 }
 import ./terrain { Terrain, up_at }
 import ./tube { Tube }

@@ -1,14 +1,9 @@
 import random
-import ./design { Section, Tubing }
+import ./design { Tubing }
 import ./plane { Point }
-import ./shapes { box, design_of, finned_box, lumpy_stack, rectangle, stack, twisted_stack }
+import ./setups { batch_in, bent, design_of }
+import ./shapes { box, finned_box, lumpy_stack, rectangle, stack, twisted_stack }
 import ./tube { Bend }
-
-fn batch_in(sections: [Section], cut: Int = 0, swing: Int = 0) -> Bottle {
-  var design = design_of(sections)
-  design.tubing = Tubing { ..design.tubing, cut, swing }
-  Bottle(design)
-}
 
 fn straight_order(bottle: Bottle, length: Int, step: LengthStep) -> Int? {
   tube_to_order(bottle, Tube { length }, step)?.length
@@ -41,14 +36,14 @@ test "there's nothing to order if one length is too short, and the next too long
 
 // The bend runs from 30 to 45.7 mm along the tube, and the wall stops it at 54.7.
 test "a shorter tube keeps its bend, though it ends within it" {
-  tube = Tube { length: 458, bend: Bend { start: 300, radius: 100, lean: 900, toward: 0 } }
+  tube = bent(458, start: 300, radius: 100, lean: 900)
   expect tube_to_order(batch_in(box()), tube, 86) == Tube { ..tube, length: 430 }
   expect tube_to_order(batch_in(box()), tube, 80) == Tube { ..tube, length: 480 }
 }
 
 // The fin's tip is 24.1 from the axis, at 4.76°. The mouth is 22.3 out at 39 mm, and 23.7 at 41.
 test "a longer tube isn't ordered if it would swing through a fin" {
-  tube = Tube { length: 390, bend: Bend { start: 0, radius: 200, lean: 450, toward: 0 } }
+  tube = bent(390, radius: 200, lean: 450)
   expect tube_to_order(batch_in(finned_box()), tube, 82)?.length == 410
   expect tube_to_order(batch_in(finned_box(), swing: 100), tube, 82)?.length == 328
 }

@@ -1,9 +1,9 @@
 import random
-import ./design { Tubing }
 import ./plane { Point }
+import ./setups { bent, design_of }
 import ./shapes {
-  banded_stack, box, design_of, lumpy_stack, points, rectangle, reworked_stack, stack,
-  stepped_stack, turned, two_wells,
+  banded_stack, box, lumpy_stack, points, rectangle, reworked_stack, stack, stepped_stack, turned,
+  two_wells,
 }
 import ./tube { Bend }
 
@@ -36,8 +36,8 @@ test "an upright box, with a straight tube" {
 }
 
 test "a bent tube is described, and compared with the straight one" {
-  bent = Tube { length: 237, bend: Bend { start: 50, radius: 100, lean: 900, toward: 1800 } }
-  text = report_on(design_of(box(), 30), bent, Tube { length: 489 })
+  tube = bent(237, start: 50, radius: 100, lean: 900, toward: 1800)
+  text = report_on(design_of(box(), 30), tube, Tube { length: 489 })
   expect text.contains("The best straight tube, 48.9 mm long, would strand 0.880 ml.")
   expect text.contains("""
     Dip tube
@@ -132,10 +132,9 @@ test "each folded wall is named at the end of the summary, from the bottom up, a
 
 // The box lies on a side of 2,000 mm². The mouth is 12.99 from the axis, so 0.5° lifts it by 0.113.
 test "with a cut or a swing, the worst follows what's stranded, and the straight tube's is given" {
-  var design = design_of(box(), 30, [Hold { tilt: 90.0, toward: 90.0 }])
-  design.tubing.swing = 5
-  bent = Tube { length: 237, bend: Bend { start: 50, radius: 100, lean: 900, toward: 0 } }
-  expect report_on(design, bent, Tube { length: 489 }).contains("""
+  design = design_of(box(), 30, [Hold { tilt: 90.0, toward: 90.0 }], swing: 5)
+  tube = bent(237, start: 50, radius: 100, lean: 900)
+  expect report_on(design, tube, Tube { length: 489 }).contains("""
     Stranded   20.000 ml, 66.7% of the fill, on average over the holds
     At worst   20.227 ml, 67.4% of the fill, with the tube 23.7 mm long and turned by -0.5°
                The best straight tube, 48.9 mm long, would strand 20.000 ml at worst.
@@ -166,8 +165,7 @@ test "but for the Order row after Mouth, a step leaves the report as it is" (
 
 test "with only a cut or only a swing, the length to order is given at its worst" {
   (cut, swing, amount) = each((5, 0, "4.400"), (0, 5, "4.000"))
-  var design = Design { ..design_of(box(), 30), length_step: 25 }
-  design.tubing = Tubing { ..design.tubing, cut, swing }
+  design = Design { ..design_of(box(), 30, cut: cut, swing: swing), length_step: 25 }
   expect report_on(design, Tube { length: 440 }, Tube { length: 440 })
     .contains("  Order   45.0 mm, which would strand {amount} ml at worst\n")
 }

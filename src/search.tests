@@ -1,7 +1,6 @@
 import ./design { Design, Hold, Refusal, Tubing }
-import ./shapes {
-  box, design_of, finned_box, lumpy_stack, rectangle, stack, stepped_stack, twisted_stack,
-}
+import ./setups { batch_in, bent, design_of }
+import ./shapes { box, finned_box, lumpy_stack, rectangle, stack, stepped_stack, twisted_stack }
 import ./space { Segment, Triangle, Vector, segment_to_triangle }
 
 const brief = Effort { sectors: 4, samples: 100, generations: 40 }
@@ -114,19 +113,14 @@ test "a long search in which all tubes tie still ends with a tube" {
 }
 
 test "a tube is proposed short enough for the longest of its batch" {
-  var design = design_of(box(), 30)
-  design.tubing.cut = 5
-  expect propose(Bottle(design), brief).straight == Tube { length: 484 }
+  expect propose(batch_in(box(), 30, cut: 5), brief).straight == Tube { length: 484 }
 }
 
 // Tubes of up to 2.9 mm fit, and the shortest batch runs from 0.1 mm to twice the cut more.
 test "no tube is proposed if no straight tube's batch fits" {
-  var design = design_of(stack([(0, rectangle(40, 40)), (4, rectangle(40, 40))]))
-  design.tubing.cut = 14
-  expect propose(Bottle(design), brief).straight == Tube { length: 15 }
-
-  design.tubing.cut = 15
-  expect propose(Bottle(design), brief) fails Refusal {
+  shallow = stack([(0, rectangle(40, 40)), (4, rectangle(40, 40))])
+  expect propose(batch_in(shallow, cut: 14), brief).straight == Tube { length: 15 }
+  expect propose(batch_in(shallow, cut: 15), brief) fails Refusal {
     problems: [
       "no straight tube fits: the glass is too close to the pump for this diameter and cut. You can try a bent one with `use`",
     ],
@@ -134,22 +128,18 @@ test "no tube is proposed if no straight tube's batch fits" {
 }
 
 test "upside down, the best batch is the one whose shortest tube is 0.1 mm long" {
-  var design = design_of(box(), 30, [Hold { tilt: 180.0 }])
-  design.tubing = Tubing { ..design.tubing, cut: 10, swing: each(0, 1800) }
-  expect propose(Bottle(design), brief).tube == Tube { length: 11 }
+  bottle = batch_in(box(), 30, [Hold { tilt: 180.0 }], cut: 10, swing: each(0, 1800))
+  expect propose(bottle, brief).tube == Tube { length: 11 }
 }
 
 // At a swing of 10°, a mouth that's 19 from the axis comes 0.29 back from the wall. It's then 1.62
 // over the edge, and leaves a wedge whose section is 2.6.
 test "a tube is bent for a small swing, and straight if the pump may face any way" {
-  var design = design_of(box(), 30, [Hold { tilt: 45.0 }])
-  design.tubing.swing = 100
-  bottle = Bottle(design)
+  holds = [Hold { tilt: 45.0 }]
+  bottle = batch_in(box(), 30, holds, swing: 100)
   tube = propose(bottle, Effort { ..brief, generations: 120 }).tube
   expect 52_000.0 <= worst(bottle, tube) <= 58_000.0
-
-  design.tubing.swing = 1800
-  expect propose(Bottle(design), brief).tube == Tube { length: 489 }
+  expect propose(batch_in(box(), 30, holds, swing: 1800), brief).tube == Tube { length: 489 }
 }
 
 test "no straight tube's batch has a lower worst than the one proposed" (seed: u32) {

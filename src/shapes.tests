@@ -2,7 +2,7 @@
 import random
 import vectors { vec3 }
 import ./cavity { Cavity }
-import ./design { Design, Hold, Section, Tubing }
+import ./design { Section }
 import ./outline { Outline, edge }
 import ./plane { Edge, Point }
 import ./space { Vector }
@@ -201,22 +201,6 @@ pub fn seamed_stack(seed: u32) -> List<Section> {
 // A point whose coordinates are all within `range` of zero.
 pub fn somewhere(edit rng: random.Rng, range: F64) -> Vector {
   (vec3(rng.float(), rng.float(), rng.float()) - 0.5) * (2.0 * range)
-}
-
-// A design whose tube is 2 across and hangs on the axis, and may bend to a radius of 10.
-pub fn design_of(
-  sections: [Section],
-  milliliters: Int = 1,
-  holds: [Hold] = [Hold { tilt: 0.0 }],
-) -> Design {
-  Design {
-    name: none,
-    fill_nanoliters: milliliters * 1_000_000,
-    tubing: Tubing { diameter: 2000, min_bend_radius: 10_000 },
-    pump: Point { x: 0, y: 0 },
-    holds,
-    stack: sections,
-  }
 }
 
 // A box that's 40 by 20, and 50 high.

@@ -3,7 +3,8 @@ import random
 import ./bottle { Bottle }
 import ./design { Design, Hold, Refusal }
 import ./plane { Point }
-import ./shapes { design_of, points, stack }
+import ./setups { design_of }
+import ./shapes { points, stack }
 import ./tube { Tube }
 
 // A box that's 10 mm square, by its place on a grid and its layer. The tiers are layers 0, 2 and 4,

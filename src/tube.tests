@@ -1,16 +1,11 @@
 import random
 import ./design { Refusal, Section }
 import ./plane { Point }
-import ./shapes {
-  box, design_of, finned_box, horseshoe, lumpy_stack, rectangle, stack, twisted_stack,
-}
+import ./setups { bent, design_of }
+import ./shapes { box, finned_box, horseshoe, lumpy_stack, rectangle, stack, twisted_stack }
 
 fn fits(sections: [Section], tube: Tube) -> Bool {
   Mount(design_of(sections)).accepts(tube, Cavity(sections))
-}
-
-fn bent(length: Tenths, start: Tenths, radius: Tenths, lean: Lean, toward: Direction = 0) -> Tube {
-  Tube { length, bend: Bend { start, radius, lean, toward } }
 }
 
 test "the mouth is where the drop, the bend and the tail put it" {
@@ -28,19 +23,19 @@ test "a tube stops short of the floor by its own radius" {
 }
 
 test "a leaning tube has to clear the wall" {
-  expect fits(box(), bent(400, start: 0, radius: 100, lean: 300))
-  expect not fits(box(), bent(400, start: 0, radius: 100, lean: 300, toward: 900))
+  expect fits(box(), bent(400, radius: 100, lean: 300))
+  expect not fits(box(), bent(400, radius: 100, lean: 300, toward: 900))
 }
 
 test "a tube can't cut through a waist, though both of its ends are inside" {
   hourglass = stack([(0, rectangle(40, 40)), (25, rectangle(6, 6)), (50, rectangle(40, 40))])
-  expect not fits(hourglass, bent(470, start: 0, radius: 100, lean: 150))
+  expect not fits(hourglass, bent(470, radius: 100, lean: 150))
   expect fits(hourglass, bent(470, start: 250, radius: 100, lean: 150))
 }
 
 test "a bend can't be tighter than allowed, or run past the end of the tube" {
-  expect fits(box(), bent(300, start: 0, radius: 100, lean: 100))
-  expect not fits(box(), bent(300, start: 0, radius: 99, lean: 100))
+  expect fits(box(), bent(300, radius: 100, lean: 100))
+  expect not fits(box(), bent(300, radius: 99, lean: 100))
   expect not fits(box(), bent(300, start: 290, radius: 100, lean: 100))
 }
 
@@ -65,36 +60,24 @@ test "the pump is at the center of the top outline, which has to be inside it" {
   }
 }
 
-fn mount_in_box(cut: Int) -> Mount {
-  var design = design_of(box())
-  design.tubing.cut = cut
-  Mount(design)
-}
-
 test "a batch fits if its shortest tube is 0.1 mm long, and its longest clears the floor" {
-  (mount, cavity) = (mount_in_box(cut: 5), Cavity(box()))
+  (mount, cavity) = (Mount(design_of(box(), cut: 5)), Cavity(box()))
   expect mount.accepts(Tube { length: each(6, 484) }, cavity)
   expect not mount.accepts(Tube { length: each(0, 5, 485) }, cavity)
 }
 
 // The bend ends 10 from the axis and 9 short of the wall's clearance, after 15.708 of tube.
 test "a long tube runs straight on, and a short one may end within its bend" {
-  (mount, cavity) = (mount_in_box(cut: 50), Cavity(box()))
-  expect mount.accepts(bent(each(158, 197), start: 0, radius: 100, lean: 900), cavity)
-  expect not mount.accepts(bent(each(157, 198), start: 0, radius: 100, lean: 900), cavity)
-}
-
-fn swinging(sections: [Section], swing: Int) -> Mount {
-  var design = design_of(sections)
-  design.tubing.swing = swing
-  Mount(design)
+  (mount, cavity) = (Mount(design_of(box(), cut: 50)), Cavity(box()))
+  expect mount.accepts(bent(each(158, 197), radius: 100, lean: 900), cavity)
+  expect not mount.accepts(bent(each(157, 198), radius: 100, lean: 900), cavity)
 }
 
 test "a tube can't swing through a fin, though it's clear on both sides" {
-  (tube, cavity) = (bent(500, start: 0, radius: 200, lean: 450), Cavity(finned_box()))
+  (tube, cavity) = (bent(500, radius: 200, lean: 450), Cavity(finned_box()))
   expect fits(finned_box(), tube.turned(each(-100, 0, 100)))
-  expect swinging(finned_box(), 20).accepts(tube, cavity)
-  expect not swinging(finned_box(), each(30, 100, 1800)).accepts(tube, cavity)
+  expect Mount(design_of(finned_box(), swing: 20)).accepts(tube, cavity)
+  expect not Mount(design_of(finned_box(), swing: each(30, 100, 1800))).accepts(tube, cavity)
 }
 
 test "a swing asks nothing more of a straight tube" {

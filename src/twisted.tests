@@ -11,9 +11,8 @@ import ./plane { Point }
 import ./plumb { is_plumb, plumb }
 import ./ring { Rung }
 import ./search { Effort, propose }
-import ./shapes {
-  design_of, lumpy_stack, notched_block, reworked_stack, stack, star, turned, twisted_stack,
-}
+import ./setups { design_of }
+import ./shapes { lumpy_stack, notched_block, reworked_stack, stack, star, turned, twisted_stack }
 import ./space { Segment, Vector, segment_to_triangle }
 import ./tracing { Flat }
 import ./tube { Tube }

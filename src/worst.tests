@@ -1,15 +1,10 @@
 import random
 import ./design { Hold }
-import ./shapes { box, design_of, lumpy_stack }
+import ./setups { batch_in, bent, design_of }
+import ./shapes { box, lumpy_stack }
 import ./tube { Bend }
 
-fn batch_in_box(cut: Int, swing: Int, hold: Hold) -> Bottle {
-  var design = design_of(box(), 30, [hold])
-  design.tubing = Tubing { ..design.tubing, cut, swing }
-  Bottle(design)
-}
-
-const leaning = Tube { length: 400, bend: Bend { start: 0, radius: 100, lean: 100, toward: 0 } }
+const leaning = bent(400, radius: 100, lean: 100)
 
 test "the turns are the swing's ends, and the multiples of 10° between them" {
   (swing, turns) = each(
@@ -24,26 +19,26 @@ test "the turns are the swing's ends, and the multiples of 10° between them" {
 
 // The floor and the lid are 800 mm², and the worst mouth is 5.5 from them.
 test "upright the shortest tube is the worst, and upside down the longest is" {
-  upright = batch_in_box(cut: 5, swing: 1800, Hold { tilt: 0.0 })
+  upright = batch_in(box(), 30, cut: 5, swing: 1800)
   expect worst(upright, Tube { length: 450 }) == 4.4e6
   expect worst_sample(upright, Tube { length: 450 }) == Sample { length: 445, turn: 0 }
 
-  inverted = batch_in_box(cut: 5, swing: 1800, Hold { tilt: 180.0 })
+  inverted = batch_in(box(), 30, [Hold { tilt: 180.0 }], cut: 5, swing: 1800)
   expect worst(inverted, Tube { length: 50 }) == 4.4e6
   expect worst_sample(inverted, Tube { length: 50 }) == Sample { length: 55, turn: 0 }
 }
 
 test "of turns that tie, the least is named, and then the positive one" {
   swing = each(250, 1800)
-  expect worst_sample(batch_in_box(5, swing, Hold { tilt: 0.0 }), leaning)
+  expect worst_sample(batch_in(box(), 30, cut: 5, swing: swing), leaning)
     == Sample { length: 395, turn: 0 }
-  expect worst_sample(batch_in_box(5, swing, Hold { tilt: 30.0 }), leaning)
+  expect worst_sample(batch_in(box(), 30, [Hold { tilt: 30.0 }], cut: 5, swing: swing), leaning)
     == Sample { length: 395, turn: swing }
 }
 
 // On its side, the box strands 1 ml for each mm. A tenth of a degree moves the mouth by 0.01 µm.
 test "a turn that strands more by too little to print isn't named" {
-  bottle = batch_in_box(cut: 0, swing: 1, Hold { tilt: 90.0 })
+  bottle = batch_in(box(), 30, [Hold { tilt: 90.0 }], swing: 1)
   expect worst(bottle, leaning) > bottle.mean_stranded(leaning)
   expect worst_sample(bottle, leaning) == Sample { length: 400, turn: 0 }
 }
