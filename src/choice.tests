@@ -1,7 +1,7 @@
 import random
-import ./design { Hold, Tubing }
+import ./design { Tubing }
 import ./search { Effort }
-import ./setups { batch_in, bent, design_of }
+import ./setups { batch_in, bent, design_of, drawn_hold, small_fill_in }
 import ./shapes { box, finned_box, lumpy_stack, points, rectangle, stack, twisted_stack }
 
 fn problem(bottle: Bottle, own: Tube) -> Text {
@@ -68,11 +68,9 @@ test "a bent tube may fit where no straight one does" {
 
 test "a proposed tube that's given back is accepted, beside the same straight one" (seed: u32) {
   var rng = random.stream(seed, 1)
-  hold = Hold { tilt: F64(rng.below(140)), toward: F64(rng.below(360)) }
-  var design = design_of(each(lumpy_stack(seed), twisted_stack(seed)), holds: [hold])
-  design.fill_nanoliters = 500_000
-  design.tubing = Tubing { ..design.tubing, cut: rng.below(20), swing: rng.below(400) }
-  bottle = Bottle(design)
+  hold = drawn_hold(edit rng, most_tilt: 139)
+  sections = each(lumpy_stack(seed), twisted_stack(seed))
+  bottle = Bottle(small_fill_in(sections, [hold], cut: rng.below(20), swing: rng.below(400)))
   proposal = propose(bottle, Effort { sectors: 2, samples: 20, generations: 2 })
   expect choose(bottle, proposal.tube)
     == Choice { tube: proposal.tube, straight: proposal.straight }

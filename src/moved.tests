@@ -140,6 +140,11 @@ fn expect_same_figures(design: Design, move: Move) {
   }
 }
 
+// Unlike a hold in whole degrees, it hardly ever meets a ridge head on.
+fn fractional_hold(edit rng: random.Rng) -> Hold {
+  Hold { tilt: 180.0 * rng.float(), toward: 360.0 * rng.float() }
+}
+
 test "a moved design has the same fill line and pools, and strands the same" (seed: u32) {
   var rng = random.stream(seed, 1)
   sections = each(
@@ -149,7 +154,7 @@ test "a moved design has the same fill line and pools, and strands the same" (se
     stepped_stack(seed),
     reworked_stack(seed),
   )
-  hold = Hold { tilt: 180.0 * rng.float(), toward: 360.0 * rng.float() }
+  hold = fractional_hold(edit rng)
 
   // From a film on the floor to nearly full.
   fill = 0.99 * F64(Cavity(sections).capacity_nanoliters) * (1e-4).pow(rng.float())
@@ -217,7 +222,7 @@ test "each lip spills into the same hollow, however the glass is cut into triang
   plain = Glass(Cavity(stack([levels[0], levels[2]])))
   recut = Glass(Cavity(move.stack(stack(levels))))
   for _ in 0..20 {
-    hold = Hold { tilt: 180.0 * rng.float(), toward: 360.0 * rng.float() }
+    hold = fractional_hold(edit rng)
     expect landings(recut, move.hold(hold)) == landings(plain, hold)
   }
 }

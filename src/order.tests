@@ -1,7 +1,7 @@
 import random
 import ./design { Tubing }
 import ./plane { Point }
-import ./setups { batch_in, bent, design_of }
+import ./setups { batch_in, bent, small_fill_in }
 import ./shapes { box, finned_box, lumpy_stack, rectangle, stack, twisted_stack }
 import ./tube { Bend }
 
@@ -51,9 +51,8 @@ test "a longer tube isn't ordered if it would swing through a fin" {
 // The model checks the whole batch at each of the supplier's lengths, shorter ones included.
 test "the length is that of a model which tries all of the supplier's" (seed: u32) {
   var rng = random.stream(seed, 1)
-  var design = design_of(each(lumpy_stack(seed), twisted_stack(seed)))
+  var design = small_fill_in(each(lumpy_stack(seed), twisted_stack(seed)))
   (cut, step) = (rng.below(2) * rng.below(51), rng.between(10, 100))
-  design.fill_nanoliters = 500_000
   design.pump = Point { x: rng.between(-2000, 2000), y: rng.between(-2000, 2000) }
   design.tubing = Tubing { diameter: 1000, min_bend_radius: 1000, cut, swing: rng.below(2) * 50 }
   bottle = Bottle(design)

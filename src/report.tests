@@ -1,6 +1,6 @@
 import random
 import ./plane { Point }
-import ./setups { bent, design_of }
+import ./setups { bent, design_of, drawn_hold, small_fill, small_fill_in }
 import ./shapes {
   banded_stack, box, lumpy_stack, points, rectangle, reworked_stack, stack, stepped_stack, turned,
   two_wells,
@@ -72,8 +72,8 @@ test "as printed, the pools add up to the fill, and what's left to the amount st
   seed: u32,
 ) {
   var rng = random.stream(seed, 1)
-  hold = Hold { tilt: F64(rng.below(181)), toward: F64(rng.below(360)) }
-  design = Design { ..design_of(lumpy_stack(seed), holds: [hold]), fill_nanoliters: 500_000 }
+  hold = drawn_hold(edit rng)
+  design = small_fill_in(lumpy_stack(seed), [hold])
   tube = Tube { length: rng.between(1, 180) }
   text = report_on(design, tube, tube)
   lines = text.lines()
@@ -84,7 +84,7 @@ test "as printed, the pools add up to the fill, and what's left to the amount st
   untouched = full.filter(line => line.ends_with("cut off from the tube")).sum(amount_on)
 
   // Each figure is rounded to a microliter.
-  expect (full.sum(amount_on) - 0.5).abs() <= 0.00051 * F64(full.size)
+  expect (full.sum(amount_on) - F64(small_fill) / 1e6).abs() <= 0.00051 * F64(full.size)
   expect totals.size == 2 and totals[0] == totals[1]
   expect (left.sum(amount_on) - totals[0]).abs() <= 0.00051 * F64(left.size + 1)
   expect untouched <= totals[0] + 0.00051 * F64(full.size + 1)
@@ -147,10 +147,9 @@ test "but for the Order row after Mouth, a step leaves the report as it is" (
   step: LengthStep,
 ) {
   var rng = random.stream(seed, 1)
-  hold = Hold { tilt: F64(rng.below(181)), toward: F64(rng.below(360)) }
-  var design = Design { ..design_of(lumpy_stack(seed), holds: [hold]), fill_nanoliters: 500_000 }
-  design.tubing.cut = rng.below(2) * rng.below(51)
-  design.tubing.swing = rng.below(2) * rng.below(300)
+  hold = drawn_hold(edit rng)
+  (cut, swing) = (rng.below(2) * rng.below(51), rng.below(2) * rng.below(300))
+  design = small_fill_in(lumpy_stack(seed), [hold], cut, swing)
 
   // It stays within 2 of the axis.
   bend = Bend { start: 0, radius: 200, lean: rng.between(1, 70), toward: rng.below(3600) }

@@ -1,5 +1,5 @@
-import ./design { Design, Hold, Refusal, Tubing }
-import ./setups { batch_in, bent, design_of }
+import ./design { Hold, Refusal, Tubing }
+import ./setups { batch_in, bent, design_of, drawn_hold, small_fill_in }
 import ./shapes { box, finned_box, lumpy_stack, rectangle, stack, stepped_stack, twisted_stack }
 import ./space { Segment, Triangle, Vector, segment_to_triangle }
 
@@ -57,8 +57,8 @@ test "no tube is proposed if none fits" {
 
 test "no straight tube that fits strands less than the one proposed" (seed: u32) {
   var rng = random.new(seed)
-  holds = List.filled_by(2, _ => Hold { tilt: F64(rng.below(120)), toward: F64(rng.below(360)) })
-  bottle = Bottle(Design { ..design_of(lumpy_stack(seed), holds: holds), fill_nanoliters: 500_000 })
+  holds = List.filled_by(2, _ => drawn_hold(edit rng, most_tilt: 119))
+  bottle = Bottle(small_fill_in(lumpy_stack(seed), holds))
   proposal = propose(bottle, Effort { sectors: 2, samples: 10, generations: 1 })
   fitting = List
     .filled_by(600, at => Tube { length: at + 1 })
@@ -87,10 +87,9 @@ fn solid_angle(face: Triangle, eye: Vector) -> F64 {
 // This follows the bend itself, and uses neither the chords nor the clearance.
 test "every point of the proposed tube is inside, and its radius from the glass" (seed: u32) {
   var rng = random.stream(seed, 1)
-  hold = Hold { tilt: F64(rng.between(20, 140)), toward: F64(rng.below(360)) }
-  var design =
-    design_of(each(lumpy_stack(seed), twisted_stack(seed), stepped_stack(seed)), holds: [hold])
-  design.fill_nanoliters = 500_000
+  hold = drawn_hold(edit rng, least_tilt: 20, most_tilt: 140)
+  sections = each(lumpy_stack(seed), twisted_stack(seed), stepped_stack(seed))
+  var design = small_fill_in(sections, [hold])
   design.tubing = Tubing { diameter: rng.between(1, 3000), min_bend_radius: rng.between(1, 20_000) }
   bottle = Bottle(design)
   tube = propose(bottle, Effort { sectors: 2, samples: 20, generations: 2 }).tube
@@ -144,11 +143,9 @@ test "a tube is bent for a small swing, and straight if the pump may face any wa
 
 test "no straight tube's batch has a lower worst than the one proposed" (seed: u32) {
   var rng = random.stream(seed, 1)
-  holds = List.filled_by(2, _ => Hold { tilt: F64(rng.below(181)), toward: F64(rng.below(360)) })
-  var design = Design { ..design_of(lumpy_stack(seed), holds: holds), fill_nanoliters: 500_000 }
-  cut = rng.below(51)
-  design.tubing = Tubing { ..design.tubing, cut, swing: rng.below(600) }
-  bottle = Bottle(design)
+  holds = List.filled_by(2, _ => drawn_hold(edit rng))
+  (cut, swing) = (rng.below(51), rng.below(600))
+  bottle = Bottle(small_fill_in(lumpy_stack(seed), holds, cut, swing))
   proposal = propose(bottle, Effort { sectors: 2, samples: 10, generations: 1 })
   amounts = List
     .filled_by(600, at => Tube { length: at + 1 })
@@ -165,9 +162,9 @@ test "no straight tube's batch has a lower worst than the one proposed" (seed: u
 // This turns the bend itself, by any angle, and uses neither the chords nor the clearance.
 test "every tube of the proposed batch is inside, and its radius from the glass" (seed: u32) {
   var rng = random.stream(seed, 1)
-  hold = Hold { tilt: F64(rng.between(20, 140)), toward: F64(rng.below(360)) }
+  hold = drawn_hold(edit rng, least_tilt: 20, most_tilt: 140)
   sections = each(lumpy_stack(seed), twisted_stack(seed), stepped_stack(seed), finned_box())
-  var design = Design { ..design_of(sections, holds: [hold]), fill_nanoliters: 500_000 }
+  var design = small_fill_in(sections, [hold])
   (diameter, cut, swing) = (rng.between(1, 3000), rng.below(20), rng.between(1, 600))
   design.tubing = Tubing { diameter, min_bend_radius: rng.between(1, 20_000), cut, swing }
   bottle = Bottle(design)

@@ -1,4 +1,5 @@
 // Designs, bottles and tubes that several tests use. Their stacks come from shapes.tests.
+import random
 import ./bottle { Bottle }
 import ./design { Cut, Design, Hold, Section, Swing, Tubing }
 import ./plane { Point }
@@ -31,6 +32,24 @@ pub fn batch_in(
   swing: Swing = 0,
 ) -> Bottle {
   Bottle(design_of(sections, milliliters, holds, cut, swing))
+}
+
+// Half a milliliter, which even the narrowest of the drawn stacks has room for.
+pub const small_fill = 500_000
+
+// A design for a drawn stack, whose capacity isn't known beforehand.
+pub fn small_fill_in(
+  sections: [Section],
+  holds: [Hold] = [Hold { tilt: 0.0 }],
+  cut: Cut = 0,
+  swing: Swing = 0,
+) -> Design {
+  Design { ..design_of(sections, 1, holds, cut, swing), fill_nanoliters: small_fill }
+}
+
+// A hold toward any side, in whole degrees.
+pub fn drawn_hold(edit rng: random.Rng, least_tilt: Int = 0, most_tilt: Int = 180) -> Hold {
+  Hold { tilt: F64(rng.between(least_tilt, most_tilt)), toward: F64(rng.below(360)) }
 }
 
 pub fn bent(

@@ -4,14 +4,14 @@ import random
 import vectors { vec2, vec3 }
 import ./bottle { Bottle }
 import ./cavity { Cavity }
-import ./design { Design, Hold, Refusal, Section }
+import ./design { Design, Refusal, Section }
 import ./loft { Loft, loft }
 import ./outline { find_crossing }
 import ./plane { Point }
 import ./plumb { is_plumb, plumb }
 import ./ring { Rung }
 import ./search { Effort, propose }
-import ./setups { design_of }
+import ./setups { design_of, drawn_hold, small_fill_in }
 import ./shapes { lumpy_stack, notched_block, reworked_stack, stack, star, turned, twisted_stack }
 import ./space { Segment, Vector, segment_to_triangle }
 import ./tracing { Flat }
@@ -298,9 +298,9 @@ test "the glass that the pools and the tube meet stays close to the panels" (see
 
 // The pump is anywhere in the lid that a tube can hang from, so that straight tubes meet walls too.
 fn tubed(sections: [Section], model: Model, edit rng: random.Rng) -> Design {
-  var design = filled(sections, 500_000.0)
+  var design = small_fill_in(sections)
   design.tubing.diameter = rng.between(200, 3000)
-  design.holds = [Hold { tilt: F64(rng.below(100)), toward: F64(rng.below(360)) }]
+  design.holds = [drawn_hold(edit rng, most_tilt: 99)]
   for _ in 0..100 {
     pump = Point { x: rng.between(-30_000, 30_000), y: rng.between(-30_000, 30_000) }
     top = place(pump, sections[sections.size - 1].height)

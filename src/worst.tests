@@ -1,6 +1,6 @@
 import random
 import ./design { Hold }
-import ./setups { batch_in, bent, design_of }
+import ./setups { batch_in, bent, drawn_hold, small_fill_in }
 import ./shapes { box, lumpy_stack }
 import ./tube { Bend }
 
@@ -45,12 +45,9 @@ test "a turn that strands more by too little to print isn't named" {
 
 test "the worst is that of a model which sifts every turn" (seed: u32) {
   var rng = random.stream(seed, 1)
-  holds = List.filled_by(2, _ => Hold { tilt: F64(rng.below(181)), toward: F64(rng.below(360)) })
-  var design = design_of(lumpy_stack(seed), holds: holds)
+  holds = List.filled_by(2, _ => drawn_hold(edit rng))
   (cut, swing) = (rng.below(51), each(0, rng.between(1, 1800), 100 * rng.between(1, 18)))
-  design.fill_nanoliters = 500_000
-  design.tubing = Tubing { ..design.tubing, cut, swing }
-  bottle = Bottle(design)
+  bottle = Bottle(small_fill_in(lumpy_stack(seed), holds, cut, swing))
 
   // It stays within 2 of the axis, and its shortest may end in its bend or before it.
   bend = Bend {
