@@ -62,13 +62,8 @@ test "one nanoliter too much is refused" {
 
 // The slabs cross, so each third of the step has its own area: 800, 200 and 500 square millimeters.
 test "a fill that ends within a step has its line in the right third" {
-  var sections = stack([
-    (0, rectangle(40, 20)),
-    (10, rectangle(40, 20)),
-    (10, rectangle(10, 50)),
-    (20, rectangle(10, 50)),
-  ])
-  sections[2].height += 90
+  (along, across) = (rectangle(40, 20), rectangle(10, 50))
+  sections = stack([(0, along), (10, along), (10, across), (20, across)], flat_steps: [90])
   (fill_nanoliters, line) = each((8_012_000, 10.015), (8_027_000, 10.045), (8_037_500, 10.075))
   expect Bottle(Design { ..design_of(sections), fill_nanoliters }).fill_line().is_near(line, 1e-6)
 }

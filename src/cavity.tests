@@ -63,9 +63,9 @@ test "outlines that can't be joined are refused by their numbers" {
 }
 
 test "a flat step between outlines that only touch is refused by their numbers" {
-  beside = rectangle(10, 10).map(corner => Point { ..corner, x: corner.x + 10_000 })
-  var sections = stack([(0, rectangle(10, 10)), (5, rectangle(10, 10)), (5, beside), (9, beside)])
-  sections[2].height += 1
+  square = rectangle(10, 10)
+  beside = square.map(corner => Point { ..corner, x: corner.x + 10_000 })
+  sections = stack([(0, square), (5, square), (5, beside), (9, beside)], flat_steps: [1])
   expect Cavity(sections) fails Refusal {
     problems: ["outlines 2 and 3 make a flat step, but don't overlap"],
   }

@@ -80,8 +80,7 @@ test "a proposed tube that's given back is accepted, beside the same straight on
 test "a design that's refused though my bent tube would fit blames straight ones, and names `use`" {
   deep = points([(each(5..8), -15), (40, -15), (40, 15), (7, 15)])
   wide = points([(-5, -15), (40, -15), (40, 15), (-5, 15)])
-  var design = design_of(stack([(0, deep), (30, deep), (30, wide), (40, wide)]))
-  design.stack[2].height += 1
+  var design = design_of(stack([(0, deep), (30, deep), (30, wide), (40, wide)], flat_steps: [1]))
   design.tubing = Tubing { diameter: each(1000, 1600), min_bend_radius: 3000, cut: each(48..=50) }
   bottle = Bottle(design)
   expect problem(bottle, bent(400, radius: 33, lean: 450)) == "accepted"

@@ -118,9 +118,8 @@ test "each folded wall is named at the end of the summary, from the bottom up, a
   one = points([(0, 5), (30, 5), (20, 35), (10, 10)])
   other = points([(10, 5), (25, 10), (25, 0), (35, 30)])
   square = rectangle(40, 40)
-  var sections =
-    stack([(0, one), (9, one), (29, other), (49, one), (49, square), (60, turned(square, 20))])
-  sections[4].height += 50
+  levels = [(0, one), (9, one), (29, other), (49, one), (49, square), (60, turned(square, 20))]
+  sections = stack(levels, flat_steps: [50])
   text = report_on(design_of(sections), Tube { length: 20 }, Tube { length: 10 })
   summary = text.cut_text("\n\n").0.lines()
   expect summary[5].contains("The best straight tube")

@@ -46,8 +46,18 @@ pub fn turned(corners: [Point], degrees: Int, scale: F64 = 1.0) -> List<Point> {
   })
 }
 
-pub fn stack(levels: [(Int, List<Point>)]) -> List<Section> {
-  levels.map(((height, corners)) => Section { height: height * 1000, outline: Outline(corners) })
+// A height that's given twice makes a flat step. `flat_steps` says how many micrometers high each
+// of those is, from the bottom up.
+pub fn stack(levels: [(Int, List<Point>)], flat_steps: [Int] = []) -> List<Section> {
+  var sections = List<Section>(), used = 0
+  for at, (height, corners) in levels {
+    is_step = at > 0 and height == levels[at - 1].0
+    rise = if is_step { flat_steps[used] } else { 0 }
+    sections.push(Section { height: height * 1000 + rise, outline: Outline(corners) })
+    used += Int(is_step)
+  }
+
+  sections
 }
 
 pub fn turned_stack(sections: [Section], degrees: Int) -> List<Section> {
@@ -84,9 +94,8 @@ pub fn blocky_stack(seed: u32) -> List<Section> {
 // Two unrelated tiers, 20 high, with a flat step between them.
 pub fn stepped_stack(seed: u32) -> List<Section> {
   tiers = lumpy_stack(seed).map(section => copy section.outline.corners)
-  var sections = stack([(0, tiers[0]), (20, tiers[0]), (20, tiers[1]), (40, tiers[1])])
-  sections[2].height += [1, 10, 100][seed % 3]
-  sections
+  rise = [1, 10, 100][seed % 3]
+  stack([(0, tiers[0]), (20, tiers[0]), (20, tiers[1]), (40, tiers[1])], flat_steps: [rise])
 }
 
 // A block with a narrow notch, one of whose sides is twice as long as the other.

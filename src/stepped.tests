@@ -98,10 +98,9 @@ fn model_stranded(cells: [Cell], mouth: Cell, slope: Slope) -> F64 {
 test "a bottle with flat steps holds and strands what a model of its boxes does" (seed: u32) {
   var rng = random.new(seed)
   tiers = [Tier.drawn(edit rng, 0), Tier.drawn(edit rng, 2), Tier.drawn(edit rng, 4)]
-  var sections = stack(List.filled_by(6, at => (10 * ((at + 1) / 2), tiers[at / 2].corners)))
-  for at in [2, 4] {
-    sections[at].height += [1, 100, rng.between(2, 99)][rng.below(3)]
-  }
+  levels = List.filled_by(6, at => (10 * ((at + 1) / 2), tiers[at / 2].corners))
+  flat_steps = List.filled_by(2, _ => [1, 100, rng.between(2, 99)][rng.below(3)])
+  sections = stack(levels, flat_steps)
 
   // The model's formula needs every axis to slope.
   hold = Hold {
@@ -122,7 +121,7 @@ test "a bottle with flat steps holds and strands what a model of its boxes does"
   }
 
   // A throat is the middle third of its step.
-  (low, high) = (F64(sections[2].height - 10_000) / 3e3, F64(sections[4].height - 20_000) / 3e3)
+  (low, high) = (F64(flat_steps[0]) / 3e3, F64(flat_steps[1]) / 3e3)
   slope = Slope(hold, [0.0, 10.0 + low, 10.0 + 2.0 * low, 20.0 + high, 20.0 + 2.0 * high, 30.0])
   cells = tiers.flat_map(tier => copy tier.cells) + throats[0] + throats[1]
   part_full = Bottle(design)

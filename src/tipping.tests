@@ -65,14 +65,9 @@ test "a hollow that the perfume never reaches stays dry" {
 
 // A box that's 20 by 10 and 20 high, with a chimney that's 10 by 10 on the half toward -x.
 fn boot() -> List<Section> {
-  var sections = stack([
-    (0, points([(0, 0), (20, 0), (20, 10), (0, 10)])),
-    (20, points([(0, 0), (20, 0), (20, 10), (0, 10)])),
-    (20, points([(0, 0), (10, 0), (10, 10), (0, 10)])),
-    (80, points([(0, 0), (10, 0), (10, 10), (0, 10)])),
-  ])
-  sections[2].height += 1
-  sections
+  body = points([(0, 0), (20, 0), (20, 10), (0, 10)])
+  chimney = points([(0, 0), (10, 0), (10, 10), (0, 10)])
+  stack([(0, body), (20, body), (20, chimney), (80, chimney)], flat_steps: [1])
 }
 
 test "a shoulder holds back what lies under its lip, and the rest runs on" {
