@@ -84,6 +84,18 @@ fn solid_angle(face: Triangle, eye: Vector) -> F64 {
   -2.0 * a.dot(b.cross(c)).atan2(1.0 + a.dot(b) + b.dot(c) + c.dot(a))
 }
 
+// Expects each of these points to be inside the cavity, and the tube's radius from the floor and
+// walls.
+fn expect_clear_of_glass(bottle: Bottle, diameter: Int, points: [Vector]) {
+  faces = bottle.glass.cavity.faces.map(face => bottle.glass.cavity.triangle(face))
+  walls = faces.filter(face => face.bounds().low.z < bottle.mount.pump.z)
+  for point in points {
+    expect faces.sum(face => solid_angle(face, point)) > 12.0
+    gaps = walls.map(face => segment_to_triangle(Segment { from: point, to: point }, face))
+    expect gaps.all(gap => gap * 2000.0 >= F64(diameter))
+  }
+}
+
 // This follows the bend itself, and uses neither the chords nor the clearance.
 test "every point of the proposed tube is inside, and its radius from the glass" (seed: u32) {
   var rng = random.stream(seed, 1)
@@ -93,14 +105,33 @@ test "every point of the proposed tube is inside, and its radius from the glass"
   design.tubing = Tubing { diameter: rng.between(1, 3000), min_bend_radius: rng.between(1, 20_000) }
   bottle = Bottle(design)
   tube = propose(bottle, Effort { sectors: 2, samples: 20, generations: 2 }).tube
-  faces = bottle.glass.cavity.faces.map(face => bottle.glass.cavity.triangle(face))
-  walls = faces.filter(face => face.bounds().low.z < bottle.mount.pump.z)
-  for tenths in 1..=tube.length {
-    point = bottle.mount.point(tube, F64(tenths) / 10.0)
-    expect faces.sum(face => solid_angle(face, point)) > 12.0
-    gaps = walls.map(face => segment_to_triangle(Segment { from: point, to: point }, face))
-    expect gaps.all(gap => gap * 2000.0 >= F64(design.tubing.diameter))
-  }
+  points = List.filled_by(tube.length, at => bottle.mount.point(tube, F64(at + 1) / 10.0))
+  expect_clear_of_glass(bottle, design.tubing.diameter, points)
+}
+
+// This turns the bend itself, by any angle, and uses neither the chords nor the clearance.
+test "every tube of the proposed batch is inside, and its radius from the glass" (seed: u32) {
+  var rng = random.stream(seed, 1)
+  hold = drawn_hold(edit rng, least_tilt: 20, most_tilt: 140)
+  sections = each(lumpy_stack(seed), twisted_stack(seed), stepped_stack(seed), finned_box())
+  var design = small_fill_in(sections, [hold])
+  (diameter, cut, swing) = (rng.between(1, 3000), rng.below(20), rng.between(1, 600))
+  design.tubing = Tubing { diameter, min_bend_radius: rng.between(1, 20_000), cut, swing }
+  bottle = Bottle(design)
+  tube = propose(bottle, Effort { sectors: 2, samples: 20, generations: 2 }).tube
+  points = List.filled_by(500, _ => {
+    // Many are at the longest tube's mouth, or at an end of the swing.
+    along = F64(tube.length + cut) / 10.0 * min(0.01 + 2.0 * rng.float(), 1.0)
+    turn = (F64(swing) / 10.0 * (2.2 * rng.float() - 1.1).clamp(-1.0, 1.0)).to_radians()
+    stated = bottle.mount.point(tube, along)
+    Vector {
+      x: stated.x * turn.cos() - stated.y * turn.sin(),
+      y: stated.x * turn.sin() + stated.y * turn.cos(),
+      z: stated.z,
+    }
+  })
+
+  expect_clear_of_glass(bottle, diameter, points)
 }
 
 // Upside down, no bent tube beats the shortest one, so the search wanders among tubes that tie.
@@ -157,35 +188,6 @@ test "no straight tube's batch has a lower worst than the one proposed" (seed: u
 
   expect worsts.min() == worst(bottle, proposal.straight)
   expect worst(bottle, proposal.tube) <= worst(bottle, proposal.straight)
-}
-
-// This turns the bend itself, by any angle, and uses neither the chords nor the clearance.
-test "every tube of the proposed batch is inside, and its radius from the glass" (seed: u32) {
-  var rng = random.stream(seed, 1)
-  hold = drawn_hold(edit rng, least_tilt: 20, most_tilt: 140)
-  sections = each(lumpy_stack(seed), twisted_stack(seed), stepped_stack(seed), finned_box())
-  var design = small_fill_in(sections, [hold])
-  (diameter, cut, swing) = (rng.between(1, 3000), rng.below(20), rng.between(1, 600))
-  design.tubing = Tubing { diameter, min_bend_radius: rng.between(1, 20_000), cut, swing }
-  bottle = Bottle(design)
-  tube = propose(bottle, Effort { sectors: 2, samples: 20, generations: 2 }).tube
-  faces = bottle.glass.cavity.faces.map(face => bottle.glass.cavity.triangle(face))
-  walls = faces.filter(face => face.bounds().low.z < bottle.mount.pump.z)
-  for _ in 0..500 {
-    // Many are at the longest tube's mouth, or at an end of the swing.
-    along = F64(tube.length + cut) / 10.0 * min(0.01 + 2.0 * rng.float(), 1.0)
-    turn = (F64(swing) / 10.0 * (2.2 * rng.float() - 1.1).clamp(-1.0, 1.0)).to_radians()
-    stated = bottle.mount.point(tube, along)
-    point = Vector {
-      x: stated.x * turn.cos() - stated.y * turn.sin(),
-      y: stated.x * turn.sin() + stated.y * turn.cos(),
-      z: stated.z,
-    }
-
-    expect faces.sum(face => solid_angle(face, point)) > 12.0
-    gaps = walls.map(face => segment_to_triangle(Segment { from: point, to: point }, face))
-    expect gaps.all(gap => gap * 2000.0 >= F64(diameter))
-  }
 }
 
 // The neck only lets a tube bend in its last 5 mm, where a straight one's batch doesn't reach.
