@@ -1,11 +1,11 @@
 // Stretches a wall between two outlines. The wall is a ring of straight rungs, each from a lower
 // corner to an upper one, with a triangle or a panel between each rung and the next.
-import vectors { vec2 }
+import ./axis { by_shape, facing, own_axis }
 import ./likeness { find_copy }
-import ./outline { Outline, find_crossing }
+import ./outline { Outline }
 import ./plane { Point, turn }
-import ./ring { Ends, Rung, View }
-import ./tracing { Base, Flat, Trace, Tracing, as_drawn }
+import ./ring { Rung, View }
+import ./tracing { Base, Flat, Tracing, as_drawn }
 
 // `paired` has a rung for each two corners that belong together. `folded` also has one across each
 // panel, which leaves only triangles. `is_copy` says that it joins a copy corner to corner.
@@ -73,7 +73,7 @@ fn askew<T: Owned>(
   shapes = View(tracing, below, above)
   for degrees in 15..=90 by 15 {
     rings = [degrees, -degrees].map(way => {
-      turned = above.map(place => place.rotate(unit(F64(way).to_radians())))
+      turned = above.map(place => place.rotate(facing(F64(way).to_radians())))
       ring_in(View(tracing, below, turned))
     })
 
@@ -109,8 +109,6 @@ fn traced(ring: [Rung], tracing: Tracing) -> List<Rung> {
   if tracing.is_mirrored { rungs.reversed() } else { rungs }
 }
 
-fn unit(angle: F64) -> Flat { vec2(angle.cos(), angle.sin()) }
-
 fn is_convex(corners: [Point]) -> Bool {
   every at in 0..corners.size {
     turn(corners[at], corners[(at + 1) % corners.size], corners[(at + 2) % corners.size]) >= 0
@@ -143,55 +141,6 @@ fn by_place(tracing: Tracing) -> View {
   View(tracing, lower.places.map(it => it / width), upper.places.map(it => it / width))
 }
 
-// The axis that a designer would draw the two outlines along. It's none if neither has one, as a
-// circle doesn't.
-fn own_axis(tracing: Tracing) -> Flat? {
-  both = grain(tracing.lower) + grain(tracing.upper)
-  if both.length() < 1e-4 { none } else { unit(both.y.atan2(both.x) / 4.0) }
-}
-
-// Points at four times the angle of an outline's axis, so that axes at right angles agree. If most
-// of its edges are square to each other, it goes by those.
-fn grain(outline: Trace) -> Flat {
-  var total = vec2(0.0, 0.0), perimeter = 0.0
-  for at, place in outline.places {
-    side = outline.places[(at + 1) % outline.places.size] - place
-    total += unit(4.0 * side.y.atan2(side.x)) * side.length()
-    perimeter += side.length()
-  }
-
-  if total.length() > 0.8 * perimeter { total / perimeter } else { spread(outline) }
-}
-
-// The same for the way that its corners are most spread. It's short if they're spread about evenly.
-fn spread(outline: Trace) -> Flat {
-  var doubled = vec2(0.0, 0.0), weight = 0.0
-  for place in outline.centered() {
-    doubled += place.rotate(place)
-    weight += place.length_squared()
-  }
-
-  doubled.rotate(doubled) / (weight * weight)
-}
-
-// Fits the corners to a unit square that lies along the axis, or with no axis, to a circle as wide.
-fn by_shape(outline: Trace, axis: Flat?) -> List<Flat> {
-  centered = outline.centered()
-  along = axis else {
-    width = 2.0 * outline.radius()
-    return centered.map(place => place / width)
-  }
-
-  places = centered.map(place => vec2(along.dot(place), along.cross(place)))
-  var low = places[0], high = places[0]
-  for place in places {
-    low = low.min(place)
-    high = high.max(place)
-  }
-
-  places.map(place => (place - low).over(high - low) - 0.5)
-}
-
 // Folds each panel along its shorter diagonal.
 fn fold(paired: [Rung], view: View) -> List<Rung> {
   var folded = List<Rung>()
@@ -206,60 +155,4 @@ fn fold(paired: [Rung], view: View) -> List<Rung> {
   }
 
   folded
-}
-
-// The slice halfway up, at twice its size.
-pub fn middle_slice(lower: [Point], upper: [Point], rungs: [Rung]) -> List<Point> {
-  rungs.map(rung => {
-    (low, high) = (lower[rung.lower], upper[rung.upper])
-    Point { x: low.x + high.x, y: low.y + high.y }
-  })
-}
-
-// Whether every level slice of a folded wall is a polygon that doesn't cross itself. It's enough
-// that the middle slice doesn't, and that no rung runs into a triangle on the way up or down from
-// there.
-pub fn is_sound(lower: [Point], upper: [Point], rungs: [Rung]) -> Bool {
-  if find_crossing(middle_slice(lower, upper, rungs)) is not none { return false }
-
-  ends = rungs.map(rung => rung.ends(lower, upper))
-  for at, left in ends {
-    right = ends[(at + 1) % ends.size]
-    if ends.any(rung => runs_into(rung, left, right)) { return false }
-  }
-
-  true
-}
-
-// Whether a rung runs into the triangle between two others, somewhere short of its ends. The
-// triangle's slices are all parallel, so each measure here changes linearly from bottom to top.
-fn runs_into(rung: Ends, left: Ends, right: Ends) -> Bool {
-  dx = right.low.x - left.low.x + right.high.x - left.high.x
-  dy = right.low.y - left.low.y + right.high.y - left.high.y
-  aside = measure(left, rung, -dy, dx)
-  past_left = measure(left, rung, dx, dy)
-  before_right = measure(rung, right, dx, dy)
-
-  if aside.changes_sign() {
-    return past_left.sign_at_zero_of(aside) >= 0 and before_right.sign_at_zero_of(aside) >= 0
-  }
-
-  aside.low == 0 and aside.high == 0 and (past_left.changes_sign() or before_right.changes_sign())
-}
-
-// Something that changes linearly from the bottom of the wall to its top.
-data Linear { low: Int, high: Int }
-
-// How far one rung is beyond another, in a direction.
-fn measure(from: Ends, to: Ends, dx: Int, dy: Int) -> Linear {
-  Linear {
-    low: (to.low.x - from.low.x) * dx + (to.low.y - from.low.y) * dy,
-    high: (to.high.x - from.high.x) * dx + (to.high.y - from.high.y) * dy,
-  }
-}
-
-fn Linear.changes_sign(self) -> Bool { @low.sign() * @high.sign() < 0 }
-
-fn Linear.sign_at_zero_of(self, other: Linear) -> i128 {
-  (i128(@low) * other.high.abs() + i128(@high) * other.low.abs()).sign()
 }

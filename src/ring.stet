@@ -14,6 +14,14 @@ pub fn Rung.ends(self, lower: [Point], upper: [Point]) -> Ends {
   Ends { low: lower[@lower], high: upper[@upper] }
 }
 
+// The slice halfway up, at twice its size.
+pub fn middle_slice(lower: [Point], upper: [Point], rungs: [Rung]) -> List<Point> {
+  rungs.map(rung => {
+    (low, high) = (lower[rung.lower], upper[rung.upper])
+    Point { x: low.x + high.x, y: low.y + high.y }
+  })
+}
+
 // A corner where it's `seen` for matching, and where it really is, at a small scale.
 data Corner { seen: Flat, real: Flat }
 

@@ -5,13 +5,14 @@
 // across the panel's slice, and gains as much area on one side as it loses on the other, so they
 // hold the panel's volume under every height. The same goes for any level band of a panel.
 import ./design { Section }
-import ./loft { Loft, is_sound, loft, middle_slice }
+import ./loft { Loft, loft }
 import ./mesh { Mesh }
 import ./outline { Splits, find_crossing, twice_area }
 import ./patch { Patch }
 import ./plane { Edge, Point, millimeters, turn }
 import ./plumb { is_plumb, plumb }
-import ./ring { Rung }
+import ./ring { Rung, middle_slice }
+import ./soundness { is_sound }
 import ./space { Segment, Vector, vector }
 import ./step { flat_step, is_flat_step }
 import ./tracing { Base, as_drawn }
