@@ -45,7 +45,7 @@ fn spread(outline: Trace) -> Flat {
 }
 
 // Fits the corners to a unit square that lies along the axis, or with no axis, to a circle as wide.
-pub fn by_shape(outline: Trace, axis: Flat?) -> List<Flat> {
+pub fn fitted_to(outline: Trace, axis: Flat?) -> List<Flat> {
   centered = outline.centered()
   along = axis else {
     width = 2.0 * outline.radius()

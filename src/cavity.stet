@@ -2,6 +2,7 @@
 // flat lid. From here on, lengths are millimeters in floats.
 import parallel
 import ./design { Refusal, Section }
+import ./joining { wall_between }
 import ./mesh { Face }
 import ./patch { Patch }
 import ./plane { Point, turn }
@@ -9,7 +10,7 @@ import ./seam { sew, splits_of }
 import ./space { Triangle, Vector, vector }
 import ./step { is_flat_step }
 import ./tracing { Base, as_drawn }
-import ./wall { Wall, wall_between }
+import ./wall { Wall }
 
 pub type Cavity {
   pub readonly vertices: List<Vector>,

@@ -1,92 +1,125 @@
-// Stretches a wall between two outlines. The wall is a ring of straight rungs, each from a lower
-// corner to an upper one, with a triangle or a panel between each rung and the next.
-import ./axis { by_shape, facing, own_axis }
+// Offers ways to pair the corners of two outlines. A pairing is a ring of straight rungs, each from
+// a lower corner to an upper one, with a triangle or a panel between each rung and the next.
+import ./axis { facing, fitted_to, own_axis }
 import ./likeness { find_copy }
 import ./outline { Outline }
 import ./plane { Point, turn }
-import ./ring { Rung, View }
+import ./ring { Rung, View, around }
 import ./tracing { Base, Flat, Tracing, as_drawn }
 
 // `paired` has a rung for each two corners that belong together. `folded` also has one across each
 // panel, which leaves only triangles. `is_copy` says that it joins a copy corner to corner.
-pub data Loft { paired: List<Rung>, folded: List<Rung>, is_copy: Bool = false }
+pub data Pairing { paired: List<Rung>, folded: List<Rung>, is_copy: Bool = false }
 
-// Offers pairings to `build`, from the best down, and returns the first wall that it makes of one.
-pub fn loft<T: Owned>(
-  lower: Outline,
-  upper: Outline,
-  build: fn(Loft) -> T?,
-  bearing: Base = as_drawn,
-) -> T? {
-  tracing = Tracing(lower, upper, bearing)
-  axis = own_axis(tracing)
-  (below, above) = (by_shape(tracing.lower, axis), by_shape(tracing.upper, axis))
-  shapes = View(tracing, below, above)
-  if find_copy(tracing.lower, tracing.upper) is some(shift) {
-    ring = List.filled_by(below.size, at => Rung { lower: at, upper: (at + shift) % above.size })
-    if build(Loft { ..Loft(ring, shapes, tracing), is_copy: true }) is some(wall) { return wall }
-  }
-
-  // Matching by shape suits outlines that grow or shift. Matching by place suits one that gains a
-  // lobe.
-  for view in [shapes, by_place(tracing)] {
-    if build(Loft(view.tightest_ring(), view, tracing)) is some(wall) { return wall }
-  }
-
-  wrapped = Loft(wrap(tracing.lower.places, tracing.upper.places), shapes, tracing)
-  if is_convex(lower.corners) and is_convex(upper.corners) { return build(wrapped) }
-
-  askew(tracing, below, above, view => view.tightest_ring(), build) else build(wrapped)
+// The paired rungs from one on to another. It's none unless it has them both.
+pub fn Pairing.part_between(self, from: Rung, to: Rung) -> List<Rung>? {
+  around(@paired, try @paired.find(from), try @paired.find(to))
 }
 
-// The same for pairings that have all of these rungs, which go once around both outlines.
-pub fn loft_through<T: Owned>(
+// A way to match two outlines.
+type Method =
+  | as_copy
+  | by_shape           // suits outlines that grow or shift
+  | by_place           // suits one that gains a lobe
+  | by_centered_place  // the same, once the parts between each two pins are centered on each other
+  | askew(Int)         // by shape, as if the upper outline were turned so many degrees either way
+  | wrapped
+
+// The pairings of two outlines, from the best down. Each is only worked out when it's asked for,
+// since the first one nearly always makes a wall.
+pub type Loft {
+  tracing: Tracing,
+  // The corners, fitted to the outlines' own axis, and the two laid over each other.
+  below: List<Flat>,
+  above: List<Flat>,
+  shapes: View,
+  // The rungs that every pairing has to have, on the tracing.
+  pins: List<Rung>?,
+  untried: Deque<Method>,
+  found: Deque<Pairing>,
+}
+
+// Pairs the corners with no regard to shared stretches.
+pub fn Loft.free(lower: Outline, upper: Outline, bearing: Base = as_drawn) -> Loft {
+  var methods: List<Method> = [:as_copy, :by_shape, :by_place]
+
+  // Wrapping always joins convex outlines, so they needn't be tried askew.
+  if not (is_convex(lower.corners) and is_convex(upper.corners)) {
+    methods.append(ever_more_askew())
+  }
+
+  methods.push(:wrapped)
+  Loft(Tracing(lower, upper, bearing), none, methods)
+}
+
+// Only pairings that have all of these rungs, which go once around both outlines.
+pub fn Loft.through(
   lower: Outline,
   upper: Outline,
   pins: [Rung],
-  build: fn(Loft) -> T?,
   bearing: Base = as_drawn,
-) -> T? {
+) -> Loft {
+  // Matching by shape comes late, since a rib or a far corner shifts all the others.
+  var methods: List<Method> = [:by_centered_place, :by_place, :by_shape]
+  methods.append(ever_more_askew())
   tracing = Tracing(lower, upper, bearing)
+  Loft(tracing, traced(pins, tracing), methods)
+}
+
+// From 15° to 90°.
+fn ever_more_askew() -> List<Method> { List.filled_by(6, at => Method.askew(15 * (at + 1))) }
+
+fn Loft.new(take tracing: Tracing, take pins: List<Rung>?, take methods: List<Method>) -> Loft {
   axis = own_axis(tracing)
-  (below, above) = (by_shape(tracing.lower, axis), by_shape(tracing.upper, axis))
-  (shapes, places) = (View(tracing, below, above), by_place(tracing))
-  fixed = traced(pins, tracing)
-
-  // Matching by shape comes last, since a rib or a far corner shifts all the others.
-  for (view, is_centered) in [(places, true), (places, false), (shapes, false)] {
-    ring = view.ring_through(fixed, is_centered)
-    if build(Loft(ring, view, tracing)) is some(wall) { return wall }
-  }
-
-  askew(tracing, below, above, view => view.ring_through(fixed, false), build)
-}
-
-// Matches two shapes as if the upper one were turned, further and further either way.
-fn askew<T: Owned>(
-  tracing: Tracing,
-  below: [Flat],
-  above: [Flat],
-  ring_in: fn(View) -> List<Rung>,
-  build: fn(Loft) -> T?,
-) -> T? {
+  (below, above) = (fitted_to(tracing.lower, axis), fitted_to(tracing.upper, axis))
   shapes = View(tracing, below, above)
-  for degrees in 15..=90 by 15 {
-    rings = [degrees, -degrees].map(way => {
-      turned = above.map(place => place.rotate(facing(F64(way).to_radians())))
-      ring_in(View(tracing, below, turned))
-    })
-
-    for ring in rings.sorted_by(it => shapes.cost(it + it[..1])) {
-      if build(Loft(ring, shapes, tracing)) is some(wall) { return wall }
-    }
-  }
-
-  none
+  Loft { tracing, below, above, shapes, pins, untried: Deque.of(methods), found: Deque() }
 }
 
-fn Loft.new(ring: [Rung], view: View, tracing: Tracing) -> Loft {
-  Loft { paired: untraced(ring, tracing), folded: untraced(fold(ring, view), tracing) }
+pub Loft is Iterator {
+  fn next(edit self) -> Pairing? {
+    while @found.is_empty() {
+      method = try @untried.pop_front()
+      @found = Deque.of(@pairings(method))
+    }
+
+    @found.pop_front()
+  }
+}
+
+fn Loft.pairings(self, method: Method) -> List<Pairing> {
+  (lower, upper) = (@tracing.lower, @tracing.upper)
+  match method {
+    :as_copy => {
+      shift = find_copy(lower, upper) else return []
+      ring =
+        List.filled_by(@below.size, at => Rung { lower: at, upper: (at + shift) % @above.size })
+      [Pairing { ..@pairing(ring, @shapes), is_copy: true }]
+    }
+    :by_shape => [@pairing(@tightest_ring(@shapes), @shapes)]
+    :by_place | :by_centered_place => {
+      places = in_place(@tracing)
+      [@pairing(@tightest_ring(places, is_centered: method is :by_centered_place), places)]
+    }
+    :askew(degrees) => [degrees, -degrees]
+      .map(way => @tightest_ring(@turned_shapes(way)))
+      .sorted_by(ring => @shapes.cost(ring + ring[..1]))
+      .map(ring => @pairing(ring, @shapes))
+    :wrapped => [@pairing(wrap(lower.places, upper.places), @shapes)]
+  }
+}
+
+fn Loft.tightest_ring(self, view: View, is_centered: Bool = false) -> List<Rung> {
+  if @pins is some(pins) { view.ring_through(pins, is_centered) } else { view.tightest_ring() }
+}
+
+fn Loft.turned_shapes(self, degrees: Int) -> View {
+  View(@tracing, @below, @above.map(place => place.rotate(facing(F64(degrees).to_radians()))))
+}
+
+// `view` decides which way each panel is folded.
+fn Loft.pairing(self, ring: [Rung], view: View) -> Pairing {
+  Pairing { paired: untraced(ring, @tracing), folded: untraced(fold(ring, view), @tracing) }
 }
 
 // Carries a ring from the tracing back to the outlines.
@@ -134,8 +167,8 @@ fn heading(places: [Flat], at: Size) -> F64 {
   (from.x - to.x).atan2(to.y - from.y)
 }
 
-// The corners where they lie, at about the scale that `by_shape` gives them.
-fn by_place(tracing: Tracing) -> View {
+// The corners where they lie, at about the scale that `fitted_to` gives them.
+fn in_place(tracing: Tracing) -> View {
   (lower, upper) = (tracing.lower, tracing.upper)
   width = lower.radius() + upper.radius()
   View(tracing, lower.places.map(it => it / width), upper.places.map(it => it / width))

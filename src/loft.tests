@@ -3,9 +3,9 @@ import ./shapes { horseshoe, lumpy_stack, points, rectangle, star }
 import ./soundness { is_sound, slices_are_simple }
 
 fn wall(lower: Outline, upper: Outline) -> List<Rung> {
-  loft(lower, upper, pairing => {
-    if is_sound(lower.corners, upper.corners, pairing.folded) { some(pairing.folded) } else { none }
-  }) else panic("no wall")
+  sound =
+    Loft.free(lower, upper).first_where(it => is_sound(lower.corners, upper.corners, it.folded))
+  sound?.folded else panic("no wall")
 }
 
 test "outlines of the same shape are joined corner to corner" {
@@ -17,7 +17,7 @@ test "outlines of the same shape are joined corner to corner" {
 
 test "folding a wall only adds a rung across each panel" (seed: u32) {
   sections = lumpy_stack(seed)
-  found = loft(sections[0].outline, sections[1].outline, it => some(it)) else panic("no wall")
+  found = Loft.free(sections[0].outline, sections[1].outline).first() else panic("no wall")
   var panels = 0
   for at, rung in found.paired {
     next = found.paired[(at + 1) % found.paired.size]

@@ -2,51 +2,43 @@
 // found freely leans there, rungs are pinned upright at the stretches' ends, and only what lies
 // between them is paired again.
 import ./design { Section }
-import ./loft { Loft, loft_through }
+import ./loft { Pairing }
 import ./outline { Outline, Split, Splits }
 import ./plane { Point, turn }
 import ./ring { Ends, Rung, around }
 import ./stretch { Stretch, is_vertical, rounded, shared_stretches }
-import ./tracing { Base, as_drawn }
 
 // Whether the wall that was built of a pairing may stay as it is.
-pub fn is_plumb(lower: Outline, upper: Outline, pairing: Loft, is_folded: Bool) -> Bool {
+pub fn is_plumb(lower: Outline, upper: Outline, pairing: Pairing, is_folded: Bool) -> Bool {
   (pairing.is_copy and not lower.is_within(rounded.offset, upper))
     or is_vertical(lower, upper, if is_folded { pairing.folded[..] } else { pairing.paired[..] })
 }
 
-// Offers `build` pairings that are vertical along every shared stretch, between sections that have
-// the corners for them. Returns the first wall that it makes, and those corners. `free` is the ring
-// that leans, or is empty if no wall was found.
-pub fn plumb<T: Owned>(
-  lower: Section,
-  upper: Section,
-  free: [Rung],
-  build: fn(Section, Section, Loft) -> T?,
-  bearing: Base = as_drawn,
-) -> (T, Splits)? {
-  stretches = shared_stretches(lower.outline, upper.outline)
-  if stretches.is_empty() { return none }
+// The rungs that a ring has to have, in order, and the corners that the outlines need for them.
+pub type Pins { ends: List<Ends> = [], splits: Splits = Splits {} }
 
-  var attempts: List<Pins> = [
-    Pins(lower.outline, upper.outline, stretches, free),
-    Pins.upright(stretches),
-  ]
-  attempts.dedup()
-  for pins in attempts {
-    low = Section { ..lower, outline: lower.outline.split(pins.splits.lower) else continue }
-    high = Section { ..upper, outline: upper.outline.split(pins.splits.upper) else continue }
-    rungs = pins.rungs(low.outline, high.outline) else continue
-    wall = loft_through(low.outline, high.outline, rungs, it => build(low, high, it), bearing)
-      else continue
-    return (wall, pins.splits)
-  }
+// The ways to pin a wall upright, from the best down. `leaning` is the free pairing that isn't
+// plumb, or none if no free pairing made a wall.
+pub fn ways_to_pin(lower: Outline, upper: Outline, leaning: Pairing?) -> List<Pins> {
+  stretches = shared_stretches(lower, upper)
+  if stretches.is_empty() { return [] }
 
-  none
+  var ways: List<Pins> = [Pins.sparing(lower, upper, stretches, leaning), Pins.upright(stretches)]
+  ways.dedup()
+  ways
 }
 
-// The rungs that a ring has to have, in order, and the corners that the outlines need for them.
-data Pins { ends: List<Ends> = [], splits: Splits = Splits {} }
+// Two sections that have been given the corners in `splits`, and the pins as rungs between them.
+pub data Pinned { lower: Section, upper: Section, rungs: List<Rung>, splits: Splits }
+
+// It's none if the added corners would make an outline cross itself, or if no ring has all the
+// pins.
+pub fn Pins.fit_to(self, lower: Section, upper: Section) -> Pinned? {
+  low = Section { ..lower, outline: try lower.outline.split(@splits.lower) }
+  high = Section { ..upper, outline: try upper.outline.split(@splits.upper) }
+  rungs = try @rungs(low.outline, high.outline)
+  Pinned { lower: low, upper: high, rungs, splits: @splits }
+}
 
 // An upright rung at each end of every stretch.
 fn Pins.upright(stretches: [Stretch]) -> Pins {
@@ -59,8 +51,8 @@ fn Pins.upright(stretches: [Stretch]) -> Pins {
 }
 
 // The same, but for where the wall can get from one stretch to the next with no added corner: as
-// the `free` ring does, or by a flat chamfer. So a groove in one side doesn't twist the rest.
-fn Pins.new(lower: Outline, upper: Outline, stretches: [Stretch], free: [Rung]) -> Pins {
+// the `leaning` pairing does, or by a flat chamfer. So a groove in one side doesn't twist the rest.
+fn Pins.sparing(lower: Outline, upper: Outline, stretches: [Stretch], leaning: Pairing?) -> Pins {
   var pins = Pins {}
   for at, stretch in stretches {
     next = stretches[(at + 1) % stretches.size]
@@ -72,8 +64,8 @@ fn Pins.new(lower: Outline, upper: Outline, stretches: [Stretch], free: [Rung]) 
     to = Rung { lower: next.lower, upper: next.upper }
     kept: List<Rung> = if stretch.to == next.from {
       []
-    } else if free.find(from) is some(first) and free.find(to) is some(last) {
-      around(free, first, last)
+    } else if leaning?.part_between(from, to) is some(part) {
+      part
     } else if (from.lower == to.lower and is_chamfer(upper, from.upper, to.upper))
         or (from.upper == to.upper and is_chamfer(lower, from.lower, to.lower)) {
       [from, to]

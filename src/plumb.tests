@@ -1,7 +1,6 @@
 import ./cavity { Cavity }
-import ./loft { loft }
+import ./joining { free_wall, pinned_wall, wall_between }
 import ./shapes { blocky_stack, points, reworked_stack, stack }
-import ./wall { build, wall_between }
 
 // A box of 40 by 20, with these corners along its side at +y.
 fn box_with(corners: [(Int, Int)]) -> List<Point> {
@@ -57,20 +56,15 @@ test "a copy that slides along a side is still joined corner to corner" {
 test "a wall that's vertical already is kept, and none is lost" (seed: u32) {
   sections = each(reworked_stack(seed), blocky_stack(seed))
   (lower, upper) = (sections[0], sections[1])
-  (free, pairing) = loft(
-    lower.outline,
-    upper.outline,
-    it => build(lower, upper, it).map(wall => (wall, copy it)),
-  ) else return
+  free = free_wall(lower, upper) else return
   wall = wall_between(lower, upper) else panic("it's newly refused")
-  if is_vertical(lower.outline, upper.outline, pairing.paired) { expect wall == free }
+  if is_vertical(lower.outline, upper.outline, free.pairing.paired) { expect wall == free.wall }
 }
 
 // A groove turns into a rib of the same width.
 test "where no vertical wall is found, the one that leans stays" {
   sections = reworked_stack(3821)
   (lower, upper) = (sections[0], sections[1])
-  expect plumb(lower, upper, [], build) is none
-  expect wall_between(lower, upper) is some(wall)
-    and wall == loft(lower.outline, upper.outline, it => build(lower, upper, it))
+  expect pinned_wall(lower, upper, none) is none
+  expect wall_between(lower, upper) is some(wall) and wall == free_wall(lower, upper)?.wall
 }

@@ -1,6 +1,6 @@
+import ./joining { wall_between }
 import ./plane { Point }
 import ./shapes { rectangle, stack }
-import ./wall { wall_between }
 
 // The base is 40 long, so each micrometer that its middle moves out adds a pyramid of 200
 // nanoliters.

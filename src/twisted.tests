@@ -5,10 +5,11 @@ import vectors { vec2, vec3 }
 import ./bottle { Bottle }
 import ./cavity { Cavity }
 import ./design { Design, Refusal, Section }
-import ./loft { Loft, loft }
+import ./joining { wall_between }
+import ./loft { Loft, Pairing }
 import ./outline { find_crossing }
 import ./plane { Point }
-import ./plumb { is_plumb, plumb }
+import ./plumb { is_plumb, ways_to_pin }
 import ./ring { Rung }
 import ./search { Effort, propose }
 import ./setups { design_of, drawn_hold, small_fill_in }
@@ -16,7 +17,7 @@ import ./shapes { lumpy_stack, notched_block, reworked_stack, stack, star, turne
 import ./space { Segment, Vector, segment_to_triangle }
 import ./tracing { Flat }
 import ./tube { Tube }
-import ./wall { build, wall_between }
+import ./wall { build }
 
 // For each two outlines, the lines that join their corners. `folded` has positions in `walls`.
 data Model { walls: List<List<Segment>>, folded: List<Size> = [] }
@@ -46,7 +47,7 @@ fn copy_lines(lower: Section, upper: Section) -> List<Segment> {
   if turns.count(it => it < turns[best] + 0.001) == 1 { return alike[best] }
 
   // A hexagon that's turned 30° left is also turned 30° right, so the program may take either.
-  rung = loft(lower.outline, upper.outline, it => some(it.paired[0])) else panic("no pairing")
+  rung = (Loft.free(lower.outline, upper.outline).first() else panic("no pairing")).paired[0]
   first = Segment { from: corner(lower, rung.lower), to: corner(upper, rung.upper) }
   taken = alike.find_where(lines => lines.has(first)) else panic("it isn't joined corner to corner")
   expect turns[taken] < turns[best] + 0.001
@@ -71,11 +72,10 @@ fn Model.of_unrelated(sections: [Section]) -> Model {
   var walls = List<List<Segment>>(), folded = List<Size>()
   for below, upper in sections[1..] {
     lower = sections[below]
-    var found = loft(lower.outline, upper.outline, it => join(lower, upper, it))
+    var found = first_joined(lower, upper, Loft.free(lower.outline, upper.outline))
     if not (found is some(free)
         and is_plumb(lower.outline, upper.outline, free.pairing, free.is_folded)) {
-      leaning = found.map(it => copy it.pairing.paired) else []
-      if plumb(lower, upper, leaning, join) is some((upright, _)) { found = upright }
+      if first_upright(lower, upper, found?.pairing) is some(upright) { found = upright }
     }
 
     taken = found else panic("no wall")
@@ -86,9 +86,27 @@ fn Model.of_unrelated(sections: [Section]) -> Model {
   Model { walls, folded }
 }
 
-data Joined { pairing: Loft, lines: List<Segment>, is_folded: Bool = false }
+data Joined { pairing: Pairing, lines: List<Segment>, is_folded: Bool = false }
 
-fn join(lower: Section, upper: Section, pairing: Loft) -> Joined? {
+fn first_upright(lower: Section, upper: Section, leaning: Pairing?) -> Joined? {
+  for pins in ways_to_pin(lower.outline, upper.outline, leaning) {
+    pinned = pins.fit_to(lower, upper) else continue
+    pairings = Loft.through(pinned.lower.outline, pinned.upper.outline, pinned.rungs)
+    if first_joined(pinned.lower, pinned.upper, pairings) is some(joined) { return joined }
+  }
+
+  none
+}
+
+fn first_joined(lower: Section, upper: Section, take pairings: Loft) -> Joined? {
+  for pairing in take pairings {
+    if join(lower, upper, pairing) is some(joined) { return joined }
+  }
+
+  none
+}
+
+fn join(lower: Section, upper: Section, pairing: Pairing) -> Joined? {
   (panels, folds) = (lines_of(lower, upper, pairing.paired), lines_of(lower, upper, pairing.folded))
   if not cross(panels) or is_built(lower, upper, pairing) {
     return Joined { pairing, lines: panels }
@@ -114,7 +132,7 @@ fn meets(one: Segment, other: Segment) -> Bool {
 }
 
 // Panels that cross may be folded, but needn't be if their facets miss each other.
-fn is_built(lower: Section, upper: Section, pairing: Loft) -> Bool {
+fn is_built(lower: Section, upper: Section, pairing: Pairing) -> Bool {
   build(lower, upper, pairing) is some(wall) and not wall.is_folded
 }
 

@@ -3,16 +3,15 @@
 import random
 import ./cavity { Cavity }
 import ./design { Section }
+import ./joining { pinned_wall }
 import ./likeness { find_copy }
-import ./outline { Outline, edge, twice_area }
-import ./plane { Edge, Point, turn }
-import ./plumb { plumb }
+import ./outline { edge, twice_area }
+import ./plane { Edge, Point }
 import ./shapes {
   beside, horseshoe, plain_outline, reworked_stack, stack, star, subdivided, turned, turned_stack,
 }
 import ./space { Segment, segment_to_triangle, vector }
 import ./tracing { Tracing }
-import ./wall { build }
 
 // The parts of edges that the two have exactly in common, running the same way.
 fn in_common(lower: [Point], upper: [Point]) -> List<Edge> {
@@ -70,7 +69,7 @@ test "the glass is vertical over every shared stretch, unless no such wall is fo
   (sections, degrees) = (reworked_stack(seed), each(0, 1 + Int(seed % 89)))
   moved = turned_stack(sections, degrees)
   expect leaning_walls(sections, degrees)
-    .all(at => plumb(moved[at], moved[at + 1], [], build) is none)
+    .all(at => pinned_wall(moved[at], moved[at + 1], none) is none)
 }
 
 // These stacks have about 1,000 walls.

@@ -5,17 +5,14 @@
 // across the panel's slice, and gains as much area on one side as it loses on the other, so they
 // hold the panel's volume under every height. The same goes for any level band of a panel.
 import ./design { Section }
-import ./loft { Loft, loft }
+import ./loft { Pairing }
 import ./mesh { Mesh }
 import ./outline { Splits, find_crossing, twice_area }
 import ./patch { Patch }
 import ./plane { Edge, Point, millimeters, turn }
-import ./plumb { is_plumb, plumb }
 import ./ring { Rung, middle_slice }
 import ./soundness { is_sound }
 import ./space { Segment, Vector, vector }
-import ./step { flat_step, is_flat_step }
-import ./tracing { Base, as_drawn }
 
 // The volume is exact, in twelfths of a cubic micrometer. The mesh's vertices begin with the lower
 // outline's corners, and end with the upper one's. `panels` has the twisted panels that its facets
@@ -29,22 +26,8 @@ pub data Wall {
   splits: Splits = Splits {},
 }
 
-// It's none if the outlines can't be joined.
-pub fn wall_between(lower: Section, upper: Section, bearing: Base = as_drawn) -> Wall? {
-  if is_flat_step(lower, upper) { return flat_step(lower, upper) }
-
-  (low, high) = (lower.outline, upper.outline)
-  free = loft(low, high, it => build(lower, upper, it).map(wall => (wall, copy it)), bearing)
-  if free is some((wall, pairing)) and is_plumb(low, high, pairing, wall.is_folded) { return wall }
-
-  leaning = free.map(((_, pairing)) => copy pairing.paired) else []
-  (wall, splits) =
-    plumb(lower, upper, leaning, build, bearing) else return free.map(it => copy it.0)
-  Wall { ..wall, splits }
-}
-
 // If twisted panels would cross, the wall is folded. Folding doesn't change a panel that's flat.
-pub fn build(lower: Section, upper: Section, pairing: Loft) -> Wall? {
+pub fn build(lower: Section, upper: Section, pairing: Pairing) -> Wall? {
   paired = Frame { lower, upper, rungs: pairing.paired }
   if paired.twisted_wall() is some(wall) { return wall }
 

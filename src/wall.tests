@@ -1,9 +1,15 @@
+import ./joining { wall_between }
+import ./loft { Loft }
 import ./shapes {
   banded_stack, blocky_stack, lumpy_stack, points, rectangle, seamed_stack, stack, twisted_stack,
 }
 
 fn wall_of(sections: [Section]) -> Wall {
   wall_between(sections[0], sections[1]) else panic("no wall")
+}
+
+fn best_pairing(sections: [Section]) -> Pairing {
+  Loft.free(sections[0].outline, sections[1].outline).first() else panic("no pairing")
 }
 
 // The pieces of a level slice of the facets.
@@ -42,8 +48,7 @@ test "a flat panel has two facets, and a twisted one has four" {
 
 test "where only the facets would cross, they're made finer and the panels are kept" {
   sections = banded_stack(u32(each(0..12)))
-  rungs =
-    loft(sections[0].outline, sections[1].outline, it => some(it.paired)) else panic("no wall")
+  rungs = best_pairing(sections).paired
   coarse = Frame { lower: sections[0], upper: sections[1], rungs }.wall([1.0])
   wall = wall_of(sections)
   expect not has_simple_slices(coarse.mesh)
@@ -55,7 +60,7 @@ test "where the panels themselves would cross, the wall is folded" {
     (0, points([(0, 5), (30, 5), (20, 35), (10, 10)])),
     (20, points([(10, 5), (25, 10), (25, 0), (35, 30)])),
   ])
-  pairing = loft(sections[0].outline, sections[1].outline, it => some(it)) else panic("no pairing")
+  pairing = best_pairing(sections)
   panels = Frame { lower: sections[0], upper: sections[1], rungs: pairing.paired }
   expect not has_simple_slices(panels.wall(List.filled_by(64, at => F64(at + 1) / 64.0)).mesh)
 
