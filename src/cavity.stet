@@ -48,8 +48,7 @@ pub fn Cavity.new(stack: [Section], bearing: Base = as_drawn) -> Cavity {
     for face in wall.mesh.faces { faces.push([base + face[0], base + face[1], base + face[2]]) }
 
     // A wall's upper corners come next, as the start of the wall above it or of the lid.
-    own = wall.mesh.vertices.size - stack[at + 1].outline.with_splits(splits[at + 1]).size
-    vertices.extend(wall.mesh.vertices[..own])
+    vertices.extend(wall.mesh.vertices[..wall.first_upper])
     twelve_volumes += wall.twelve_volumes
     panels.extend(wall.panels)
     if wall.is_folded { folded_walls.push(at) }

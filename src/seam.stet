@@ -20,13 +20,14 @@ pub fn splits_of(walls: [Wall]) -> List<List<Split>> {
 
 // Gives the wall over outline `at` all the corners that `splits_of` found for its two outlines.
 pub fn sew(edit wall: Wall, stack: [Section], splits: [List<Split>], at: Size) {
+  lows = stack[at].outline.with_splits(wall.splits.lower)
   highs = stack[at + 1].outline.with_splits(wall.splits.upper)
-  cut(edit wall, wall.mesh.vertices.size - highs.size, highs, stack[at + 1], splits[at + 1])
-  cut(edit wall, 0, stack[at].outline.with_splits(wall.splits.lower), stack[at], splits[at])
+  add_corners(edit wall, wall.first_upper, highs, stack[at + 1], splits[at + 1])
+  add_corners(edit wall, 0, lows, stack[at], splits[at])
 }
 
 // The mesh has `own` for this section's corners, from its vertex `first` on.
-fn cut(edit wall: Wall, first: Size, own: [Split], section: Section, splits: [Split]) {
+fn add_corners(edit wall: Wall, first: Size, own: [Split], section: Section, splits: [Split]) {
   all = section.outline.with_splits(splits)
   if all.size == own.size { return }
 
@@ -36,6 +37,7 @@ fn cut(edit wall: Wall, first: Size, own: [Split], section: Section, splits: [Sp
   numbers: List<Size> = List.filled_by(first, at => at)
     + own.map(corner => first + (all.find(corner) else panic("its own corners are among them")))
     + List.filled_by(uncut.size - end, at => first + all.size + at)
+  wall.first_upper = numbers[wall.first_upper]
   rim: List<Size> = List.filled_by(all.size, at => first + at)
 
   for face in replace(edit wall.mesh.faces, List<Face>()) {

@@ -13,6 +13,7 @@ test "a wall takes its neighbor's corner, and holds more if that's outside the e
   sew(edit wall, sections, splits, 0)
 
   expect wall.mesh.vertices.size == 9 and wall.mesh.faces.size == 9
+  expect wall.first_upper == 5 - level
   expect wall.mesh.vertices[4 * level + 1] == vector(splits[level][0].point, 30_000 * level)
   expect (wall.twelve_volumes - plain.twelve_volumes) / 12_000_000 == 200 * out
 }

@@ -44,10 +44,8 @@ pub fn flat_step(lower: Section, upper: Section) -> Wall? {
 
   areas =
     twice_area(lower.outline.corners) + throat.twice_area() + twice_area(upper.outline.corners)
-  Wall {
-    mesh: mesh_of(faces, lower, upper),
-    twelve_volumes: 2 * areas * (upper.height - lower.height),
-  }
+  twelve_volumes = 2 * areas * (upper.height - lower.height)
+  Wall(mesh_of(faces, lower, upper), upper.outline, twelve_volumes)
 }
 
 // An upright strip along an edge, which is whole at one level and in pieces at the other.

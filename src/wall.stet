@@ -7,23 +7,31 @@
 import ./design { Section }
 import ./loft { Pairing }
 import ./mesh { Mesh }
-import ./outline { Splits, find_crossing, twice_area }
+import ./outline { Outline, Splits, find_crossing, twice_area }
 import ./patch { Patch }
 import ./plane { Edge, Point, millimeters, turn }
 import ./ring { Rung, middle_slice }
 import ./soundness { is_sound }
 import ./space { Segment, Vector, vector }
 
-// The volume is exact, in twelfths of a cubic micrometer. The mesh's vertices begin with the lower
-// outline's corners, and end with the upper one's. `panels` has the twisted panels that its facets
-// stand for. A wall that `is_folded` had some, which were each replaced by two triangles.
-// `splits` has the corners that it added to the outlines, which the mesh has among theirs.
 pub data Wall {
+  // Its vertices begin with the lower outline's corners. The upper one's run from `first_upper` on.
   mesh: Mesh,
+  first_upper: Size,
+  // The volume is exact, in twelfths of a cubic micrometer.
   twelve_volumes: i128,
+  // The twisted panels that its facets stand for.
   panels: List<Patch> = [],
+  // It had twisted panels, which were each replaced by two triangles.
   is_folded: Bool = false,
+  // The corners that it added to the outlines, which the mesh has among theirs.
   splits: Splits = Splits {},
+}
+
+// The mesh's vertices have to end with the upper outline's corners.
+pub fn Wall.new(take mesh: Mesh, upper: Outline, twelve_volumes: i128) -> Wall {
+  first_upper = mesh.vertices.size - upper.corners.size
+  Wall { mesh, first_upper, twelve_volumes }
 }
 
 // If twisted panels would cross, the wall is folded. Folding doesn't change a panel that's flat.
@@ -99,9 +107,9 @@ fn Frame.band_tops(self, bottom: F64, top: F64, twist: F64) -> List<F64>? {
 fn Frame.wall(self, band_tops: [F64]) -> Wall {
   areas =
     twice_area(@lower.outline.corners) + twice_area(@middle()) + twice_area(@upper.outline.corners)
+  twelve_volumes = areas * (Int(@upper.height) - @lower.height)
   Wall {
-    mesh: @facets(0.0, band_tops),
-    twelve_volumes: areas * (Int(@upper.height) - @lower.height),
+    ..Wall(@facets(0.0, band_tops), @upper.outline, twelve_volumes),
     panels: List
       .filled_by(@rungs.size, at => @panel(at))
       .filter(panel => panel.twist() is not none)
