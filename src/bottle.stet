@@ -77,3 +77,19 @@ pub fn Bottle.mean_stranded(self, tube: Tube) -> F64 {
 
   total / weight
 }
+
+// The square of the distance from the mouth to the nearest pool. Where the mouth is dry, all tubes
+// strand the same, so this leads a search toward the perfume.
+pub fn Bottle.remoteness(self, tube: Tube) -> F64 {
+  mouth = @mount.mouth(tube)
+  var nearest = F64.infinity()
+  for pose in @poses {
+    for hollow, held in pose.settled.liquid.held {
+      if held == 0 { continue }
+      bottom = @glass.cavity.vertices[pose.settled.terrain.deepest(hollow)]
+      nearest = min(nearest, (bottom - mouth).length_squared())
+    }
+  }
+
+  nearest
+}

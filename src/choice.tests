@@ -1,6 +1,6 @@
 import random
+import ./bent_search { Effort }
 import ./design { Tubing }
-import ./search { Effort }
 import ./setups { batch_in, bent, design_of, drawn_hold, small_fill_in }
 import ./shapes { box, finned_box, lumpy_stack, points, rectangle, stack, twisted_stack }
 
@@ -72,8 +72,7 @@ test "a proposed tube that's given back is accepted, beside the same straight on
   sections = each(lumpy_stack(seed), twisted_stack(seed))
   bottle = Bottle(small_fill_in(sections, [hold], cut: rng.below(20), swing: rng.below(400)))
   proposal = propose(bottle, Effort { sectors: 2, samples: 20, generations: 2 })
-  expect choose(bottle, proposal.tube)
-    == Choice { tube: proposal.tube, straight: proposal.straight }
+  expect choose(bottle, proposal.tube) == proposal
 }
 
 // The pump is over a ledge, which a tube can only pass by bending toward +x.

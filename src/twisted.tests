@@ -2,8 +2,10 @@
 // of like outlines by itself, and takes the program's pairing only for unrelated ones.
 import random
 import vectors { vec2, vec3 }
+import ./bent_search { Effort }
 import ./bottle { Bottle }
 import ./cavity { Cavity }
+import ./choice { propose }
 import ./design { Design, Refusal, Section }
 import ./joining { wall_between }
 import ./loft { Loft, Pairing }
@@ -11,7 +13,6 @@ import ./outline { find_crossing }
 import ./plane { Point }
 import ./plumb { is_plumb, ways_to_pin }
 import ./ring { Rung }
-import ./search { Effort, propose }
 import ./setups { design_of, drawn_hold, small_fill_in }
 import ./shapes { lumpy_stack, notched_block, reworked_stack, stack, star, turned, twisted_stack }
 import ./space { Segment, Vector, segment_to_triangle }
@@ -334,7 +335,7 @@ test "both tubes stay inside the true panels, and their radius from them" (seed:
   design = tubed(sections, model, edit rng)
   bottle = Bottle(design)
   proposal = propose(bottle, Effort { sectors: 2, samples: 20, generations: 2 })
-  for tube in [proposal.tube, proposal.straight] {
+  for tube in [proposal.tube, proposal.straight else panic("no straight tube")] {
     for tenths in 1..=tube.length {
       point = bottle.mount.point(tube, F64(tenths) / 10.0)
       expect model.surrounds(point)

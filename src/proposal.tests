@@ -1,7 +1,14 @@
+// The tube that's proposed, by the searches for a straight and a bent one together.
+import random
+import ./bent_search { Effort }
+import ./bottle { Bottle }
+import ./choice { propose }
 import ./design { Hold, Refusal, Tubing }
 import ./setups { batch_in, bent, design_of, drawn_hold, small_fill_in }
 import ./shapes { box, finned_box, lumpy_stack, rectangle, stack, stepped_stack, twisted_stack }
 import ./space { Segment, Triangle, Vector, segment_to_triangle }
+import ./tube { Tube }
+import ./worst { worst }
 
 const brief = Effort { sectors: 4, samples: 100, generations: 40 }
 
@@ -63,10 +70,10 @@ test "no straight tube that fits strands less than the one proposed" (seed: u32)
   fitting = List
     .filled_by(600, at => Tube { length: at + 1 })
     .filter(tube => bottle.mount.accepts(tube, bottle.glass.cavity))
-  expect fitting.has(proposal.straight)
-  expect fitting.map(tube => bottle.mean_stranded(tube)).min()
-    == bottle.mean_stranded(proposal.straight)
-  expect bottle.mean_stranded(proposal.tube) <= bottle.mean_stranded(proposal.straight)
+  straight = proposal.straight else panic("no straight tube")
+  expect fitting.has(straight)
+  expect fitting.map(tube => bottle.mean_stranded(tube)).min() == bottle.mean_stranded(straight)
+  expect bottle.mean_stranded(proposal.tube) <= bottle.mean_stranded(straight)
 }
 
 test "a straight tube that fits with nothing to spare isn't missed" {
@@ -186,8 +193,9 @@ test "no straight tube's batch has a lower worst than the one proposed" (seed: u
     max(amounts[at], max(amounts[at + cut], amounts[at + 2 * cut]))
   })
 
-  expect worsts.min() == worst(bottle, proposal.straight)
-  expect worst(bottle, proposal.tube) <= worst(bottle, proposal.straight)
+  straight = proposal.straight else panic("no straight tube")
+  expect worsts.min() == worst(bottle, straight)
+  expect worst(bottle, proposal.tube) <= worst(bottle, straight)
 }
 
 // The neck only lets a tube bend in its last 5 mm, where a straight one's batch doesn't reach.
