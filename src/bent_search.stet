@@ -19,15 +19,31 @@ data Search {
   good_enough: F64 = 0.0,
 }
 
-// A bent tube as five numbers from 0 to 1: its direction, its lean, where its bend starts, the
-// bend's radius, and how much of the way to the glass it goes. The direction wraps around. The
-// others are clamped, so that many tries land right on a limit, where the best tube often is.
-type Genes = [Gene; 5]
+// A bent tube as five numbers from 0 to 1. `toward` wraps around. The others are clamped, so that
+// many tries land right on a limit, where the best tube often is.
+data Genes {
+  toward: Gene,
+  lean: Gene,
+  start: Gene,
+  radius: Gene,
+  length: Gene,  // how much of the way to the glass it goes
+}
 
 // Where many tubes tie, nothing draws a gene back, so it needs a limit to stay in an Int's range.
 const max_gene = 1e6
 
 type Gene = F64 where -max_gene <= it <= max_gene
+
+// Three of the ranges reach past a limit, so that some share of the tubes start out right on it.
+fn Genes.drawn(edit rng: random.Rng, sector: Size, sectors: Size) -> Genes {
+  Genes {
+    toward: (F64(sector) + rng.float()) / F64(sectors),
+    lean: rng.float(),
+    start: 1.1 * rng.float() - 0.1,   // One in eleven bends right at the pump.
+    radius: 2.0 * rng.float() - 1.0,  // Half bend as tightly as they may.
+    length: 3.0 * rng.float(),        // Two in three go all the way to the glass.
+  }
+}
 
 type Score = (F64, F64)
 
@@ -38,14 +54,14 @@ fn Search.trial(self, genes: Genes, rival: Trial?) -> Trial? {
   (glass, mount) = (@bottle.glass, @bottle.mount)
   tightest = mount.tightest_radius()
   bend = Bend {
-    toward: round_down(genes[0] * 3600.0).floor_mod(3600),
-    lean: 1 + round_down(899.0 * unit(genes[1]).powi(2)),
-    start: round_down(F64(@deepest_start) * unit(genes[2])),
-    radius: tightest + round_down(F64(2 * @ample) * unit(genes[3]).powi(3)),
+    toward: round_down(genes.toward * 3600.0).floor_mod(3600),
+    lean: 1 + round_down(899.0 * unit(genes.lean).powi(2)),
+    start: round_down(F64(@deepest_start) * unit(genes.start)),
+    radius: tightest + round_down(F64(2 * @ample) * unit(genes.radius).powi(3)),
   }
 
   var tube = try fit(glass, @ribs, mount, Tube { length: @ample, bend })
-  length = round_down(F64(tube.length) * unit(genes[4]))
+  length = round_down(F64(tube.length) * unit(genes.length))
   if length < tube.length { tube = try fit(glass, @ribs, mount, Tube { ..tube, length }) }
 
   if rival is some(same) and same.tube == tube { return Trial { ..same, genes } }
@@ -100,14 +116,7 @@ fn Search.run(self) -> Tube? {
 fn Search.best_in(self, sector: Size) -> Trial? {
   var rng = random.new(u64(sector)), trials = List<Trial>()
   for _ in 0..@effort.samples {
-    direction = (F64(sector) + rng.float()) / F64(@effort.sectors)
-    genes: Genes = [
-      direction,
-      rng.float(),
-      1.1 * rng.float() - 0.1,
-      2.0 * rng.float() - 1.0,
-      3.0 * rng.float(),
-    ]
+    genes = Genes.drawn(edit rng, sector, @effort.sectors)
     trial = @trial(genes, trials.get(population - 1)) else continue
     trials.insert(trials.partition_point(other => other.score <= trial.score), trial)
     trials.truncate(population)
@@ -131,12 +140,28 @@ fn offspring(trials: [Trial], at: Size, edit rng: random.Rng) -> Genes {
   }
 
   (one, other) = (rng.below(trials.size), rng.below(trials.size))
-  stride = 0.4 + 0.6 * rng.float()
-  var genes = trials[at].genes
-  for k, edit gene in genes {
-    pull = trials[leader].genes[k] - gene + trials[one].genes[k] - trials[other].genes[k]
-    if rng.chance(0.9) { gene = (gene + stride * pull).clamp(-max_gene, max_gene) }
+  parents = Parents {
+    own: trials[at].genes,
+    leader: trials[leader].genes,
+    one: trials[one].genes,
+    other: trials[other].genes,
+    stride: 0.4 + 0.6 * rng.float(),
   }
 
-  genes
+  Genes {
+    toward: parents.pass_on(edit rng, it => it.toward),
+    lean: parents.pass_on(edit rng, it => it.lean),
+    start: parents.pass_on(edit rng, it => it.start),
+    radius: parents.pass_on(edit rng, it => it.radius),
+    length: parents.pass_on(edit rng, it => it.length),
+  }
+}
+
+data Parents { own: Genes, leader: Genes, one: Genes, other: Genes, stride: F64 }
+
+// One gene in ten is passed on as it is.
+fn Parents.pass_on(self, edit rng: random.Rng, gene: fn(Genes) -> Gene) -> Gene {
+  own = gene(@own)
+  pull = gene(@leader) - own + gene(@one) - gene(@other)
+  if rng.chance(0.9) { (own + @stride * pull).clamp(-max_gene, max_gene) } else { own }
 }
