@@ -45,7 +45,11 @@ fn Genes.drawn(edit rng: random.Rng, sector: Size, sectors: Size) -> Genes {
   }
 }
 
-type Score = (F64, F64)
+// Lower is better, field by field. All tubes that are good enough count as stranding that much, and
+// the least `lean` decides among them. Among the others, a tie goes to the least `remoteness`.
+data Score { at_worst: F64, lean: Int = 0, remoteness: F64 = 0.0 }
+
+Score is Ordered
 
 data Trial { genes: Genes, tube: Tube, score: Score }
 
@@ -67,21 +71,21 @@ fn Search.trial(self, genes: Genes, rival: Trial?) -> Trial? {
   if rival is some(same) and same.tube == tube { return Trial { ..same, genes } }
 
   // However little it strands, it can't score better than this.
-  to_match = rival?.score else (F64.infinity(), F64.infinity())
-  if (@good_enough, lean_of(tube)) > to_match { return none }
+  to_match = rival?.score else Score { at_worst: F64.infinity() }
+  if @best_score_of(tube) > to_match { return none }
 
-  found = @score(tube, try worst_up_to(@bottle, tube, to_match.0))
+  found = @score(tube, try worst_up_to(@bottle, tube, to_match.at_worst))
   if found <= to_match { Trial { genes, tube, score: found } } else { none }
 }
 
-fn lean_of(tube: Tube) -> F64 { F64(tube.bend?.lean else 0) }
+fn Search.best_score_of(self, tube: Tube) -> Score {
+  Score { at_worst: @good_enough, lean: tube.bend?.lean else 0 }
+}
 
 fn Search.score(self, tube: Tube, at_worst: F64) -> Score {
-  if at_worst <= @good_enough {
-    (@good_enough, lean_of(tube))
-  } else {
-    (at_worst, @bottle.remoteness(tube))
-  }
+  if at_worst <= @good_enough { return @best_score_of(tube) }
+
+  Score { at_worst, remoteness: @bottle.remoteness(tube) }
 }
 
 fn unit(gene: F64) -> F64 { gene.clamp(0.0, 1.0) }
