@@ -3,9 +3,10 @@ import parallel
 import ./cavity { Cavity }
 import ./design { Design, Hold, refusal }
 import ./glass { Glass }
+import ./mount { Mount }
 import ./tipping { Settled, fill, tip }
 import ./tracing { bearing_of }
-import ./tube { Mount, Tube }
+import ./tube { Tube }
 
 pub data Pose { hold: Hold, settled: Settled }
 

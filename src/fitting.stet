@@ -1,9 +1,10 @@
 // Cuts a tube to fit. This is quick, for the search's sake, and `Mount.accepts` has the last word.
 import ./box_tree { Ball }
 import ./glass { Glass }
+import ./mount { Mount }
 import ./ribs { Ribs, wedges }
 import ./space { Segment }
-import ./tube { Bend, Mount, Tenths, Tube }
+import ./tube { Bend, Tenths, Tube }
 
 pub fn round_down(number: F64) -> Int {
   number.floor().to_int() else panic("a tube's measures are finite")

@@ -9,9 +9,10 @@ import vectors { vec3 }
 import ./box_tree { Ball, BoxTree }
 import ./cavity { Cavity }
 import ./glass { distance_to_segment }
+import ./mount { Mount }
 import ./patch { Patch, fine_stray }
 import ./space { Segment, Triangle, Vector, point_to_segment }
-import ./tube { Direction, Mount, from_tenths }
+import ./tube { Direction, from_tenths }
 
 // The ribs are in pieces whose shadows are about straight. Their x and y are measured from the
 // pump.

@@ -1,0 +1,137 @@
+// The check on a tube, which has the last word on any that's reported, whether it's proposed or the
+// designer's own.
+part of mount
+
+spec fn Mount.clears(self, path: [Vector], triangle: Triangle) -> Bool {
+  every at in 1..path.size {
+    segment_to_triangle(Segment { from: path[at - 1], to: path[at] }, triangle) >= @clearance()
+  }
+}
+
+spec fn Mount.clears_panel(self, path: [Vector], panel: Patch) -> Bool {
+  every at in 1..path.size {
+    panel.is_clear_of(Segment { from: path[at - 1], to: path[at] }, @clearance())
+  }
+}
+
+// Every chord keeps its clearance from every face that isn't flat in the lid, and from every
+// twisted panel.
+pub spec fn Mount.is_clear(self, path: [Vector], cavity: Cavity) -> Bool {
+  every face in cavity.faces {
+    cavity.is_in_lid(face) or @clears(path, cavity.triangle(face))
+  } and every panel in cavity.panels { @clears_panel(path, panel) }
+}
+
+// The tube starts within the lid and never climbs, so it can only leave through the floor or a
+// wall. Its end counts as rounded, which keeps the glass from sealing its mouth.
+pub fn Mount.stays_inside(self, tube: Tube, cavity: Cavity) -> Bool {
+  claim if result { @is_clear(@path(tube), cavity) }
+
+  // It only turns down a tube that does come too close.
+  claim result
+    or any face in cavity.faces[..cavity.first_lid_face] {
+      not @clears(@path(tube), cavity.triangle(face))
+    }
+    or any panel in cavity.panels { not @clears_panel(@path(tube), panel) }
+
+  path = @path(tube)
+  for face in cavity.faces[..cavity.first_lid_face] {
+    for at in 1..path.size {
+      gap = segment_to_triangle(Segment { from: path[at - 1], to: path[at] }, cavity.triangle(face))
+      if not gap >= @clearance() { return false }
+    }
+  }
+
+  for panel in cavity.panels {
+    for at in 1..path.size {
+      chord = Segment { from: path[at - 1], to: path[at] }
+      if not panel.is_clear_of(chord, @clearance()) { return false }
+    }
+  }
+
+  true
+}
+
+fn Mount.sweep(self, from: Vector, to: Vector) -> Sweep {
+  Sweep { pump: @pump, chord: Segment { from, to }, gap: @clearance() }
+}
+
+spec fn Mount.swings_past(self, path: [Vector], obstacle: Obstacle) -> Bool {
+  every at in 1..path.size {
+    @sweep(path[at - 1], path[at])
+      .clears(obstacle, -@tubing.swing * steps_per_tenth, @tubing.swing * steps_per_tenth)
+  }
+}
+
+// As `is_clear`, at every turn of the pump.
+pub spec fn Mount.swings_clear(self, path: [Vector], cavity: Cavity) -> Bool {
+  every face in cavity.faces {
+    cavity.is_in_lid(face) or @swings_past(path, :face(cavity.triangle(face)))
+  } and every panel in cavity.panels { @swings_past(path, :panel(panel)) }
+}
+
+fn Mount.turn_toward(self, path: [Vector], obstacle: Obstacle) -> Steps? {
+  require @tubing.swing > 0
+
+  claim if result is none { @swings_past(path, obstacle) }
+
+  most = @tubing.swing * steps_per_tenth
+  for at in 1..path.size {
+    if @sweep(path[at - 1], path[at]).crowded_turn(obstacle, -most, most) is some(turn) {
+      return turn
+    }
+  }
+
+  none
+}
+
+// A turn of the pump at which the tube is too close to the glass.
+pub fn Mount.crowded_turn(self, tube: Tube, cavity: Cavity) -> Steps? {
+  claim if result is none { @is_clear(@path(tube), cavity) }
+  claim if result is none and @swings(tube) { @swings_clear(@path(tube), cavity) }
+  claim if not @swings(tube) { (result is none) == @stays_inside(tube, cavity) }
+
+  if not @stays_inside(tube, cavity) { return 0 }
+  if not @swings(tube) { return none }
+
+  path = @path(tube)
+  for face in cavity.faces[..cavity.first_lid_face] {
+    if @turn_toward(path, :face(cavity.triangle(face))) is some(turn) { return turn }
+  }
+
+  for panel in cavity.panels {
+    if @turn_toward(path, :panel(panel)) is some(turn) { return turn }
+  }
+
+  none
+}
+
+// No tube of the batch is under 0.1 mm long, and every chord of the longest is clear at every turn.
+pub spec fn Mount.batch_fits(self, tube: Tube, cavity: Cavity) -> Bool {
+  tube.length > @tubing.cut
+    and @is_clear(@path(@longest(tube)), cavity)
+    and if @tubing.swing > 0 and tube.bend is not none {
+      @swings_clear(@path(@longest(tube)), cavity)
+    }
+}
+
+pub type Objection = too_tight | unfinished_bend | too_short | too_close(Steps)
+
+// The first reason why a tube can't be made, or its batch doesn't fit.
+pub fn Mount.objection(self, tube: Tube, cavity: Cavity) -> Objection? {
+  if tube.bend is some(bend) {
+    if bend.radius < @tightest_radius() { return :too_tight }
+    if bend.end() > from_tenths(tube.length) { return :unfinished_bend }
+  }
+
+  if tube.length <= @tubing.cut { return :too_short }
+
+  :too_close(try @crowded_turn(@longest(tube), cavity))
+}
+
+pub fn Mount.accepts(self, tube: Tube, cavity: Cavity) -> Bool {
+  claim if result { @batch_fits(tube, cavity) }
+  claim if result and tube.bend is some(bend) { bend.radius * 100 >= @tubing.min_bend_radius }
+
+  @objection(tube, cavity) is none
+}
