@@ -35,21 +35,22 @@ pub fn Mount.stays_inside(self, tube: Tube, cavity: Cavity) -> Bool {
     or any panel in cavity.panels { not @clears_panel(@path(tube), panel) }
 
   path = @path(tube)
-  for face in cavity.faces[..cavity.first_lid_face] {
-    for at in 1..path.size {
-      gap = segment_to_triangle(Segment { from: path[at - 1], to: path[at] }, cavity.triangle(face))
-      if not gap >= @clearance() { return false }
-    }
+  first_found(cavity, obstacle => @crowded_chord(path, obstacle)) is none
+}
+
+// The first chord that's too close to an obstacle, by the position of its end in the path.
+fn Mount.crowded_chord(self, path: [Vector], obstacle: Obstacle) -> Size? {
+  claim (result is none) == match obstacle {
+    :face(triangle) => @clears(path, triangle)
+    :panel(panel) => @clears_panel(path, panel)
   }
 
-  for panel in cavity.panels {
-    for at in 1..path.size {
-      chord = Segment { from: path[at - 1], to: path[at] }
-      if not panel.is_clear_of(chord, @clearance()) { return false }
-    }
+  for at in 1..path.size {
+    chord = Segment { from: path[at - 1], to: path[at] }
+    if not obstacle.is_clear_of(chord, @clearance()) { return at }
   }
 
-  true
+  none
 }
 
 fn Mount.sweep(self, from: Vector, to: Vector) -> Sweep {
@@ -95,15 +96,16 @@ pub fn Mount.crowded_turn(self, tube: Tube, cavity: Cavity) -> Steps? {
   if not @swings(tube) { return none }
 
   path = @path(tube)
-  for face in cavity.faces[..cavity.first_lid_face] {
-    if @turn_toward(path, :face(cavity.triangle(face))) is some(turn) { return turn }
+  found = first_found(cavity, obstacle => @turn_toward(path, obstacle))
+  prove every face in cavity.faces[..cavity.first_lid_face] {
+    if found is none { @swings_past(path, :face(cavity.triangle(face))) }
   }
 
-  for panel in cavity.panels {
-    if @turn_toward(path, :panel(panel)) is some(turn) { return turn }
+  prove every panel in cavity.panels {
+    if found is none { @swings_past(path, :panel(panel)) }
   }
 
-  none
+  found
 }
 
 // No tube of the batch is under 0.1 mm long, and every chord of the longest is clear at every turn.

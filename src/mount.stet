@@ -2,10 +2,11 @@
 import vectors { vec3 }
 import ./cavity { Cavity }
 import ./design { Design, Tubing, refusal }
+import ./obstacle { Obstacle, first_found }
 import ./patch { Patch }
 import ./plane { millimeters }
 import ./space { Segment, Triangle, Vector, segment_to_triangle, vector }
-import ./sweep { Obstacle, Steps, Sweep, steps_per_tenth }
+import ./sweep { Steps, Sweep, steps_per_tenth }
 import ./tube { Tenths, Tube, chord_error, from_tenths }
 
 part check

@@ -2,8 +2,8 @@
 // measured at the middle of a range of turns, with room for how far it moves within the range.
 // Where that's too close to tell, the range is halved.
 import vectors { vec3 }
-import ./patch { Patch }
-import ./space { Segment, Triangle, Vector, segment_to_triangle }
+import ./obstacle { Obstacle }
+import ./space { Segment, Vector }
 
 // Turns are counted in steps so small that the largest tube moves by under `fine_drift` in one.
 pub const steps_per_tenth = 10_000
@@ -12,15 +12,6 @@ pub type Steps = Int where -1800 * steps_per_tenth <= it <= 1800 * steps_per_ten
 
 // A range isn't halved once the chord stays within this many millimeters of where it's measured.
 pub const fine_drift = 0.01
-
-pub type Obstacle = face(Triangle) | panel(Patch)
-
-fn Obstacle.is_clear_of(self, chord: Segment, gap: F64) -> Bool {
-  match self {
-    :face(triangle) => segment_to_triangle(chord, triangle) >= gap
-    :panel(patch) => patch.is_clear_of(chord, gap)
-  }
-}
 
 pub fn degrees(turn: Int) -> F64 { F64(turn) / F64(10 * steps_per_tenth) }
 

@@ -1,3 +1,5 @@
+import ./space { Triangle }
+
 const whole = 1800 * steps_per_tenth
 
 // The chord's lower end goes around at `out` from the pump, starting toward +x.
