@@ -5,7 +5,7 @@ import ./setups { bent, design_of }
 import ./shapes { box, finned_box, lumpy_stack, rectangle, stack, twisted_stack }
 
 fn fits(sections: [Section], tube: Tube) -> Bool {
-  Mount(design_of(sections)).accepts(tube, Cavity(sections))
+  Mount(design_of(sections)).passes_check(tube, Cavity(sections))
 }
 
 test "a tube stops short of the floor by its own radius" {
@@ -32,28 +32,28 @@ test "a bend can't be tighter than allowed, or run past the end of the tube" {
 
 test "a batch fits if its shortest tube is 0.1 mm long, and its longest clears the floor" {
   (mount, cavity) = (Mount(design_of(box(), cut: 5)), Cavity(box()))
-  expect mount.accepts(Tube { length: each(6, 484) }, cavity)
-  expect not mount.accepts(Tube { length: each(0, 5, 485) }, cavity)
+  expect mount.passes_check(Tube { length: each(6, 484) }, cavity)
+  expect not mount.passes_check(Tube { length: each(0, 5, 485) }, cavity)
 }
 
 // The bend ends 10 from the axis and 9 short of the wall's clearance, after 15.708 of tube.
 test "a long tube runs straight on, and a short one may end within its bend" {
   (mount, cavity) = (Mount(design_of(box(), cut: 50)), Cavity(box()))
-  expect mount.accepts(bent(each(158, 197), radius: 100, lean: 900), cavity)
-  expect not mount.accepts(bent(each(157, 198), radius: 100, lean: 900), cavity)
+  expect mount.passes_check(bent(each(158, 197), radius: 100, lean: 900), cavity)
+  expect not mount.passes_check(bent(each(157, 198), radius: 100, lean: 900), cavity)
 }
 
 test "a tube can't swing through a fin, though it's clear on both sides" {
   (tube, cavity) = (bent(500, radius: 200, lean: 450), Cavity(finned_box()))
   expect fits(finned_box(), tube.turned(each(-100, 0, 100)))
-  expect Mount(design_of(finned_box(), swing: 20)).accepts(tube, cavity)
-  expect not Mount(design_of(finned_box(), swing: each(30, 100, 1800))).accepts(tube, cavity)
+  expect Mount(design_of(finned_box(), swing: 20)).passes_check(tube, cavity)
+  expect not Mount(design_of(finned_box(), swing: each(30, 100, 1800))).passes_check(tube, cavity)
 }
 
 test "a swing asks nothing more of a straight tube" {
   var design = design_of(box())
   design.tubing = Tubing { ..design.tubing, diameter: 1190, swing: 1800 }
-  expect Mount(design).accepts(Tube { length: 494 }, Cavity(box()))
+  expect Mount(design).passes_check(Tube { length: 494 }, Cavity(box()))
 }
 
 // The model tries a single tube at every tenth of a degree.
@@ -67,14 +67,17 @@ test "a swing is refused if any turn is, and names a turn that's within 0.02 mm"
 
   // It's cut to about the length at which it starts to touch.
   var tube = bent(1, rng.below(100), radius: 10, rng.between(200, 900), rng.below(3600))
-  while mount.stays_inside(Tube { ..tube, length: tube.length + 10 }, cavity) { tube.length += 10 }
+  while mount.one_tube_is_clear(Tube { ..tube, length: tube.length + 10 }, cavity) {
+    tube.length += 10
+  }
 
-  if mount.crowded_turn(tube, cavity) is some(turn) {
+  if mount.crowded_turn_at_one_length(tube, cavity) is some(turn) {
     // This tube is thicker by that, and by how far it can move as the turn is rounded.
     design.tubing.diameter += 2 * (20 + tube.length.ceil_div(11))
     rounded = (turn + steps_per_tenth / 2).floor_div(steps_per_tenth)
-    expect rounded.abs() <= swing and not Mount(design).stays_inside(tube.turned(rounded), cavity)
+    expect rounded.abs() <= swing
+      and not Mount(design).one_tube_is_clear(tube.turned(rounded), cavity)
   } else {
-    expect every turn in -swing..=swing { mount.stays_inside(tube.turned(turn), cavity) }
+    expect every turn in -swing..=swing { mount.one_tube_is_clear(tube.turned(turn), cavity) }
   }
 }

@@ -29,14 +29,14 @@ pub fn choose(bottle: Bottle, own: Tube?) -> Choice {
 
   // The designer's tube is reported however poor it is, unless the check turns it down.
   claim if own is some(tube) {
-    succeeds == bottle.mount.accepts(tube, bottle.glass.cavity)
+    succeeds == bottle.mount.passes_check(tube, bottle.glass.cavity)
       and if succeeds {
         result.tube == tube and result.straight == search_straight(bottle)?.best
       }
   }
 
   tube = own else return propose(bottle)
-  if bottle.mount.objection(tube, bottle.glass.cavity) is some(objection) {
+  if bottle.mount.reason_to_refuse(tube, bottle.glass.cavity) is some(objection) {
     fail refusal(explain(bottle, tube, objection))
   }
 
@@ -73,7 +73,7 @@ pub fn propose(bottle: Bottle, effort: Effort = Effort {}) -> Choice {
 
   // The same check passes it if it's given back, and it's compared with the same straight tube.
   claim if succeeds {
-    bottle.mount.accepts(result.tube, bottle.glass.cavity)
+    bottle.mount.passes_check(result.tube, bottle.glass.cavity)
       and result.straight == search_straight(bottle)?.best
   }
 
@@ -88,7 +88,7 @@ pub fn propose(bottle: Bottle, effort: Effort = Effort {}) -> Choice {
 
   if best_bent(bottle, straight.longest, effort) is some(bent)
       and is_worth_bending(bottle, bent, straight) {
-    if not bottle.mount.accepts(bent, bottle.glass.cavity) {
+    if not bottle.mount.passes_check(bent, bottle.glass.cavity) {
       panic("the best bent tube doesn't fit")
     }
 

@@ -1,4 +1,4 @@
-// Cuts a tube to fit. This is quick, for the search's sake, and `Mount.accepts` has the last word.
+// Cuts a tube to fit. This is quick, for the search's sake, and the check has the last word.
 import ./box_tree { Ball }
 import ./glass { Glass }
 import ./mount { Mount }

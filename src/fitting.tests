@@ -35,14 +35,14 @@ test "a tube that's cut to fit passes the check, and a longer one wouldn't" (see
   }
 
   tube = fitted(design, Tube { length: ample_length(glass, mount), bend }) else panic("no tube")
-  expect mount.accepts(tube, glass.cavity)
+  expect mount.passes_check(tube, glass.cavity)
 
   // The cut leaves a tenth of a micrometer to spare, so the longer tube is a micrometer thicker
   // too.
   var thicker = copy design
   thicker.tubing.diameter += 1
   longer = Tube { ..tube, length: tube.length + 1 }
-  if tube.bend == bend { expect not Mount(thicker).accepts(longer, glass.cavity) }
+  if tube.bend == bend { expect not Mount(thicker).passes_check(longer, glass.cavity) }
 }
 
 // The fin's tip is 24.08 from the axis. The bend ends 5.86 out after 15.71, and runs on at 45°.
@@ -71,9 +71,9 @@ test "a swinging tube that's cut to fit passes the check, with under 0.05 mm to 
   }
 
   tube = fitted(design, Tube { length: 2000, bend }) else return
-  expect mount.accepts(tube, cavity)
+  expect mount.passes_check(tube, cavity)
 
   design.tubing.diameter += 80
   longer = Tube { ..tube, length: tube.length + 1 }
-  if tube.bend == bend { expect not Mount(design).accepts(longer, cavity) }
+  if tube.bend == bend { expect not Mount(design).passes_check(longer, cavity) }
 }

@@ -12,7 +12,7 @@ spec fn can_order(bottle: Bottle, reported: Tube, step: LengthStep, length: Int)
     and length > bottle.mount.tubing.cut
     and every part in reported.length + 1..=length {
       if is_offered(part, step) {
-        bottle.mount.accepts(Tube { ..reported, length: part }, bottle.glass.cavity)
+        bottle.mount.passes_check(Tube { ..reported, length: part }, bottle.glass.cavity)
       }
     }
 }
@@ -50,10 +50,10 @@ pub fn tube_to_order(bottle: Bottle, reported: Tube, step: LengthStep) -> Tube? 
   longer = Tube { ..reported, length: shorter.length + step }
 
   // The shorter batch is a part of the reported one's longest tube, so it clears the glass. It may
-  // end within its bend, which `accepts` would turn down.
+  // end within its bend, which the check would turn down.
   shorter_fits = shorter.length > bottle.mount.tubing.cut
   if shorter_fits and excess <= step - excess { return shorter }
-  if bottle.mount.accepts(longer, bottle.glass.cavity) { return longer }
+  if bottle.mount.passes_check(longer, bottle.glass.cavity) { return longer }
 
   if shorter_fits { shorter } else { none }
 }

@@ -60,16 +60,18 @@ test "the length is that of a model which tries all of the supplier's" (seed: u3
 
   bend = Bend { start: 0, radius: 10, lean: rng.between(1, 900), toward: rng.below(3600) }
   var tube = Tube { length: max(cut + 1, 16), bend: if rng.chance(0.7) { bend } else { none } }
-  if not mount.accepts(tube, cavity) { return }
+  if not mount.passes_check(tube, cavity) { return }
 
   // Most tubes end close to the glass, as proposed ones do.
   if rng.chance(0.7) {
-    while mount.accepts(Tube { ..tube, length: tube.length + 20 }, cavity) { tube.length += 20 }
+    while mount.passes_check(Tube { ..tube, length: tube.length + 20 }, cavity) {
+      tube.length += 20
+    }
   }
 
   offered = List.filled_by(tube.length / step + 3, at => Tube { ..tube, length: (at + 1) * step })
   fitting = offered.filter(it => {
-    it.length - cut >= 1 and mount.crowded_turn(mount.longest(it), cavity) is none
+    it.length - cut >= 1 and mount.crowded_turn_at_one_length(mount.longest(it), cavity) is none
   })
 
   expect tube_to_order(bottle, tube, step)

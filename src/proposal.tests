@@ -69,7 +69,7 @@ test "no straight tube that fits strands less than the one proposed" (seed: u32)
   proposal = propose(bottle, Effort { sectors: 2, samples: 10, generations: 1 })
   fitting = List
     .filled_by(600, at => Tube { length: at + 1 })
-    .filter(tube => bottle.mount.accepts(tube, bottle.glass.cavity))
+    .filter(tube => bottle.mount.passes_check(tube, bottle.glass.cavity))
   straight = proposal.straight else panic("no straight tube")
   expect fitting.has(straight)
   expect fitting.map(tube => bottle.mean_stranded(tube)).min() == bottle.mean_stranded(straight)
@@ -80,7 +80,7 @@ test "a straight tube that fits with nothing to spare isn't missed" {
   var design = design_of(box(), 30)
   design.tubing.diameter = 1190
   bottle = Bottle(design)
-  expect bottle.mount.accepts(Tube { length: 494 }, bottle.glass.cavity)
+  expect bottle.mount.passes_check(Tube { length: 494 }, bottle.glass.cavity)
   expect propose(bottle, brief).straight == Tube { length: 494 }
 }
 
@@ -187,7 +187,7 @@ test "no straight tube's batch has a lower worst than the one proposed" (seed: u
   proposal = propose(bottle, Effort { sectors: 2, samples: 10, generations: 1 })
   amounts = List
     .filled_by(600, at => Tube { length: at + 1 })
-    .filter(tube => bottle.mount.stays_inside(tube, bottle.glass.cavity))
+    .filter(tube => bottle.mount.one_tube_is_clear(tube, bottle.glass.cavity))
     .map(tube => bottle.mean_stranded(tube))
   worsts = List.filled_by(amounts.size - 2 * cut, at => {
     max(amounts[at], max(amounts[at + cut], amounts[at + 2 * cut]))

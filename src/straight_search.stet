@@ -33,9 +33,12 @@ pub fn search_straight(bottle: Bottle) -> Straight? {
 pub fn fits_straight(bottle: Bottle, length: Tenths) -> Bool {
   claim result
     == (length > bottle.mount.tubing.cut
-      and bottle.mount.stays_inside(bottle.mount.longest(Tube { length }), bottle.glass.cavity))
+      and bottle.mount.one_tube_is_clear(
+        bottle.mount.longest(Tube { length }),
+        bottle.glass.cavity,
+      ))
 
-  bottle.mount.accepts(Tube { length }, bottle.glass.cavity)
+  bottle.mount.passes_check(Tube { length }, bottle.glass.cavity)
 }
 
 // A straight tube's batch fits at every length on the way to this one.

@@ -350,7 +350,7 @@ test "a tube is only stopped by a facet, or within 0.03 mm of touching a true pa
   bottle = Bottle(tubed(sections, model, edit rng))
   (mount, cavity) = (bottle.mount, bottle.glass.cavity)
   var length = 1
-  while mount.accepts(Tube { length }, cavity) { length += 1 }
+  while mount.passes_check(Tube { length }, cavity) { length += 1 }
 
   radius = F64(mount.tubing.diameter) / 2000.0
   tip = Segment { from: mount.mouth(Tube { length: length - 1 }), to: mount.mouth(Tube { length }) }
