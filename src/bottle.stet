@@ -2,6 +2,7 @@
 import parallel
 import ./cavity { Cavity }
 import ./design { Design, Hold, refusal }
+import ./figures { milliliters }
 import ./glass { Glass }
 import ./mount { Mount }
 import ./tipping { Settled, fill, tip }
@@ -11,9 +12,6 @@ import ./tube { Tube }
 pub data Pose { hold: Hold, settled: Settled }
 
 pub data Bottle { glass: Glass, mount: Mount, upright: Settled, poses: List<Pose> }
-
-// Shows nanoliters as milliliters, to the nearest microliter.
-pub fn milliliters(nanoliters: F64) -> Text { "{(nanoliters / 1e6).to_fixed(3)} ml" }
 
 pub fn cavity_of(design: Design) -> Cavity { Cavity(design.stack, bearing_of(design)) }
 

@@ -2,11 +2,12 @@
 import ./bent_search { Effort, best_bent }
 import ./bottle { Bottle }
 import ./design { Design, refusal }
+import ./figures { tenths }
 import ./fitting { reach }
 import ./mount { Objection }
 import ./straight_search { Straight, fits_straight, search_straight, slides_in, strands_less }
 import ./sweep { Steps, degrees }
-import ./tube { Tenths, Tube, tenths }
+import ./tube { Tenths, Tube }
 import ./worst { worst }
 
 // The tube to report, and the best straight one to compare it with. They may be the same. There's

@@ -1,7 +1,7 @@
 // Reads a design file: the stack of outlines, the fill, the tubing and the ways the bottle is held.
 import unicode
 import ./outline { Flaw, Outline, crosses_itself, tidy }
-import ./plane { Micrometers, Point, max_micrometers, millimeters }
+import ./plane { Micrometers, Point, from_micrometers, max_micrometers }
 import ./tube { Bend, Tube, from_tenths }
 
 pub type Thickness = Int where 1 <= it <= max_micrometers
@@ -75,7 +75,7 @@ fn thousandths(number: F64) -> Int {
 }
 
 fn read_length(word: Str, what: Str, low: Int = -max_micrometers) -> Micrometers {
-  thousandths(read_number(word, what, millimeters(low), millimeters(max_micrometers)))
+  thousandths(read_number(word, what, from_micrometers(low), from_micrometers(max_micrometers)))
 }
 
 // In tenths, rounded up.

@@ -1,6 +1,7 @@
 import random
+import ./figures { tenths }
 import ./shapes { points }
-import ./tube { Direction, Lean, tenths }
+import ./tube { Direction, Lean }
 
 const settings = "fill 30\ntube 1.6\nbend 25\nhold 0\n"
 const square = "0 0; 9 0; 9 9; 0 9"

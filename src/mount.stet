@@ -4,7 +4,7 @@ import ./cavity { Cavity }
 import ./design { Design, Tubing, refusal }
 import ./obstacle { Obstacle, first_found }
 import ./patch { Patch }
-import ./plane { millimeters }
+import ./plane { from_micrometers }
 import ./space { Segment, Triangle, Vector, segment_to_triangle, vector }
 import ./sweep { Steps, Sweep, steps_per_tenth }
 import ./tube { Tenths, Tube, chord_error, from_tenths }
@@ -41,7 +41,7 @@ pub fn Mount.clearance(self) -> F64 {
   // It's the tube's radius, and the 0.005 mm that a chord may stray.
   claim 0.004999 <= result - F64(@tubing.diameter) / 2000.0 <= 0.005001
 
-  millimeters(@tubing.diameter) / 2.0 + chord_error
+  from_micrometers(@tubing.diameter) / 2.0 + chord_error
 }
 
 // The ends of the tube's chords, from the pump to the mouth.

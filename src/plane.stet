@@ -13,10 +13,11 @@ pub type Coordinate = Int where -2 * max_micrometers <= it <= 2 * max_micrometer
 pub data Point { x: Coordinate, y: Coordinate }
 pub data Edge { from: Point, to: Point }
 
-pub fn millimeters(length: Int) -> F64 { F64(length) / 1000.0 }
+// In millimeters.
+pub fn from_micrometers(length: Int) -> F64 { F64(length) / 1000.0 }
 
 // Shows a point as a design gives it, in millimeters.
-pub fn Point.label(self) -> Text { "({millimeters(@x)}, {millimeters(@y)})" }
+pub fn Point.label(self) -> Text { "({from_micrometers(@x)}, {from_micrometers(@y)})" }
 
 // Twice the area of the triangle abc. It's positive if the path through them turns left.
 pub fn turn(a: Point, b: Point, c: Point) -> Int {

@@ -1,13 +1,13 @@
 // Writes the report: the fill line, the air space, the tube, and the pools in each hold.
 import printf
 import unicode
-import ./bottle { Bottle, Pose, milliliters }
+import ./bottle { Bottle, Pose }
 import ./choice { Choice }
 import ./design { Design, Hold, LengthStep }
+import ./figures { milliliters, millimeters, percent, place, tenths }
 import ./liquid { Pool }
 import ./order { tube_to_order }
-import ./space { Vector }
-import ./tube { Tube, tenths }
+import ./tube { Tube }
 import ./worst { worst, worst_sample }
 
 pub fn report(design: Design, bottle: Bottle, choice: Choice) -> Text {
@@ -143,14 +143,3 @@ fn describe_hold(hold: Hold) -> Text {
 }
 
 fn indented(lines: Str) -> Text { lines.lines().map(line => "  {line}\n").join("") }
-
-fn percent(part: F64, whole: F64) -> Text { "{(100.0 * part / whole).to_fixed(1)}%" }
-
-// Adding zero turns -0 into 0.
-fn hundredths(number: F64) -> Text { (number.round_to(2) + 0.0).to_fixed(2) }
-
-fn millimeters(length: F64) -> Text { "{hundredths(length)} mm" }
-
-fn place(point: Vector) -> Text {
-  "({hundredths(point.x)}, {hundredths(point.y)}, {hundredths(point.z)})"
-}

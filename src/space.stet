@@ -1,12 +1,12 @@
 // Segments and triangles in space, in millimeters. The check on a proposed tube rests on these
 // distances, so they're kept plain.
 import vectors { Vec3, vec3 }
-import ./plane { Point, millimeters }
+import ./plane { Point, from_micrometers }
 
 pub type Vector = Vec3<F64>
 
 pub fn vector(point: Point, height: Int) -> Vector {
-  vec3(millimeters(point.x), millimeters(point.y), millimeters(height))
+  vec3(from_micrometers(point.x), from_micrometers(point.y), from_micrometers(height))
 }
 
 pub data Segment { from: Vector, to: Vector }

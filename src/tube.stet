@@ -23,10 +23,6 @@ pub fn Tube.turned(self, turn: Int) -> Tube {
 
 pub fn from_tenths(count: Int) -> F64 { F64(count) / 10.0 }
 
-pub fn tenths(count: Int) -> Text {
-  "{if count < 0 { "-" } else { "" }}{count.abs() / 10}.{count.abs() % 10}"
-}
-
 fn Bend.angle(self) -> F64 { from_tenths(@lean).to_radians() }
 
 // How far along the tube the bend ends, in millimeters.

@@ -9,7 +9,7 @@ import ./loft { Pairing }
 import ./mesh { Mesh }
 import ./outline { Outline, Splits, find_crossing, twice_area }
 import ./patch { Patch }
-import ./plane { Edge, Point, millimeters, turn }
+import ./plane { Edge, Point, from_micrometers, turn }
 import ./ring { Rung, middle_slice }
 import ./soundness { is_sound }
 import ./space { Segment, Vector, vector }
@@ -95,7 +95,7 @@ fn Frame.most_twist(self) -> F64? {
 // none if facets that are within a micrometer of the panels still cross.
 fn Frame.band_tops(self, bottom: F64, top: F64, twist: F64) -> List<F64>? {
   if not @facets(bottom, [top]).touches_itself() { return [top] }
-  if twist < millimeters(1) { return none }
+  if twist < from_micrometers(1) { return none }
 
   middle = (bottom + top) / 2.0
   below = try @band_tops(bottom, middle, twist / 2.0)

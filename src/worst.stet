@@ -1,6 +1,7 @@
 // The most that a tube's batch strands, as far as a sample of its lengths and turns shows.
-import ./bottle { Bottle, milliliters }
+import ./bottle { Bottle }
 import ./design { Swing, Tubing }
+import ./figures { milliliters }
 import ./tube { Tenths, Tube }
 
 // The turn is in tenths of a degree.
