@@ -2,13 +2,13 @@
 // flat lid. From here on, lengths are millimeters in floats.
 import parallel
 import ./design { Refusal, Section }
+import ./flat_step { is_flat_step }
 import ./joining { wall_between }
 import ./mesh { Face }
 import ./patch { Patch }
 import ./plane { Point, turn }
 import ./seam { sew, splits_of }
 import ./space { Triangle, Vector, vector }
-import ./step { is_flat_step }
 import ./tracing { Base, as_drawn }
 import ./wall { Wall }
 

@@ -12,7 +12,7 @@ pub fn Mount.passes_check(self, tube: Tube, cavity: Cavity) -> Bool {
   @reason_to_refuse(tube, cavity) is none
 }
 
-pub type Objection = too_tight | unfinished_bend | too_short | too_close(Steps)
+pub type Objection = too_tight | unfinished_bend | too_short | too_close(Ticks)
 
 // The first reason why a tube can't be made, or its batch doesn't fit.
 pub fn Mount.reason_to_refuse(self, tube: Tube, cavity: Cavity) -> Objection? {
@@ -27,7 +27,7 @@ pub fn Mount.reason_to_refuse(self, tube: Tube, cavity: Cavity) -> Objection? {
 }
 
 // A turn within the swing at which a tube of just this length is too close to the glass.
-pub fn Mount.crowded_turn_at_one_length(self, tube: Tube, cavity: Cavity) -> Steps? {
+pub fn Mount.crowded_turn_at_one_length(self, tube: Tube, cavity: Cavity) -> Ticks? {
   claim if result is none { @is_clear(@path(tube), cavity) }
   claim if result is none and @swings(tube) { @swings_clear(@path(tube), cavity) }
   claim if not @swings(tube) { (result is none) == @one_tube_is_clear(tube, cavity) }
@@ -48,12 +48,12 @@ pub fn Mount.crowded_turn_at_one_length(self, tube: Tube, cavity: Cavity) -> Ste
   found
 }
 
-fn Mount.turn_toward(self, path: [Vector], obstacle: Obstacle) -> Steps? {
+fn Mount.turn_toward(self, path: [Vector], obstacle: Obstacle) -> Ticks? {
   require @tubing.swing > 0
 
   claim if result is none { @swings_past(path, obstacle) }
 
-  most = @tubing.swing * steps_per_tenth
+  most = @tubing.swing * ticks_per_tenth
   for at in 1..path.size {
     if @sweep(path[at - 1], path[at]).crowded_turn(obstacle, -most, most) is some(turn) {
       return turn
@@ -139,6 +139,6 @@ pub spec fn Mount.swings_clear(self, path: [Vector], cavity: Cavity) -> Bool {
 spec fn Mount.swings_past(self, path: [Vector], obstacle: Obstacle) -> Bool {
   every at in 1..path.size {
     @sweep(path[at - 1], path[at])
-      .clears(obstacle, -@tubing.swing * steps_per_tenth, @tubing.swing * steps_per_tenth)
+      .clears(obstacle, -@tubing.swing * ticks_per_tenth, @tubing.swing * ticks_per_tenth)
   }
 }

@@ -74,7 +74,7 @@ test "a swing is refused if any turn is, and names a turn that's within 0.02 mm"
   if mount.crowded_turn_at_one_length(tube, cavity) is some(turn) {
     // This tube is thicker by that, and by how far it can move as the turn is rounded.
     design.tubing.diameter += 2 * (20 + tube.length.ceil_div(11))
-    rounded = (turn + steps_per_tenth / 2).floor_div(steps_per_tenth)
+    rounded = (turn + ticks_per_tenth / 2).floor_div(ticks_per_tenth)
     expect rounded.abs() <= swing
       and not Mount(design).one_tube_is_clear(tube.turned(rounded), cavity)
   } else {

@@ -6,7 +6,7 @@ import ./figures { tenths }
 import ./fitting { reach }
 import ./mount { Objection }
 import ./straight_search { Straight, fits_straight, search_straight, slides_in, strands_less }
-import ./sweep { Steps, degrees }
+import ./sweep { Ticks, degrees }
 import ./tube { Tenths, Tube }
 import ./worst { worst }
 
@@ -145,7 +145,7 @@ fn explain(bottle: Bottle, tube: Tube, objection: Objection) -> Text {
 
 // The least turn in whole tenths at which a tube is too close, or else the one that the check
 // found.
-fn plainest_turn(bottle: Bottle, tube: Tube, found: Steps) -> Text {
+fn plainest_turn(bottle: Bottle, tube: Tube, found: Ticks) -> Text {
   if found == 0 { return tenths(0) }
   for size in 1..=bottle.mount.tubing.swing {
     for turn in [size, -size] {

@@ -1,4 +1,4 @@
-// Cuts a tube to fit. This is quick, for the search's sake, and the check has the last word.
+// Shortens a tube to fit. This is quick, for the search's sake, and the check has the last word.
 import ./box_tree { Ball }
 import ./glass { Glass }
 import ./mount { Mount }
@@ -59,8 +59,8 @@ fn reach_at_any_turn(glass: Glass, ribs: Ribs, mount: Mount, tube: Tube) -> Tent
   length
 }
 
-// A tube that's cut in its bend leans less.
-fn cut(tube: Tube, length: Tenths) -> Tube {
+// A tube that then ends within its bend leans less.
+fn shortened(tube: Tube, length: Tenths) -> Tube {
   bend = tube.bend else return Tube { length }
   most_lean = round_down((F64(length - bend.start) / F64(bend.radius)).to_degrees() * 10.0 - 1e-6)
   if most_lean < 1 { return Tube { length } }
@@ -68,14 +68,14 @@ fn cut(tube: Tube, length: Tenths) -> Tube {
   Tube { length, bend: Bend { ..bend, lean: min(bend.lean, most_lean) } }
 }
 
-// Cuts a tube just before any of its batch would touch the glass. It's none if nothing is left of
-// the shortest.
+// Shortens a tube just before any of its batch would touch the glass. It's none if nothing is left
+// of the shortest.
 pub fn fit(glass: Glass, ribs: Ribs, mount: Mount, wanted: Tube) -> Tube? {
-  var tube = cut(wanted, wanted.length)
+  var tube = shortened(wanted, wanted.length)
   loop {
     length = reach_at_any_turn(glass, ribs, mount, mount.longest(tube)) - mount.tubing.cut
     if length <= mount.tubing.cut { return none }
-    shorter = cut(tube, length)
+    shorter = shortened(tube, length)
 
     // A bend that has changed has other chords, which have to be traced again.
     if shorter.bend == tube.bend { return shorter }

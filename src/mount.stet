@@ -6,7 +6,7 @@ import ./obstacle { Obstacle, first_found }
 import ./patch { Patch }
 import ./plane { from_micrometers }
 import ./space { Segment, Triangle, Vector, segment_to_triangle, vector }
-import ./sweep { Steps, Sweep, steps_per_tenth }
+import ./sweep { Ticks, Sweep, ticks_per_tenth }
 import ./tube { Tenths, Tube, chord_error, from_tenths }
 
 part check

@@ -13,7 +13,7 @@ pub fn Spot.new(point: Point) -> Spot {
 }
 
 // Twice the area of the triangle abc. It's positive if the path through them turns left.
-fn swing(a: Spot, b: Spot, c: Spot) -> i128 {
+fn cross(a: Spot, b: Spot, c: Spot) -> i128 {
   i128(b.x - a.x) * (c.y - a.y) - i128(b.y - a.y) * (c.x - a.x)
 }
 
@@ -27,7 +27,7 @@ pub data Side { from: Spot, to: Spot }
 fn Side.reversed(self) -> Side { Side { from: @to, to: @from } }
 
 fn Side.straddles(self, other: Side) -> Bool {
-  swing(other.from, other.to, @from).sign() * swing(other.from, other.to, @to).sign() < 0
+  cross(other.from, other.to, @from).sign() * cross(other.from, other.to, @to).sign() < 0
 }
 
 // Each of an outline's edges, in pieces that end wherever another outline meets it.
@@ -82,7 +82,7 @@ fn Region.surrounds(self, side: Side) -> Bool {
   doubled_y = side.from.y + side.to.y
   passed = @sides.count(own => {
     rises = 2 * own.to.y > doubled_y
-    is_left = swing(own.from, own.to, side.from) + swing(own.from, own.to, side.to) > 0
+    is_left = cross(own.from, own.to, side.from) + cross(own.from, own.to, side.to) > 0
     (2 * own.from.y > doubled_y) != rises and is_left == rises
   })
 
@@ -105,7 +105,7 @@ fn Region.cut_along(edit self, side: Side) {
 pub fn Region.twice_area(self) -> i128 {
   var total: i128 = parts_per_micrometer / 2
   for side in @sides {
-    total += swing(Spot { x: 0, y: 0 }, side.from, side.to) / parts_per_micrometer
+    total += cross(Spot { x: 0, y: 0 }, side.from, side.to) / parts_per_micrometer
   }
 
   total / parts_per_micrometer
@@ -132,8 +132,8 @@ fn sides_of(base: Side, tip: Spot) -> [Side; 3] {
 fn Region.tip_over(self, base: Side) -> Spot {
   @sides
       .map(side => side.from)
-      .filter(tip => swing(base.from, base.to, tip) > 0)
-      .sorted_by(tip => F64(dot(tip, base.from, base.to)) / F64(swing(base.from, base.to, tip)))
+      .filter(tip => cross(base.from, base.to, tip) > 0)
+      .sorted_by(tip => F64(dot(tip, base.from, base.to)) / F64(cross(base.from, base.to, tip)))
       .first_where(tip => not @sides.any(side => side.intrudes(sides_of(base, tip))))
     else panic("every side of a region has a triangle")
 }
@@ -141,5 +141,5 @@ fn Region.tip_over(self, base: Side) -> Spot {
 // Whether this side crosses a triangle's, or starts on the triangle and not at a corner.
 fn Side.intrudes(self, triangle: [Side; 3]) -> Bool {
   triangle.any(side => side.straddles(self) and @straddles(side))
-    or triangle.all(side => side.from != @from and swing(side.from, side.to, @from) >= 0)
+    or triangle.all(side => side.from != @from and cross(side.from, side.to, @from) >= 0)
 }

@@ -21,7 +21,7 @@ test "outlines overlap when they're alike, nested or crossed, but not when they 
 }
 
 fn covers(triangle: [Spot; 3], spot: Spot) -> Bool {
-  every k in 0..3 { swing(triangle[k], triangle[(k + 1) % 3], spot) > 0 }
+  every k in 0..3 { cross(triangle[k], triangle[(k + 1) % 3], spot) > 0 }
 }
 
 test "a point is in one triangle of each region that it's in, and in no other" (seed: u32) {
@@ -38,7 +38,7 @@ test "a point is in one triangle of each region that it's in, and in no other" (
 
     // A point on a triangle's side is in neither of its neighbors.
     spot = Spot(point)
-    if (shared + rest).any(it => any k in 0..3 { swing(it[k], it[(k + 1) % 3], spot) == 0 }) {
+    if (shared + rest).any(it => any k in 0..3 { cross(it[k], it[(k + 1) % 3], spot) == 0 }) {
       continue
     }
 

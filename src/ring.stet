@@ -41,8 +41,8 @@ fn corners(outline: Trace, seen: [Flat]) -> List<Corner> {
   List.filled_by(seen.size, at => Corner { seen: seen[at], real: real[at] * scale })
 }
 
-// The squared length of the rung that a step ends on, and the step's share of the volume.
-fn step_cost(low: Corner, next_low: Corner, high: Corner, next_high: Corner) -> F64 {
+// The squared length of the rung that a hop ends on, and the hop's share of the volume.
+fn hop_cost(low: Corner, next_low: Corner, high: Corner, next_high: Corner) -> F64 {
   (next_low.seen - next_high.seen).length_squared()
     + (low.real + next_low.real).cross(next_high.real - high.real)
 }
@@ -52,7 +52,7 @@ pub fn View.cost(self, walk: [Rung]) -> F64 {
   var total = 0.0
   for at, to in walk[1..] {
     from = walk[at]
-    total += step_cost(@below[from.lower], @below[to.lower], @above[from.upper], @above[to.upper])
+    total += hop_cost(@below[from.lower], @below[to.lower], @above[from.upper], @above[to.upper])
   }
 
   total
@@ -133,41 +133,41 @@ fn View.cheapest_between(self, left: Walk, right: [Rung]) -> Walk {
 // The upper corners that a lower one may be paired with, counting both ends.
 data Span { from: Size, to: Size }
 
-// Which ends moved on to reach a pair of corners.
-type Step = both | lower | upper
+// A hop goes from one rung to the next. This says which ends moved on.
+type Hop = both | lower | upper
 
 // Goes from the start of the first span to the end of the last.
 fn View.cheapest_walk(self, spans: [Span]) -> Walk {
   (start, end) = (spans[0].from, spans[spans.size - 1].to)
-  var steps = List<Step>(), costs = List.filled(@above.size, F64.infinity())
+  var hops = List<Hop>(), costs = List.filled(@above.size, F64.infinity())
   for i, span in spans {
     (last_low, low) = (@below[max(i - 1, 0)], @below[i])
     var left = F64.infinity()
     var diagonal = if i > 0 and span.from > spans[i - 1].from { costs[span.from - 1] } else { left }
     for j in span.from..=span.to {
       (last_high, high) = (@above[max(j - 1, 0)], @above[j])
-      by_both = diagonal + step_cost(last_low, low, last_high, high)
-      by_lower = costs[j] + step_cost(last_low, low, high, high)
-      by_upper = left + step_cost(low, low, last_high, high)
-      (step, cost) = if by_lower < by_both { (Step.lower, by_lower) } else { (Step.both, by_both) }
-      steps.push(if by_upper < cost { :upper } else { step })
+      by_both = diagonal + hop_cost(last_low, low, last_high, high)
+      by_lower = costs[j] + hop_cost(last_low, low, high, high)
+      by_upper = left + hop_cost(low, low, last_high, high)
+      (hop, cost) = if by_lower < by_both { (Hop.lower, by_lower) } else { (Hop.both, by_both) }
+      hops.push(if by_upper < cost { :upper } else { hop })
       diagonal = costs[j]
       left = if i == 0 and j == start { 0.0 } else if by_upper < cost { by_upper } else { cost }
       costs[j] = left
     }
   }
 
-  Walk { rungs: retrace(spans, steps), cost: costs[end] }
+  Walk { rungs: retrace(spans, hops), cost: costs[end] }
 }
 
-// `steps` has the last step to each pair of corners, span after span.
-fn retrace(spans: [Span], steps: [Step]) -> List<Rung> {
-  var i = spans.size - 1, j = spans[i].to, row_end = steps.size - 1
+// `hops` has the last hop to each pair of corners, span after span.
+fn retrace(spans: [Span], hops: [Hop]) -> List<Rung> {
+  var i = spans.size - 1, j = spans[i].to, row_end = hops.size - 1
   var rungs: List<Rung> = [Rung { lower: i, upper: j }]
   while i > 0 or j > spans[0].from {
-    step = steps[row_end - (spans[i].to - j)]
-    if step is not :lower { j -= 1 }
-    if step is not :upper {
+    hop = hops[row_end - (spans[i].to - j)]
+    if hop is not :lower { j -= 1 }
+    if hop is not :upper {
       row_end -= spans[i].to - spans[i].from + 1
       i -= 1
     }

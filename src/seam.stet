@@ -31,12 +31,12 @@ fn add_corners(edit wall: Wall, first: Size, own: [Split], section: Section, spl
   all = section.outline.with_splits(splits)
   if all.size == own.size { return }
 
-  (uncut, end) = (copy wall.mesh.vertices, first + own.size)
+  (before, end) = (copy wall.mesh.vertices, first + own.size)
   wall.mesh.vertices =
-    uncut[..first] + all.map(it => vector(it.point, section.height)) + uncut[end..]
+    before[..first] + all.map(it => vector(it.point, section.height)) + before[end..]
   numbers: List<Size> = List.filled_by(first, at => at)
     + own.map(corner => first + (all.find(corner) else panic("its own corners are among them")))
-    + List.filled_by(uncut.size - end, at => first + all.size + at)
+    + List.filled_by(before.size - end, at => first + all.size + at)
   wall.first_upper = numbers[wall.first_upper]
   rim: List<Size> = List.filled_by(all.size, at => first + at)
 
@@ -59,7 +59,7 @@ fn add_corners(edit wall: Wall, first: Size, own: [Split], section: Section, spl
 
     // An added corner may be a few micrometers off its edge, which adds or takes a thin pyramid.
     base = twice_area(side.map(vertex => all[vertex - first].point))
-    rise = (uncut[tip].z - uncut[first].z).abs() * 1000.0
+    rise = (before[tip].z - before[first].z).abs() * 1000.0
     wall.twelve_volumes += (2.0 * F64(base) * rise).round().to_int() else panic("it's thin")
   }
 }

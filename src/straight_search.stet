@@ -52,7 +52,7 @@ pub spec fn strands_less(bottle: Bottle, length: Tenths, other: Tube) -> Bool {
   worst(bottle, Tube { length }) < worst(bottle, other)
 }
 
-// Cutting to fit leaves a little to spare, so the check itself may let a tube go further. If no
+// `reach` leaves a little to spare, so the check itself may let a tube go further. If no
 // batch fits, this is the length of the cut.
 fn longest_straight(bottle: Bottle) -> Tenths {
   claim result >= bottle.mount.tubing.cut and not fits_straight(bottle, result + 1)

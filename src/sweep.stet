@@ -5,21 +5,21 @@ import vectors { vec3 }
 import ./obstacle { Obstacle }
 import ./space { Segment, Vector }
 
-// Turns are counted in steps so small that the largest tube moves by under `fine_drift` in one.
-pub const steps_per_tenth = 10_000
+// Turns are counted in ticks so small that the largest tube moves by under `fine_drift` in one.
+pub const ticks_per_tenth = 10_000
 
-pub type Steps = Int where -1800 * steps_per_tenth <= it <= 1800 * steps_per_tenth
+pub type Ticks = Int where -1800 * ticks_per_tenth <= it <= 1800 * ticks_per_tenth
 
 // A range isn't halved once the chord stays within this many millimeters of where it's measured.
 pub const fine_drift = 0.01
 
-pub fn degrees(turn: Int) -> F64 { F64(turn) / F64(10 * steps_per_tenth) }
+pub fn degrees(turn: Int) -> F64 { F64(turn) / F64(10 * ticks_per_tenth) }
 
 // A chord that turns around the upright line through the pump, and has to keep `gap` from the
 // glass.
 pub data Sweep { pump: Vector, chord: Segment, gap: F64 }
 
-fn Sweep.turned(self, turn: Steps) -> Segment {
+fn Sweep.turned(self, turn: Ticks) -> Segment {
   angle = degrees(turn).to_radians()
   (cos, sin) = (angle.cos(), angle.sin())
   Segment { from: @moved(@chord.from, cos, sin), to: @moved(@chord.to, cos, sin) }
@@ -30,29 +30,29 @@ fn Sweep.moved(self, point: Vector, cos: F64, sin: F64) -> Vector {
   vec3(@pump.x + x * cos - y * sin, @pump.y + x * sin + y * cos, point.z)
 }
 
-// No point of the chord moves further than this in a turn of so many steps.
-fn Sweep.drift(self, steps: Int) -> F64 {
+// No point of the chord moves further than this in a turn of so many ticks.
+fn Sweep.drift(self, ticks: Int) -> F64 {
   out = max((@chord.from - @pump).xy().length(), (@chord.to - @pump).xy().length())
-  out * degrees(steps).to_radians()
+  out * degrees(ticks).to_radians()
 }
 
-// Whether the chord keeps its gap at `turn`, with enough to spare for `reach` steps either way.
-fn Sweep.clears_around(self, obstacle: Obstacle, turn: Steps, reach: Int) -> Bool {
+// Whether the chord keeps its gap at `turn`, with enough to spare for `reach` ticks either way.
+fn Sweep.clears_around(self, obstacle: Obstacle, turn: Ticks, reach: Int) -> Bool {
   obstacle.is_clear_of(@turned(turn), @gap + @drift(reach))
 }
 
-// Each step from `low` to `high` is within the reach of some measurement.
+// Each tick from `low` to `high` is within the reach of some measurement.
 pub spec fn Sweep.clears(self, obstacle: Obstacle, low: Int, high: Int) -> Bool {
-  every step in low..high {
-    any turn: Steps, reach: Size {
-      turn - reach <= step < turn + reach and @clears_around(obstacle, turn, reach)
+  every tick in low..high {
+    any turn: Ticks, reach: Size {
+      turn - reach <= tick < turn + reach and @clears_around(obstacle, turn, reach)
     }
   }
 }
 
 // A turn at which the chord doesn't keep its gap and `fine_drift` more. If there's none, it keeps
 // its gap at every turn from `low` to `high`.
-pub fn Sweep.crowded_turn(self, obstacle: Obstacle, low: Steps, high: Steps) -> Steps? {
+pub fn Sweep.crowded_turn(self, obstacle: Obstacle, low: Ticks, high: Ticks) -> Ticks? {
   require low < high
 
   claim if result is none { @clears(obstacle, low, high) }

@@ -1,6 +1,6 @@
 import ./space { Triangle }
 
-const whole = 1800 * steps_per_tenth
+const whole = 1800 * ticks_per_tenth
 
 // The chord's lower end goes around at `out` from the pump, starting toward +x.
 fn sweep_of(out: F64, gap: F64) -> Sweep {
@@ -24,7 +24,7 @@ test "a needle is found at any turn, to within 0.01 mm, however far out it is" {
 
 test "only the turns in the range count, and a positive one is counterclockwise" {
   (sweep, obstacle) = (sweep_of(20.0, 1.0001), needle(20.0, 30.0))
-  expect sweep.crowded_turn(obstacle, -whole, 290 * steps_per_tenth) is none
-  expect sweep.crowded_turn(obstacle, 310 * steps_per_tenth, whole) is none
+  expect sweep.crowded_turn(obstacle, -whole, 290 * ticks_per_tenth) is none
+  expect sweep.crowded_turn(obstacle, 310 * ticks_per_tenth, whole) is none
   expect sweep.crowded_turn(obstacle, 0, whole) is some(turn) and 29.0 < degrees(turn) < 31.0
 }
