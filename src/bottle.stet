@@ -1,10 +1,11 @@
 // A design made solid: its glass, its pump, and its perfume at rest in each way that it's held.
 import parallel
 import ./cavity { Cavity }
-import ./design { Design, Hold, refusal }
+import ./design { Design, Hold }
 import ./figures { milliliters }
 import ./glass { Glass }
 import ./mount { Mount }
+import ./refusal { refusal }
 import ./tipping { Settled, fill, tip }
 import ./tracing { bearing_of }
 import ./tube { Tube }

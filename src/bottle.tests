@@ -1,6 +1,6 @@
 import random
-import ./design { Refusal }
 import ./plane { Point }
+import ./refusal { Refusal }
 import ./setups { design_of }
 import ./shapes { box, points, rectangle, stack, two_wells }
 

@@ -1,12 +1,13 @@
 // The cavity as a closed skin of triangles: a flat floor, a wall between each two outlines, and a
 // flat lid. From here on, lengths are millimeters in floats.
 import parallel
-import ./design { Refusal, Section }
 import ./flat_step { is_flat_step }
 import ./joining { wall_between }
 import ./mesh { Face }
+import ./outline { Section }
 import ./patch { Patch }
 import ./plane { Point, turn }
+import ./refusal { Refusal }
 import ./seam { sew, splits_of }
 import ./space { Triangle, Vector, vector }
 import ./tracing { Base, as_drawn }

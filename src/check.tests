@@ -1,5 +1,5 @@
 import random
-import ./design { Section }
+import ./outline { Section }
 import ./plane { Point }
 import ./setups { bent, design_of }
 import ./shapes { box, finned_box, lumpy_stack, rectangle, stack, twisted_stack }

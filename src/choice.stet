@@ -1,10 +1,11 @@
 // Decides which tube is reported: the designer's own if there is one, or else a proposal.
 import ./bent_search { Effort, best_bent }
 import ./bottle { Bottle }
-import ./design { Design, refusal }
+import ./design { Design }
 import ./figures { tenths }
 import ./fitting { reach }
 import ./mount { Objection }
+import ./refusal { refusal }
 import ./straight_search { Straight, fits_straight, search_straight, slides_in, strands_less }
 import ./sweep { Ticks, degrees }
 import ./tube { Tenths, Tube }

@@ -5,9 +5,8 @@
 // overlap, and the upper outline. What the throat doesn't cover is a flat ceiling under it, and a
 // flat floor over it.
 import vectors { vec3 }
-import ./design { Section }
 import ./mesh { Mesh }
-import ./outline { twice_area }
+import ./outline { Section, twice_area }
 import ./region { Region, Side, Spot, cut_edges, parts_per_micrometer }
 import ./wall { Wall }
 

@@ -4,9 +4,9 @@
 //    them.
 // 3. A wall that's pinned upright along them.
 // 4. The free wall, though it leans.
-import ./design { Section }
 import ./flat_step { flat_step, is_flat_step }
 import ./loft { Loft, Pairing }
+import ./outline { Section }
 import ./plumb { is_plumb, ways_to_pin }
 import ./tracing { Base, as_drawn }
 import ./wall { Wall, build }

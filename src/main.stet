@@ -7,7 +7,7 @@ import io
 import system
 import ./bottle { Bottle }
 import ./choice { choose }
-import ./design { read_design }
+import ./reader { read_design }
 import ./report { report }
 
 // Finds where perfume settles in a tilted bottle, and the dip tube that strands the least.

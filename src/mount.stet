@@ -1,12 +1,13 @@
 // Hangs a tube from the pump, and says where it and its batch go.
 import vectors { vec3 }
 import ./cavity { Cavity }
-import ./design { Design, Tubing, refusal }
+import ./design { Design, Tubing }
 import ./obstacle { Obstacle, first_found }
 import ./patch { Patch }
 import ./plane { from_micrometers }
+import ./refusal { refusal }
 import ./space { Segment, Triangle, Vector, segment_to_triangle, vector }
-import ./sweep { Ticks, Sweep, ticks_per_tenth }
+import ./sweep { Sweep, Ticks, ticks_per_tenth }
 import ./tube { Tenths, Tube, chord_error, from_tenths }
 
 part check

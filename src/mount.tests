@@ -1,4 +1,4 @@
-import ./design { Refusal }
+import ./refusal { Refusal }
 import ./setups { bent, design_of }
 import ./shapes { box, horseshoe, stack }
 

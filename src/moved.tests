@@ -2,10 +2,11 @@
 import random
 import ./bottle { Bottle }
 import ./cavity { Cavity }
-import ./design { Design, Hold, Refusal, Section }
+import ./design { Design, Hold }
 import ./glass { Glass }
-import ./outline { Outline }
+import ./outline { Outline, Section }
 import ./plane { Point }
+import ./refusal { Refusal }
 import ./setups { design_of }
 import ./shapes {
   blocky_stack, lumpy_stack, points, rectangle, reworked_stack, seamed_stack, stack, star,

@@ -7,6 +7,9 @@ pub type Outline { pub readonly corners: List<Point> }
   claim @corners.size >= 3
   claim not crosses_itself(@corners)
 
+// One outline of the stack, at its height.
+pub data Section { height: Micrometers, outline: Outline }
+
 pub type Flaw = too_few_corners | no_area | crossing(Edge, Edge)
 
 pub fn Flaw.message(self) -> Text {

@@ -1,9 +1,8 @@
 // Keeps a wall vertical along the stretches that its two outlines share. If the pairing that's
 // found freely leans there, rungs are pinned upright at the stretches' ends, and only what lies
 // between them is paired again.
-import ./design { Section }
 import ./loft { Pairing }
-import ./outline { Outline, Split, Splits }
+import ./outline { Outline, Section, Split, Splits }
 import ./plane { Point, turn }
 import ./ring { Ends, Rung, around }
 import ./stretch { Stretch, is_vertical, rounded, shared_stretches }

@@ -3,7 +3,8 @@ import random
 import ./bent_search { Effort }
 import ./bottle { Bottle }
 import ./choice { propose }
-import ./design { Hold, Refusal, Tubing }
+import ./design { Hold, Tubing }
+import ./refusal { Refusal }
 import ./setups { batch_in, bent, design_of, drawn_hold, small_fill_in }
 import ./shapes { box, finned_box, lumpy_stack, rectangle, stack, stepped_stack, twisted_stack }
 import ./space { Segment, Triangle, Vector, segment_to_triangle }

@@ -1,8 +1,7 @@
 // A wall may add corners to its outlines. The wall on an outline's other side is given them too, by
 // cutting its facets, so that the two meet edge to edge and neither is paired any differently.
-import ./design { Section }
 import ./mesh { Face }
-import ./outline { Split, twice_area }
+import ./outline { Section, Split, twice_area }
 import ./ring { around }
 import ./space { vector }
 import ./wall { Wall }

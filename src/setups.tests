@@ -1,7 +1,8 @@
 // Designs, bottles and tubes that several tests use. Their stacks come from shapes.tests.
 import random
 import ./bottle { Bottle }
-import ./design { Cut, Design, Hold, Section, Swing, Tubing }
+import ./design { Cut, Design, Hold, Swing, Tubing }
+import ./outline { Section }
 import ./plane { Point }
 import ./tube { Bend, Direction, Lean, Tenths, Tube }
 

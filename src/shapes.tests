@@ -2,8 +2,7 @@
 import random
 import vectors { vec3 }
 import ./cavity { Cavity }
-import ./design { Section }
-import ./outline { Outline, edge }
+import ./outline { Outline, Section, edge }
 import ./plane { Edge, Point }
 import ./space { Vector }
 

@@ -1,8 +1,9 @@
 // Bottles of upright tiers with flat steps between them, against a model that's made of boxes.
 import random
 import ./bottle { Bottle }
-import ./design { Design, Hold, Refusal }
+import ./design { Design, Hold }
 import ./plane { Point }
+import ./refusal { Refusal }
 import ./setups { design_of }
 import ./shapes { points, stack }
 import ./tube { Tube }

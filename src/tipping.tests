@@ -1,5 +1,5 @@
 import random
-import ./design { Section }
+import ./outline { Section }
 import ./plane { Point }
 import ./shapes { blocky_stack, box, horseshoe, lumpy_stack, points, stack, two_wells }
 

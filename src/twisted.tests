@@ -6,12 +6,13 @@ import ./bent_search { Effort }
 import ./bottle { Bottle }
 import ./cavity { Cavity }
 import ./choice { propose }
-import ./design { Design, Refusal, Section }
+import ./design { Design }
 import ./joining { wall_between }
 import ./loft { Loft, Pairing }
-import ./outline { find_crossing }
+import ./outline { Section, find_crossing }
 import ./plane { Point }
 import ./plumb { is_plumb, ways_to_pin }
+import ./refusal { Refusal }
 import ./ring { Rung }
 import ./setups { design_of, drawn_hold, small_fill_in }
 import ./shapes { lumpy_stack, notched_block, reworked_stack, stack, star, turned, twisted_stack }

@@ -2,10 +2,9 @@
 // tests find the shared stretches by themselves, and look only at the finished cavity.
 import random
 import ./cavity { Cavity }
-import ./design { Section }
 import ./joining { pinned_wall }
 import ./likeness { find_copy }
-import ./outline { edge, twice_area }
+import ./outline { Section, edge, twice_area }
 import ./plane { Edge, Point }
 import ./shapes {
   beside, horseshoe, plain_outline, reworked_stack, stack, star, subdivided, turned, turned_stack,

@@ -4,10 +4,9 @@
 // to the next. Four facets that meet at its center stand for it. A level slice of them zigzags
 // across the panel's slice, and gains as much area on one side as it loses on the other, so they
 // hold the panel's volume under every height. The same goes for any level band of a panel.
-import ./design { Section }
 import ./loft { Pairing }
 import ./mesh { Mesh }
-import ./outline { Outline, Splits, find_crossing, twice_area }
+import ./outline { Outline, Section, Splits, find_crossing, twice_area }
 import ./patch { Patch }
 import ./plane { Edge, Point, from_micrometers, turn }
 import ./ring { Rung, middle_slice }
