@@ -7,6 +7,19 @@ expect_text() {
   grep -qF -- "$2" "$1" || { echo "expected '$2' in $1, but got: $(cat "$1")"; exit 1; }
 }
 
+# The README's first design and its report are shown exactly, as indented blocks.
+shown_after() {
+  awk -v lead="$1" '
+    is_in && /^[^ ]/ { exit }
+    is_in { print substr($0, 5) }
+    index($0, lead) { is_in = 1 }
+  ' "$examples/../README.md" | sed '1d; $d'
+}
+
+shown_after 'This one is examples/boite.txt:' | diff - "$examples/boite.txt"
+"$PROGRAM" "$examples/boite.txt" > boite
+shown_after 'It prints this report:' | diff - boite
+
 "$PROGRAM" "$examples/carre.txt" > carre
 expect_text carre 'Fill line  52.08 mm'  # 50 ml over a floor of 40 by 24
 expect_text carre 'The best straight tube, 71.1 mm long'
